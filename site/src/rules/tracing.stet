@@ -1,0 +1,135 @@
+// Finds a stroke's partner in the other view.
+//
+// A line is always thickened in the mirror, and it's the edge of that mark that's traced to the
+// paper. So it looks even in the can, however much it has to swell on the sheet.
+import ./camera { Camera, Ray }
+import ./geometry { Point }
+import ./outline { outline }
+import ./stroke { Side, Stroke }
+import ./zones
+
+// How far a printed edge may stray from the true curve, in millimeters.
+const tolerance = 0.05
+
+// A polygon that's in both views at once, since each of its corners is a ray.
+pub data Shape { corners: List<Ray> }
+
+pub fn Shape.polygon(self, side: Side) -> List<Point> {
+  @corners.map(ray => if side == :mirror { ray.mirror } else { ray.paper })
+}
+
+// A stroke together with its partner.
+pub data Pair {
+  stroke: Stroke,
+  shapes: List<Shape>,
+  // This is one of its rays that miss the paper, if any do, and is where a flag goes.
+  miss: Ray?,
+  is_partly_unseen: Bool,
+  is_wholly_unseen: Bool,
+}
+
+pub fn Pair.is_flagged(self) -> Bool { @miss is not none or @is_partly_unseen }
+
+pub fn trace(camera: Camera, stroke: Stroke) -> Pair {
+  claim identical(result.stroke, stroke)
+
+  // Ink that the can would show is never left off the sheet without a flag.
+  claim if result.miss is none {
+    every shape in result.shapes {
+      every ray in shape.corners {
+        ray.fate == :unseen or camera.setup.ink_area().has(ray.paper)
+      }
+    }
+  }
+
+  claim if not result.is_partly_unseen {
+    every shape in result.shapes {
+      every ray in shape.corners { ray.fate != :unseen }
+    }
+  }
+
+  sketch = if stroke.side == :mirror {
+    Sketch.of_mirror(stroke)
+  } else {
+    Sketch.of_paper(camera, stroke)
+  }
+
+  shapes = sketch.polygons(stroke).map(polygon => cast_polygon(camera, polygon))
+  var rays = shapes.flat_map(shape => shape.corners)
+
+  // A filled shape can cover the far edge of what's seen, though its own edge is nowhere near.
+  if stroke.is_filled {
+    rays.extend(zones.far_edge(camera).filter(ray => geometry.covers(sketch.whole, ray.mirror)))
+  }
+
+  misses = rays.filter(ray => ray.fate == :misses_paper)
+  Pair {
+    stroke,
+    shapes,
+    miss: misses.get(misses.size / 4),
+    is_partly_unseen: sketch.has_gaps or rays.any(ray => ray.fate == :unseen),
+    is_wholly_unseen: rays.all(ray => ray.fate == :unseen),
+  }
+}
+
+// A stroke's line as it lies in the mirror: in the `runs` that are reflected, and as a `whole`.
+type Sketch { runs: List<List<Point>> = [[]], whole: List<Point> = [], has_gaps: Bool = false }
+
+fn Sketch.of_mirror(stroke: Stroke) -> Sketch {
+  Sketch { runs: [stroke.line()], whole: stroke.line() }
+}
+
+fn Sketch.of_paper(camera: Camera, stroke: Stroke) -> Sketch {
+  var sketch = Sketch {}
+  for point in geometry.subdivided(stroke.line(), 1.5) {
+    if camera.reflection_of(point) is some(mirror) and camera.cast(mirror).fate != :unseen {
+      sketch.runs[sketch.runs.size - 1].push(mirror)
+      sketch.whole.push(mirror)
+    } else {
+      sketch.runs.push([])
+      sketch.whole.push(camera.reflection_of(point) else detour(point))
+      sketch.has_gaps = true
+    }
+  }
+
+  sketch
+}
+
+// Where a filled shape's edge passes behind or under the can, it goes round below the reflection.
+fn detour(hidden: Point) -> Point { Point(80.0.copysign(hidden.x), 10.0) }
+
+fn Sketch.polygons(self, stroke: Stroke) -> List<List<Point>> {
+  var polygons = @runs.filter(run => not run.is_empty()).map(run => outline(run, stroke.width))
+  if stroke.is_filled { polygons.push(geometry.subdivided(@whole, 2.0)) }
+  polygons
+}
+
+fn cast_polygon(camera: Camera, polygon: [Point]) -> Shape {
+  claim every ray in result.corners { is_truthful(camera, ray) }
+
+  ends = polygon.map(point => camera.cast(point))
+  var corners = List<Ray>()
+  for i, from in ends {
+    corners.push(from)
+    cast_between(camera, from, ends[(i + 1) % ends.size], 5, edit corners)
+  }
+
+  Shape { corners }
+}
+
+// A straight edge in the mirror is a curve on the paper, so it's halved until the halves are flat.
+fn cast_between(camera: Camera, from: Ray, to: Ray, halvings: Size, edit corners: List<Ray>) {
+  proved require every ray in corners { is_truthful(camera, ray) }
+  claim every ray in corners { is_truthful(camera, ray) }
+
+  if halvings == 0 { return }
+  middle = camera.cast(from.mirror.mix(to.mirror, 0.5))
+  if middle.paper.distance(from.paper.mix(to.paper, 0.5)) < tolerance { return }
+  cast_between(camera, from, middle, halvings - 1, edit corners)
+  corners.push(middle)
+  cast_between(camera, middle, to, halvings - 1, edit corners)
+}
+
+spec fn is_truthful(camera: Camera, ray: Ray) -> Bool {
+  ray.fate != :lands or camera.setup.ink_area().has(ray.paper)
+}
