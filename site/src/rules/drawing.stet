@@ -1,0 +1,92 @@
+// A whole picture, in both views.
+import ./camera { Camera }
+import ./geometry { Point }
+import ./setup { Setup }
+import ./stroke { Side, Stroke }
+import ./tracing { Pair, trace }
+
+// A stroke and its partner are one item of one list, so neither can come or go without the other.
+pub type Drawing { pub readonly camera: Camera, pub readonly pairs: List<Frozen<Pair>> }
+  // Each partner is the one that's traced from its stroke, for the measurements as they are now.
+  claim every pair in @pairs { identical(pair.value, trace(@camera, pair.stroke)) }
+  claim every pair in @pairs { pair.is_flagged() or is_on_sheet(@camera, pair.value) }
+
+pub fn Drawing.new(setup: Setup, strokes: [Stroke]) -> Drawing {
+  claim identical(result.camera, Camera(setup))
+  claim result.pairs.size == strokes.size
+  claim every i in 0..strokes.size { identical(result.pairs[i].stroke, strokes[i]) }
+
+  camera = Camera(setup)
+  Drawing { camera, pairs: strokes.map(stroke => Frozen.of(trace(camera, stroke))) }
+}
+
+pub fn Drawing.strokes(self) -> List<Stroke> { @pairs.map(pair => pair.stroke) }
+
+// Returns false for a stroke that would have no partner, since the can shows none of it.
+pub fn Drawing.add(edit self, stroke: Stroke) -> Bool {
+  claim result == not trace(@camera, stroke).is_wholly_unseen
+  claim identical(@camera, old @camera)
+  claim if result {
+    identical(@pairs, old @pairs + [Frozen.of(trace(@camera, stroke))])
+  }
+
+  claim if not result { identical(self, old self) }
+
+  pair = trace(@camera, stroke)
+  if pair.is_wholly_unseen { return false }
+  @pairs.push(Frozen.of(pair))
+  true
+}
+
+pub fn Drawing.without(self, positions: [Int]) -> Drawing {
+  var pairs = List<Frozen<Pair>>()
+  for i, pair in @pairs {
+    if not positions.has(i) { pairs.push(pair) }
+  }
+
+  Drawing { camera: @camera, pairs }
+}
+
+// The position of the topmost stroke that's within `slack` of a point.
+pub fn Drawing.stroke_at(self, side: Side, point: Point, slack: F64) -> Int? {
+  @pairs.find_last_where(pair => touches(pair.value, side, point, slack))
+}
+
+fn touches(pair: Pair, side: Side, point: Point, slack: F64) -> Bool {
+  for shape in pair.shapes {
+    polygon = shape.polygon(side)
+    if geometry.covers(polygon, point) or passes_near(polygon, point, slack) { return true }
+  }
+
+  // An unseen part has no ink, but it can still be rubbed out where it was drawn.
+  pair.is_partly_unseen
+    and pair.stroke.side == side
+    and passes_near(geometry.subdivided(pair.stroke.line(), slack), point, slack)
+}
+
+fn passes_near(points: [Point], target: Point, slack: F64) -> Bool {
+  points.any(point => point.distance(target) <= slack)
+}
+
+// How many strokes have a part that misses the paper, and how many a part that the can can't show.
+pub data Flags { missing: Size, unseen: Size }
+
+pub fn Flags.is_clear(self) -> Bool { @missing == 0 and @unseen == 0 }
+
+pub fn Drawing.flags(self) -> Flags {
+  // Nobody is told that all is well while any ink lies off the printed part of the sheet.
+  claim if result.is_clear() {
+    every pair in @pairs { is_on_sheet(@camera, pair.value) }
+  }
+
+  Flags {
+    missing: @pairs.count(pair => pair.miss is not none),
+    unseen: @pairs.count(pair => pair.is_partly_unseen),
+  }
+}
+
+spec fn is_on_sheet(camera: Camera, pair: Pair) -> Bool {
+  every shape in pair.shapes {
+    every ray in shape.corners { camera.setup.ink_area().has(ray.paper) }
+  }
+}

@@ -1,0 +1,69 @@
+import ./geometry { Point }
+
+const on_can = Stroke(:mirror, [Point(-20.0, -30.0), Point(20.0, -30.0)])
+const on_paper = Stroke(:paper, [Point(0.0, 50.0), Point(0.0, 100.0)])
+const under_can = Stroke(:paper, [Point(0.0, 0.0)])
+
+type Step =
+  | draw_on_can
+  | draw_on_paper
+  | draw_under_can
+  | erase_first
+  | clear
+  | measure(Bool)
+  | undo
+  | redo
+
+test "any steps leave what a plain list of versions does" (steps: List<Step>) {
+  var book = Sketchbook(Setup {}, [])
+  var setup = Setup {}, versions: List<List<Stroke>> = [[]], current = 0
+  for step in steps[..min(steps.size, 20)] {
+    var next = copy versions[current]
+    before = copy next
+    match step {
+      :draw_on_can => if book.add(on_can) { next.push(on_can) } else { panic("it was refused") }
+      :draw_on_paper => if book.add(on_paper) {
+        next.push(on_paper)
+      } else {
+        panic("it was refused")
+      }
+      :draw_under_can => expect not book.add(under_can)
+      :erase_first => {
+        book.erase([0])
+        if not next.is_empty() { _ = next.remove(0) }
+      }
+      :clear => {
+        book.replace_strokes([])
+        next.clear()
+      }
+      :measure(is_tall) => {
+        setup.eye_height = if is_tall { 600.0 } else { 300.0 }
+        book.measure(setup)
+      }
+      :undo => {
+        book.undo()
+        current = max(current - 1, 0)
+      }
+      :redo => {
+        book.redo()
+        current = min(current + 1, versions.size - 1)
+      }
+    }
+
+    if next != before {
+      current += 1
+      versions.truncate(current)
+      versions.push(next)
+    }
+
+    expect book.drawing == Drawing(setup, versions[current])
+    expect book.can_undo() == (current > 0) and book.can_redo() == (current < versions.size - 1)
+  }
+}
+
+test "the eraser finds the topmost stroke from either view" {
+  drawing = Drawing(Setup {}, [on_can, on_paper])
+  expect drawing.stroke_at(:mirror, Point(0.0, -30.0), 1.0) == 1
+  expect drawing.stroke_at(:paper, drawing.camera.cast(Point(15.0, -30.0)).paper, 1.0) == 0
+  expect drawing.stroke_at(:mirror, Point(15.0, -50.0), 1.0) is none
+}
