@@ -1,4 +1,5 @@
 // Points, rectangles and chains of points on a plane. As on a canvas, y grows downward.
+import math { tau }
 
 pub data Point { x: F64, y: F64 }
 pub Point is vector
@@ -61,6 +62,14 @@ pub fn Rect.distance_to_edge(self, from: Point, direction: Point) -> F64 {
   across = if direction.x < 0.0 { from.x - @left } else { @right - from.x }
   down = if direction.y < 0.0 { from.y - @top } else { @bottom - from.y }
   min(across / direction.x.abs(), down / direction.y.abs())
+}
+
+// A chain that goes once round, and ends where it began.
+pub fn ellipse(center: Point, radii: Point, steps: Size = 60) -> List<Point> {
+  List.filled_by(steps + 1, step => {
+    angle = tau * F64(step % steps) / F64(steps)
+    center + Point(radii.x * angle.cos(), radii.y * angle.sin())
+  })
 }
 
 // The same chain with no step longer than `longest`, and with no point twice in a row.
