@@ -1,0 +1,15 @@
+// Paints strokes, in either view.
+import ../rules/tracing { Pair }
+import ./pen { Pen }
+import ./scene { Scene }
+
+// The ink that's printed, and that the can shows.
+pub fn paint_ink(pen: Pen, scene: Scene, pairs: [Frozen<Pair>]) {
+  pen.inside(scene.usable, () => {
+    for pair in pairs { fill_shapes(pen, scene, pair.value) }
+  })
+}
+
+fn fill_shapes(pen: Pen, scene: Scene, pair: Pair) {
+  for shape in pair.shapes { pen.fill(shape.polygon(scene.side), pair.stroke.ink.color) }
+}

@@ -1,0 +1,127 @@
+// A canvas to paint on. Points are in the frame's coordinates, and sizes are in CSS pixels, so that
+// a guide line or a label is as easy to see at any scale.
+import browser
+import ../rules/geometry { Point, Rect }
+
+pub type Pen {
+  pub readonly context: CanvasRenderingContext2D,
+  frame: Rect,
+  // This is the size of a CSS pixel, in the frame's coordinates.
+  pub readonly pixel: F64,
+}
+
+// Wipes a canvas that's `width` CSS pixels wide, with `density` of its own pixels to each of those.
+pub fn Pen.new(canvas: HTMLCanvasElement, frame: Rect, width: F64, density: F64) -> Pen? {
+  if width < 1.0 { return none }
+  across = (width * density).round()
+  down = (across * frame.height() / frame.width()).round()
+  canvas.width = across
+  canvas.height = down
+  context = try canvas.get_context("2d")
+  context.scale(across / frame.width(), down / frame.height())
+  context.translate(-frame.left, -frame.top)
+  context.line_join = :round
+  Pen { context, frame, pixel: frame.width() / width }
+}
+
+fn Pen.follow(self, points: [Point]) {
+  for i, point in points {
+    if i == 0 { @context.move_to(point.x, point.y) } else { @context.line_to(point.x, point.y) }
+  }
+}
+
+fn Pen.flood(self, polygon: [Point]) {
+  @context.begin_path()
+  @follow(polygon)
+  @context.fill()
+}
+
+pub fn Pen.fill(self, polygon: [Point], color: Str) {
+  @context.fill_style = color
+  @flood(polygon)
+}
+
+// Each stop is a share of the way from one point to the other, and the color there.
+pub fn Pen.blend(self, polygon: [Point], from: Point, to: Point, stops: [(F64, Str)]) {
+  gradient = @context.create_linear_gradient(from.x, from.y, to.x, to.y)
+  for (share, color) in stops { gradient.add_color_stop(share, color) }
+  @context.fill_style = gradient
+  @flood(polygon)
+}
+
+// Covers all that isn't clipped with slanting lines.
+pub fn Pen.hatch(self, color: Str, width: F64, gap: F64) {
+  step = gap * @pixel
+  @context.begin_path()
+  for i in 0..=((@frame.width() + @frame.height()) / step).to_int_clamped(0, 5000) {
+    x = @frame.left + F64(i) * step
+    @follow([Point(x, @frame.top), Point(x - @frame.height(), @frame.bottom)])
+  }
+
+  @trace_path(color, width, 0.0)
+}
+
+pub fn Pen.line(self, points: [Point], color: Str, width: F64 = 1.0, dash: F64 = 0.0) {
+  @context.begin_path()
+  @follow(points)
+  @trace_path(color, width, dash)
+}
+
+fn Pen.trace_path(self, color: Str, width: F64, dash: F64) {
+  @context.stroke_style = color
+  @context.line_width = width * @pixel
+  @context.set_line_dash(List.filled(if dash > 0.0 { 2 } else { 0 }, dash * @pixel))
+  @context.stroke()
+}
+
+pub fn Pen.circle(self, center: Point, radius: F64) -> List<Point> {
+  geometry.ellipse(center, Point(radius, radius) * @pixel)
+}
+
+pub fn Pen.write(
+  self,
+  text: Str,
+  at: Point,
+  size: F64,
+  color: Str,
+  align: CanvasTextAlign = :center,
+  weight: Int = 400,
+) {
+  @context.save()
+  @context.translate(at.x, at.y)
+
+  // Browsers space very small type badly, so it's set large and scaled down.
+  @context.scale(size * @pixel / 40.0, size * @pixel / 40.0)
+  @context.font = "{weight} 40px system-ui, sans-serif"
+  @context.text_align = align
+  @context.text_baseline = :middle
+  @context.fill_style = color
+  @context.fill_text(text, 0, 0)
+  @context.restore()
+}
+
+pub fn Pen.inside(self, polygon: [Point], paint: fn()) {
+  @context.save()
+  @context.begin_path()
+  @follow(polygon)
+  @context.clip()
+  paint()
+  @context.restore()
+}
+
+// The polygon mustn't cross itself.
+pub fn Pen.outside(self, polygon: [Point], paint: fn()) {
+  @context.save()
+  @context.begin_path()
+  @follow(@frame.corners())
+  @follow(polygon)
+  @context.clip(CanvasFillRule.evenodd)
+  paint()
+  @context.restore()
+}
+
+pub fn Pen.faintly(self, opacity: F64, paint: fn()) {
+  @context.global_alpha = opacity
+  paint()
+  @context.global_alpha = 1
+}

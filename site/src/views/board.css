@@ -1,0 +1,16 @@
+.board {
+  position: relative;
+  overflow: hidden;
+  border-radius: 14px;
+  background: #264e53;
+}
+
+.board.mirror { aspect-ratio: 4 / 5; }
+.board.paper { aspect-ratio: 5 / 4; }
+
+canvas {
+  position: absolute;
+  inset: 0;
+  width: 100%;
+  height: 100%;
+}
