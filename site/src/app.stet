@@ -1,9 +1,13 @@
-import ./paint/scene { Scene }
-import ./state/studio
-import ./views/board { Board }
+import ./views/boards { Boards }
 
 view Page() {
-  <main>
-    <Board scene={Scene.from_above(studio.camera)} label="The paper"/>
-  </main>
+  <div class="app">
+    <header class="masthead">
+      <hgroup>
+        <h1>"The Picture in the Can"</h1>
+        <p>"Draw a picture, print its smear, and stand a shiny can on it to bring it back."</p>
+      </hgroup>
+    </header>
+    <main><Boards/></main>
+  </div>
 }

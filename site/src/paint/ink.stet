@@ -1,5 +1,6 @@
 // Paints strokes, in either view.
 import ../rules/tracing { Pair }
+import ../rules/zones
 import ./pen { Pen }
 import ./scene { Scene }
 
@@ -12,4 +13,15 @@ pub fn paint_ink(pen: Pen, scene: Scene, pairs: [Frozen<Pair>]) {
 
 fn fill_shapes(pen: Pen, scene: Scene, pair: Pair) {
   for shape in pair.shapes { pen.fill(shape.polygon(scene.side), pair.stroke.ink.color) }
+}
+
+// The printed ink as the viewer sees it directly, on the sheet around the can.
+pub fn paint_smear_in_perspective(pen: Pen, scene: Scene, pairs: [Frozen<Pair>]) {
+  pen.inside(scene.on_sheet(zones.usable(scene.camera).paper), () => {
+    for pair in pairs {
+      for shape in pair.shapes {
+        pen.fill(scene.on_sheet(shape.polygon(:paper)), pair.stroke.ink.color)
+      }
+    }
+  })
 }

@@ -43,6 +43,20 @@ pub fn Scene.close_up(camera: Camera) -> Scene {
   Scene(:mirror, camera, widened(room, mirror_aspect))
 }
 
+// The whole can from the viewer's eye, with the sheet in front of it.
+pub fn Scene.stepped_back(camera: Camera) -> Scene {
+  setup = camera.setup
+  sheet = setup.sheet()
+  room = bounds([
+    camera.sees(Place { over: Point(0.0, -setup.radius()), height: setup.can_height }),
+    camera.sees(Place { over: Point(0.0, setup.radius()), height: setup.can_height }),
+    camera.sees(Place { over: Point(sheet.left * 0.8, 0.0) }),
+    camera.sees(Place { over: Point(sheet.right * 0.8, 0.0) }),
+    camera.sees(Place { over: Point(0.0, sheet.bottom) }),
+  ])
+  Scene(:mirror, camera, widened(room.grown(15.0), mirror_aspect))
+}
+
 fn bounds(points: [Point]) -> Rect { Rect.around(points) else panic("there's nothing to frame") }
 
 // The smallest rectangle of this shape that holds another.

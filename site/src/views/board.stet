@@ -1,9 +1,8 @@
 // One of the two views, to look at and to draw on.
 import browser
-import ../paint/ink
 import ../paint/pen { Pen }
+import ../paint/picture { paint_picture }
 import ../paint/scene { Scene }
-import ../paint/tabletop
 import ../state/studio
 
 pub view Board(scene: Scene, label: Str) {
@@ -13,15 +12,13 @@ pub view Board(scene: Scene, label: Str) {
     ResizeObserver(_ => @width = element.get_bounding_client_rect().width).observe(element)
   }
 
-  task paint_picture {
+  task show_picture {
     restart on @width, scene, studio.book.drawing
 
     await next_draw()
     canvas = document.element("canvas#{scene.side.name}").as<HTMLCanvasElement>() else return
     pen = Pen(canvas, scene.frame, @width, window.device_pixel_ratio) else return
-    tabletop.paint_table(pen, scene)
-    tabletop.paint_paper_guides(pen, scene)
-    ink.paint_ink(pen, scene, studio.book.drawing.pairs)
+    paint_picture(pen, scene, studio.book.drawing.pairs)
   }
 
   <div class="board {scene.side.name}" on.mount={watch_width(element)}>

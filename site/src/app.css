@@ -1,0 +1,32 @@
+.app {
+  display: grid;
+  grid-template: "masthead masthead" auto "setup main" auto / 15rem minmax(0, 1fr);
+  gap: 0.9rem 1.25rem;
+  /* The boards grow with the page's width, so this keeps them from outgrowing its height. */
+  max-width: max(72rem, 205dvh - 20rem);
+  margin: auto;
+  padding: 0.9rem 1.25rem;
+}
+
+.masthead {
+  grid-area: masthead;
+  display: flex;
+  align-items: center;
+  justify-content: space-between;
+  gap: 1rem;
+}
+
+.masthead p { margin: 0; }
+
+main {
+  grid-area: main;
+  display: flex;
+  flex-direction: column;
+  gap: 0.6rem;
+}
+
+@media (width < 1000px) {
+  .app {
+    grid-template: "masthead" "main" "setup" / minmax(0, 1fr);
+  }
+}

@@ -1,0 +1,20 @@
+// Paints a whole view, from the back to the front.
+import ../rules/tracing { Pair }
+import ./can
+import ./ink
+import ./pen { Pen }
+import ./scene { Scene }
+import ./tabletop
+
+pub fn paint_picture(pen: Pen, scene: Scene, pairs: [Frozen<Pair>]) {
+  tabletop.paint_table(pen, scene)
+  match scene.side {
+    :paper => tabletop.paint_paper_guides(pen, scene)
+    :mirror => {
+      ink.paint_smear_in_perspective(pen, scene, pairs)
+      can.paint_can(pen, scene)
+    }
+  }
+
+  ink.paint_ink(pen, scene, pairs)
+}
