@@ -1,0 +1,33 @@
+import ./setup { Setup }
+
+const bend = [Point(0.0, -50.0), Point(20.0, -50.0), Point(6.0, -42.0)]
+
+fn dragged(tool: Tool, points: [Point], strokes: [Stroke] = []) -> Gesture {
+  drawing = Drawing(Setup {}, strokes)
+  var gesture = Gesture { brush: Brush { tool }, side: :mirror }
+  for point in points { gesture.move_to(point, drawing, 0.3) }
+  gesture
+}
+
+fn line_of(tool: Tool) -> List<Point> { dragged(tool, bend).stroke()?.line() else [] }
+
+test "each tool makes its own line from the same drag" {
+  expect line_of(:line) == [bend[0], bend[2]]
+  expect line_of(:pen).first() == bend[0] and line_of(:pen).last() == bend[2]
+  expect line_of(:pen).any(point => point.x > 15.0)
+  expect line_of(:patch) == line_of(:pen) + [bend[0]]
+  expect line_of(:circle).count(point => (point.distance(bend[0]) - 10.0).abs() < 0.01) == 61
+  expect line_of(:eraser).is_empty()
+}
+
+test "a click leaves a dot, whatever the tool that draws" {
+  for tool in [Tool.pen, Tool.line, Tool.circle, Tool.patch] {
+    dot = dragged(tool, [bend[0]]).stroke() else panic("there's no stroke")
+    expect Drawing(Setup {}, [dot]).stroke_at(:mirror, bend[0], 0.1) == 0
+  }
+}
+
+test "a quick sweep of the eraser takes each stroke that it crosses, but not one that's covered" {
+  posts = [-20.0, 0.0, 0.0, 35.0].map(x => Stroke(:mirror, [Point(x, -30.0), Point(x, -70.0)]))
+  expect dragged(:eraser, [Point(-30.0, -50.0), Point(20.0, -50.0)], posts).erased == [0, 2]
+}
