@@ -1,4 +1,7 @@
+import widgets/toasts
+import widgets/tooltips
 import ./views/boards { Boards }
+import ./views/toolbar { Toolbar }
 
 view Page() {
   <div class="app">
@@ -8,6 +11,11 @@ view Page() {
         <p>"Draw a picture, print its smear, and stand a shiny can on it to bring it back."</p>
       </hgroup>
     </header>
-    <main><Boards/></main>
+    <main>
+      <Toolbar/>
+      <Boards/>
+    </main>
+    <toasts.ToastList/>
+    <tooltips.Tooltips/>
   </div>
 }

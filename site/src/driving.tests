@@ -1,11 +1,11 @@
 // Steps and questions that the page's tests share. Points are in a view's own coordinates.
-import test_tabs { BrowserTab, TestColor, css }
+import test_tabs { BrowserTab, TestColor, css, open_tab }
 import ./paint/scene { Scene }
 import ./rules/camera { Camera }
 import ./rules/geometry { Point }
 import ./rules/model
 import ./rules/setup { Setup }
-import ./rules/stroke { Side }
+import ./rules/stroke { Ink, Side }
 
 pub fn pixel_of(tab: BrowserTab, side: Side, point: Point, setup: Setup = Setup {}) -> Point {
   camera = Camera(setup)
@@ -29,4 +29,42 @@ pub fn color_in(tab: BrowserTab, side: Side, point: Point, setup: Setup = Setup 
 // Where the plain ray tracer says that a point of the picture comes from.
 pub fn landing(picture: Point, setup: Setup = Setup {}) -> Point {
   model.seen_at(setup, picture) else panic("that point isn't on the can")
+}
+
+pub fn open_blank_page() -> BrowserTab {
+  tab = open_tab("/")
+  tab.click("Clear")
+  tab
+}
+
+pub fn point_at(tab: BrowserTab, side: Side, point: Point) {
+  pixel = pixel_of(tab, side, point)
+  tab.point_at(css("#{side.name}"), pixel.x, pixel.y)
+}
+
+pub fn begin_drag(tab: BrowserTab, side: Side, points: [Point]) {
+  for i, point in points {
+    point_at(tab, side, point)
+    if i == 0 { tab.pointer_down() }
+  }
+}
+
+pub fn drag(tab: BrowserTab, side: Side, points: [Point]) {
+  begin_drag(tab, side, points)
+  tab.pointer_up()
+}
+
+// Whether both views say that they have this many strokes.
+pub fn has_strokes(tab: BrowserTab, count: Int) -> Bool {
+  ending = "with {count.with_noun("stroke", "strokes")}"
+  tab.name_of(css("#mirror")).ends_with(ending) and tab.name_of(css("#paper")).ends_with(ending)
+}
+
+// In how many of the two views a point of the picture has this ink.
+pub fn views_showing(tab: BrowserTab, ink: Ink, picture: Point, setup: Setup = Setup {}) -> Int {
+  colors = [
+    color_in(tab, :mirror, picture, setup),
+    color_in(tab, :paper, landing(picture, setup), setup),
+  ]
+  colors.count(color => color == ink.color)
 }

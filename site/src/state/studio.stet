@@ -1,7 +1,87 @@
-// The picture that's being worked on.
+// The picture that's being worked on, and the stroke that's under way.
+import widgets/toasts
 import ../art/samples { Sample }
+import ../rules/drawing { Drawing }
+import ../rules/geometry { Point }
+import ../rules/gesture { Brush, Gesture }
 import ../rules/setup { Setup }
 import ../rules/sketchbook { Sketchbook }
+import ../rules/stroke { Side }
+
+// A mouse, a pen or a finger, over one of the views. `pixel` is a screen pixel's size there.
+pub data Pointer { id: Int, side: Side, at: Point, pixel: F64 }
 
 pub var book = Sketchbook(Setup {}, Sample.cat.strokes())
+pub var brush = Brush {}
+pub var gesture: Gesture? = none
+pub var pointer: Pointer? = none
+
 pub live camera = @book.drawing.camera
+pub live is_blank = @book.drawing.pairs.is_empty()
+
+live erased: List<Int> = @gesture?.erased else []
+
+// Strokes vanish as the eraser passes, but aren't removed until it's lifted.
+pub live shown = @book.drawing.without(@erased)
+
+// This holds the stroke that's under way, if there is one.
+pub live draft =
+  Drawing(@camera.setup, if @gesture?.stroke() is some(stroke) { [stroke] } else { [] })
+
+// Every change goes through here. It ends any gesture, whose strokes may no longer be there.
+fn change(make_change: fn(edit Sketchbook)) {
+  @gesture = none
+  make_change(edit @book)
+}
+
+pub fn undo() {
+  if @gesture is none { change(it => it.undo()) } else { cancel() }
+}
+
+pub fn redo() { change(it => it.redo()) }
+
+pub fn clear() { change(it => it.replace_strokes([])) }
+
+pub fn choose(chosen: Brush) { @brush = chosen }
+
+// While one finger draws, any other is ignored.
+fn is_bystander(other: Pointer) -> Bool { @gesture is not none and @pointer?.id != other.id }
+
+pub fn press(pressed: Pointer) {
+  if is_bystander(pressed) { return }
+  @pointer = pressed
+  @gesture = Gesture { brush: @brush, side: pressed.side }
+  move(pressed)
+}
+
+pub fn move(moved: Pointer) {
+  if is_bystander(moved) { return }
+  @pointer = moved
+  if edit @gesture is some(gesture) and gesture.side == moved.side {
+    gesture.move_to(moved.at, @book.drawing, moved.pixel)
+  }
+}
+
+pub fn release(released: Pointer) {
+  if is_bystander(released) { return }
+  finished = @gesture.take() else return
+  match finished.stroke() {
+    none => change(it => it.erase(finished.erased))
+    some(stroke) => change(it => if not it.add(stroke) { toasts.show(refusal(stroke.side)) })
+  }
+}
+
+table refusal(side: Side) -> Str {
+  :mirror => "That missed the mirror. Draw on the side of the can."
+  :paper  => "The can can't show that spot. Draw where the paper isn't shaded."
+}
+
+pub fn interrupt(lost: Pointer) {
+  if not is_bystander(lost) { cancel() }
+}
+
+pub fn cancel() { @gesture = none }
+
+pub fn leave() {
+  if @gesture is none { @pointer = none }
+}

@@ -3,6 +3,9 @@
   overflow: hidden;
   border-radius: 14px;
   background: #264e53;
+  cursor: crosshair;
+  touch-action: none;
+  user-select: none;
 }
 
 .board.mirror { aspect-ratio: 4 / 5; }
@@ -14,3 +17,5 @@ canvas {
   width: 100%;
   height: 100%;
 }
+
+.overlay { pointer-events: none; }

@@ -1,9 +1,11 @@
-// One of the two views, to look at and to draw on.
+// One of the two views, to look at and to draw on. Whatever follows the pointer is on a second
+// canvas, so that moving doesn't repaint the whole picture.
 import browser
+import ../paint/ink
 import ../paint/pen { Pen }
 import ../paint/picture { paint_picture }
 import ../paint/scene { Scene }
-import ../state/studio
+import ../state/studio { Pointer }
 
 pub view Board(scene: Scene, label: Str) {
   var width = 0.0
@@ -13,15 +15,53 @@ pub view Board(scene: Scene, label: Str) {
   }
 
   task show_picture {
-    restart on @width, scene, studio.book.drawing
+    restart on @width, scene, studio.shown
 
     await next_draw()
-    canvas = document.element("canvas#{scene.side.name}").as<HTMLCanvasElement>() else return
-    pen = Pen(canvas, scene.frame, @width, window.device_pixel_ratio) else return
-    paint_picture(pen, scene, studio.book.drawing.pairs)
+    pen = pen_for(scene.side.name, scene, @width) else return
+    paint_picture(pen, scene, studio.shown.pairs)
   }
 
-  <div class="board {scene.side.name}" on.mount={watch_width(element)}>
-    <canvas id={scene.side.name} role="img" aria-label={label}></canvas>
+  task show_pointer {
+    restart on @width, scene, studio.draft
+
+    await next_draw()
+    pen = pen_for("overlay-{scene.side.name}", scene, @width) else return
+    ink.paint_ink(pen, scene, studio.draft.pairs)
+  }
+
+  <div
+    class="board {scene.side.name}"
+    on.mount={watch_width(element)}
+    on.pointerdown={if event.button == 0 { studio.press(pointer_of(event, scene)) }}
+    on.pointermove={studio.move(pointer_of(event, scene))}
+    on.pointerup={studio.release(pointer_of(event, scene))}
+    on.pointercancel={studio.interrupt(pointer_of(event, scene))}
+    on.pointerleave={studio.leave()}
+    on.contextmenu={if studio.gesture is not none { event.prevent_default() }}
+  >
+    <canvas
+      id={scene.side.name}
+      role="img"
+      aria-label="{label}, with {studio.shown.pairs.size.with_noun("stroke", "strokes")}"
+    ></canvas>
+    <canvas id="overlay-{scene.side.name}" class="overlay" aria-hidden="true"></canvas>
   </div>
+}
+
+fn pen_for(id: Str, scene: Scene, width: F64) -> Pen? {
+  canvas = try document.element("canvas#{id}").as<HTMLCanvasElement>()
+  Pen(canvas, scene.frame, width, window.device_pixel_ratio)
+}
+
+// A drag that leaves the board goes on along its edge.
+fn pointer_of(event: PointerEvent, scene: Scene) -> Pointer {
+  across = (event.x / event.width).clamp(0.0, 1.0)
+  down = (event.y / event.height).clamp(0.0, 1.0)
+  Pointer {
+    id: event.id,
+    side: scene.side,
+    at: scene.point_at(across, down),
+    pixel: scene.frame.width() / event.width,
+  }
 }

@@ -1,0 +1,86 @@
+import test_tabs { css }
+import ../driving {
+  begin_drag, drag, has_strokes, hex, landing, open_blank_page, pixel_of, views_showing,
+}
+import ../rules/geometry { Point }
+import ../rules/stroke { Ink }
+
+with test_tabs
+
+const bar = [Point(5.0, -60.0), Point(35.0, -60.0)]
+const on_bar = Point(20.0, -60.0)
+
+test "a stroke on the can appears on the paper, and undo and redo take both" {
+  tab = open_blank_page()
+  tab.click("Green")
+  drag(tab, :mirror, bar)
+  expect has_strokes(tab, 1) and views_showing(tab, :green, on_bar) == 2
+  expect views_showing(tab, :green, Point(-20.0, -60.0)) == 0
+  tab.click("Undo")
+  expect has_strokes(tab, 0) and views_showing(tab, :green, on_bar) == 0
+  tab.click("Redo")
+  expect views_showing(tab, :green, on_bar) == 2 and tab.is_disabled("Redo")
+}
+
+test "a dot on the paper appears in the can, round and as thick as was chosen" {
+  tab = open_blank_page()
+  tab.click("Bold")
+  drag(tab, :paper, [landing(on_bar)])
+  for way in [Point(1.0, 0.0), Point(0.0, 1.0), Point(-1.0, 0.0), Point(0.0, -1.0)] {
+    expect views_showing(tab, :black, on_bar + way * 2.0) == 2
+    expect views_showing(tab, :black, on_bar + way * 4.0) == 0
+  }
+}
+
+test "the other view follows while a stroke is still being drawn" {
+  tab = open_blank_page()
+  begin_drag(tab, :mirror, bar)
+  pixel = pixel_of(tab, :paper, landing(on_bar))
+  expect hex(tab.color_at(css("#overlay-paper"), pixel.x, pixel.y)) == Ink.black.color
+}
+
+test "erasing a stroke's partner erases the stroke" {
+  tab = open_blank_page()
+  drag(tab, :mirror, bar)
+  drag(tab, :mirror, [Point(-20.0, -40.0)])
+  tab.click("Eraser")
+  drag(tab, :paper, [landing(on_bar)])
+  expect has_strokes(tab, 1) and views_showing(tab, :black, on_bar) == 0
+  tab.click("Undo")
+  expect has_strokes(tab, 2)
+  tab.click("Red")
+  expect tab.attribute("Pen", "aria-pressed") == "true"
+}
+
+test "a patch is colored in, and a circle isn't" {
+  tab = open_blank_page()
+  tab.click("Circle")
+  drag(tab, :mirror, [on_bar, bar[0]])
+  expect views_showing(tab, :black, bar[1]) == 2 and views_showing(tab, :black, on_bar) == 0
+  tab.click("Patch")
+  drag(tab, :mirror, [Point(5.0, -50.0), Point(20.0, -90.0), Point(35.0, -50.0)])
+  expect views_showing(tab, :black, on_bar) == 2
+}
+
+test "a stroke that would have no partner is refused, and the page says why" {
+  tab = open_blank_page()
+  drag(tab, :paper, [Point(0.0, 0.0), Point(0.0, -40.0)])
+  expect tab.is_visible("The can can't show that spot. Draw where the paper isn't shaded.")
+  drag(tab, :mirror, [Point(-60.0, -20.0)])
+  expect tab.is_visible("That missed the mirror. Draw on the side of the can.")
+  expect has_strokes(tab, 0)
+}
+
+test "an interrupted touch draws nothing, and a second finger is ignored" {
+  tab = open_blank_page()
+  (from, to) = (pixel_of(tab, :mirror, bar[0]), pixel_of(tab, :mirror, bar[1]))
+  tab.finger_down(css("#mirror"), from.x, from.y)
+  tab.cancel_touch()
+  expect has_strokes(tab, 0)
+  tab.finger_down(css("#mirror"), from.x, from.y)
+  tab.finger_down(css("#mirror"), from.x - 50.0, from.y - 50.0, finger: 2)
+  tab.finger_up(finger: 2)
+  tab.finger_move(css("#mirror"), to.x, to.y)
+  tab.finger_up()
+  expect has_strokes(tab, 1) and views_showing(tab, :black, on_bar) == 2
+}

@@ -1,0 +1,50 @@
+.toolbar {
+  display: flex;
+  flex-wrap: wrap;
+  align-items: center;
+  justify-content: space-between;
+  gap: 0.6rem 1rem;
+  padding: 0.35rem 0.5rem;
+  border: 1px solid var(--border);
+  border-radius: 14px;
+  background: var(--card);
+}
+
+.group { display: flex; align-items: center; gap: 2px; }
+.inks { gap: 7px; padding: 4px; }
+
+.tool, .thickness {
+  display: grid;
+  place-items: center;
+  align-content: center;
+  gap: 2px;
+  height: 2.9rem;
+  border-radius: 10px;
+}
+
+.tool { width: 3.3rem; font-size: 0.72rem; }
+.tool :global(svg) { width: 1.1rem; height: 1.1rem; }
+
+.thickness { width: 2.2rem; height: 2.2rem; }
+.thickness span { aspect-ratio: 1; border-radius: 50%; background: currentColor; }
+
+.tool:hover, .thickness:hover { background: var(--muted); }
+
+.tool[aria-pressed="true"], .thickness[aria-pressed="true"] {
+  background: var(--primary);
+  color: var(--primary-foreground);
+}
+
+.ink {
+  width: 1.6rem;
+  height: 1.6rem;
+  min-height: 0;
+  border: 1px solid rgb(128 128 128 / 0.5);
+  border-radius: 50%;
+}
+
+.ink[aria-pressed="true"] { box-shadow: 0 0 0 2px var(--card), 0 0 0 4px var(--primary); }
+
+@media (width < 640px) {
+  .toolbar { justify-content: space-around; }
+}

@@ -1,0 +1,91 @@
+import icons { Icon }
+import ../rules/gesture { Brush, Thickness, Tool }
+import ../rules/stroke { Ink }
+import ../state/studio
+
+pub view Toolbar() {
+  <div class="toolbar">
+    <Tools/>
+    <Inks/>
+    <Thicknesses/>
+    <div class="group history" role="group" aria-label="History">
+      <button
+        class="ghost icon"
+        aria-label="Undo"
+        data-tip="Undo"
+        disabled={not studio.book.can_undo()}
+        on.click={studio.undo()}
+      >
+        <Icon name={icons.undo_2}/>
+      </button>
+      <button
+        class="ghost icon"
+        aria-label="Redo"
+        data-tip="Redo"
+        disabled={not studio.book.can_redo()}
+        on.click={studio.redo()}
+      >
+        <Icon name={icons.redo_2}/>
+      </button>
+      <button class="ghost" disabled={studio.is_blank} on.click={studio.clear()}>"Clear"</button>
+    </div>
+  </div>
+}
+
+view Tools() {
+  <div class="group" role="group" aria-label="Tool">
+    for tool in Tool.all {
+      <button
+        class="plain tool"
+        aria-pressed={studio.brush.tool == tool}
+        data-tip={tool.hint}
+        on.click={studio.choose(Brush { ..studio.brush, tool })}
+      >
+        match tool {
+          :pen => <Icon name={icons.pencil}/>
+          :line => <Icon name={icons.slash}/>
+          :circle => <Icon name={icons.circle}/>
+          :patch => <Icon name={icons.paintbrush}/>
+          :eraser => <Icon name={icons.eraser}/>
+        }
+        {tool.label}
+      </button>
+    }
+  </div>
+}
+
+view Inks() {
+  // Someone who picks a color means to draw with it, so that puts the eraser down.
+  fn dip(ink: Ink) {
+    tool = if studio.brush.tool == :eraser { Tool.pen } else { studio.brush.tool }
+    studio.choose(Brush { ..studio.brush, tool, ink })
+  }
+
+  <div class="group inks" role="group" aria-label="Color">
+    for ink in Ink.all {
+      <button
+        class="plain ink"
+        style.background-color={ink.color}
+        aria-label={ink.label}
+        aria-pressed={studio.brush.ink == ink}
+        on.click={dip(ink)}
+      ></button>
+    }
+  </div>
+}
+
+view Thicknesses() {
+  <div class="group" role="group" aria-label="Thickness">
+    for thickness in Thickness.all {
+      <button
+        class="plain thickness"
+        aria-label={thickness.label}
+        data-tip={thickness.label}
+        aria-pressed={studio.brush.thickness == thickness}
+        on.click={studio.choose(Brush { ..studio.brush, thickness })}
+      >
+        <span style.width="{thickness.width * 3.0}px"></span>
+      </button>
+    }
+  </div>
+}
