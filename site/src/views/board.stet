@@ -2,6 +2,7 @@
 // canvas, so that moving doesn't repaint the whole picture.
 import browser
 import ../paint/ink
+import ../paint/light
 import ../paint/pen { Pen }
 import ../paint/picture { paint_picture }
 import ../paint/scene { Scene }
@@ -23,11 +24,14 @@ pub view Board(scene: Scene, label: Str) {
   }
 
   task show_pointer {
-    restart on @width, scene, studio.draft
+    restart on @width, scene, studio.draft, studio.pointer, studio.brush
 
     await next_draw()
     pen = pen_for("overlay-{scene.side.name}", scene, @width) else return
     ink.paint_ink(pen, scene, studio.draft.pairs)
+    pointer = studio.pointer else return
+    ray = light.ray_through(scene.camera, pointer.side, pointer.at) else return
+    light.paint_ray(pen, scene, ray, studio.brush.thickness.width)
   }
 
   <div

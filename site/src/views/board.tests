@@ -84,3 +84,13 @@ test "an interrupted touch draws nothing, and a second finger is ignored" {
   tab.finger_up()
   expect has_strokes(tab, 1) and views_showing(tab, :black, on_bar) == 2
 }
+
+test "pointing at the can shows the ray's path across the paper, until the pointer leaves" {
+  tab = open_blank_page()
+  driving.point_at(tab, :mirror, Point(0.0, -60.0))
+  pixel = pixel_of(tab, :paper, Point(0.0, 50.0))
+  expect tab.color_at(css("#overlay-paper"), pixel.x, pixel.y).a > 0
+  expect tab.color_at(css("#overlay-paper"), pixel.x + 10.0, pixel.y).a == 0
+  tab.hover(css("h1"))
+  expect tab.color_at(css("#overlay-paper"), pixel.x, pixel.y).a == 0
+}
