@@ -2,6 +2,7 @@ import widgets/toasts
 import widgets/tooltips
 import ./views/boards { Boards }
 import ./views/toolbar { Toolbar }
+import ./views/verdict { Verdict }
 
 view Page() {
   <div class="app">
@@ -14,6 +15,7 @@ view Page() {
     <main>
       <Toolbar/>
       <Boards/>
+      <Verdict/>
     </main>
     <toasts.ToastList/>
     <tooltips.Tooltips/>

@@ -119,9 +119,3 @@ pub fn Pen.outside(self, polygon: [Point], paint: fn()) {
   paint()
   @context.restore()
 }
-
-pub fn Pen.faintly(self, opacity: F64, paint: fn()) {
-  @context.global_alpha = opacity
-  paint()
-  @context.global_alpha = 1
-}

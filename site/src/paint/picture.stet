@@ -1,6 +1,7 @@
 // Paints a whole view, from the back to the front.
 import ../rules/tracing { Pair }
 import ./can
+import ./flags
 import ./ink
 import ./pen { Pen }
 import ./scene { Scene }
@@ -16,5 +17,11 @@ pub fn paint_picture(pen: Pen, scene: Scene, pairs: [Frozen<Pair>]) {
     }
   }
 
+  paint_strokes(pen, scene, pairs)
+  flags.paint_badges(pen, scene, pairs)
+}
+
+pub fn paint_strokes(pen: Pen, scene: Scene, pairs: [Frozen<Pair>]) {
+  flags.paint_lost_parts(pen, scene, pairs)
   ink.paint_ink(pen, scene, pairs)
 }

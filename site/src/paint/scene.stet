@@ -79,9 +79,5 @@ pub fn Scene.shows(self, place: Place) -> Point {
 // toward it, since it might be behind the viewer.
 pub fn Scene.on_sheet(self, points: [Point]) -> List<Point> {
   near = @camera.setup.sheet().grown(5.0)
-  points.map(point => {
-    @shows(Place {
-      over: Point(point.x.clamp(near.left, near.right), point.y.clamp(near.top, near.bottom)),
-    })
-  })
+  points.map(point => @shows(Place { over: near.nearest(point) }))
 }

@@ -49,6 +49,10 @@ pub fn Rect.has(self, point: Point) -> Bool {
   @left <= point.x <= @right and @top <= point.y <= @bottom
 }
 
+pub fn Rect.nearest(self, point: Point) -> Point {
+  Point(min(max(point.x, @left), @right), min(max(point.y, @top), @bottom))
+}
+
 pub fn Rect.grown(self, gap: F64) -> Rect {
   Rect { left: @left - gap, top: @top - gap, right: @right + gap, bottom: @bottom + gap }
 }

@@ -17,6 +17,7 @@ pub var gesture: Gesture? = none
 pub var pointer: Pointer? = none
 
 pub live camera = @book.drawing.camera
+pub live flags = @book.drawing.flags()
 pub live is_blank = @book.drawing.pairs.is_empty()
 
 live erased: List<Int> = @gesture?.erased else []

@@ -1,10 +1,9 @@
 // One of the two views, to look at and to draw on. Whatever follows the pointer is on a second
 // canvas, so that moving doesn't repaint the whole picture.
 import browser
-import ../paint/ink
 import ../paint/light
 import ../paint/pen { Pen }
-import ../paint/picture { paint_picture }
+import ../paint/picture { paint_picture, paint_strokes }
 import ../paint/scene { Scene }
 import ../state/studio { Pointer }
 
@@ -28,7 +27,7 @@ pub view Board(scene: Scene, label: Str) {
 
     await next_draw()
     pen = pen_for("overlay-{scene.side.name}", scene, @width) else return
-    ink.paint_ink(pen, scene, studio.draft.pairs)
+    paint_strokes(pen, scene, studio.draft.pairs)
     pointer = studio.pointer else return
     ray = light.ray_through(scene.camera, pointer.side, pointer.at) else return
     light.paint_ray(pen, scene, ray, studio.brush.thickness.width)

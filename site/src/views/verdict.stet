@@ -1,0 +1,40 @@
+// Says whether the whole picture will appear in the can.
+import icons { Icon }
+import ../rules/drawing { Flags }
+import ../state/studio
+
+pub view Verdict() {
+  <div class="verdict" class.flagged={not studio.flags.is_clear()}>
+    if not studio.flags.is_clear() {
+      <Icon name={icons.circle_alert}/>
+    } else if studio.is_blank {
+      <Icon name={icons.pencil}/>
+    } else {
+      <Icon name={icons.circle_check}/>
+    }
+    <p role="status">{wording(studio.flags, studio.is_blank)}</p>
+  </div>
+}
+
+fn wording(flags: Flags, is_blank: Bool) -> Text {
+  if is_blank {
+    return "Nothing is drawn yet. Draw on the can or the paper, and the other follows."
+  }
+
+  if flags.is_clear() {
+    return "The whole picture lands on the paper and shows in the can."
+  }
+
+  var sentences = List<Text>()
+  if flags.missing > 0 {
+    sentences.push(
+      "{flags.missing.with_noun("stroke runs", "strokes run")} off the printable paper."
+    )
+  }
+
+  if flags.unseen > 0 {
+    sentences.push("{flags.unseen.with_noun("stroke goes", "strokes go")} out of the can's sight.")
+  }
+
+  "{sentences.join(" ")} The flagged parts won't print."
+}

@@ -1,0 +1,32 @@
+import test_tabs { css }
+import ../driving { color_in, drag, open_blank_page }
+import ../paint/flags { alarm }
+import ../rules/geometry { Point }
+import ../rules/stroke { Ink }
+
+const all_clear = "The whole picture lands on the paper and shows in the can."
+
+expect wording(Flags { missing: 2, unseen: 3 }, false)
+  == "2 strokes run off the printable paper. 3 strokes go out of the can's sight. The flagged parts won't print."
+
+test "just the part that misses the paper is flagged, in both views" with test_tabs {
+  tab = open_blank_page()
+  expect tab.has_text(css(".verdict"), "Nothing is drawn yet.")
+  drag(tab, :mirror, [Point(20.0, -40.0)])
+  drag(tab, :mirror, [Point(0.0, -60.0), Point(0.0, -130.0)])
+  expect tab.texts(css(".verdict p"))
+    == ["1 stroke runs off the printable paper. The flagged parts won't print."]
+  expect color_in(tab, :mirror, Point(0.0, -105.0)) == Ink.black.color
+  expect color_in(tab, :mirror, Point(0.0, -116.0)) == alarm
+  expect color_in(tab, :paper, Point(0.0, 130.0)) == Ink.black.color
+  expect color_in(tab, :paper, Point(0.0, 138.0)) == alarm
+  tab.click("Undo")
+  expect tab.is_visible(all_clear)
+}
+
+test "a stroke that strays into the shade is flagged" with test_tabs {
+  tab = open_blank_page()
+  drag(tab, :paper, [Point(-100.0, -25.0), Point(-30.0, -25.0)])
+  expect tab.texts(css(".verdict p"))
+    == ["1 stroke goes out of the can's sight. The flagged parts won't print."]
+}
