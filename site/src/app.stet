@@ -1,6 +1,7 @@
 import widgets/toasts
 import widgets/tooltips
 import ./views/boards { Boards }
+import ./views/measuring { Measuring }
 import ./views/toolbar { Toolbar }
 import ./views/verdict { Verdict }
 
@@ -12,6 +13,7 @@ view Page() {
         <p>"Draw a picture, print its smear, and stand a shiny can on it to bring it back."</p>
       </hgroup>
     </header>
+    <Measuring/>
     <main>
       <Toolbar/>
       <Boards/>

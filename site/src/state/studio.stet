@@ -4,6 +4,7 @@ import ../art/samples { Sample }
 import ../rules/drawing { Drawing }
 import ../rules/geometry { Point }
 import ../rules/gesture { Brush, Gesture }
+import ../rules/measures { Unit }
 import ../rules/setup { Setup }
 import ../rules/sketchbook { Sketchbook }
 import ../rules/stroke { Side }
@@ -12,11 +13,13 @@ import ../rules/stroke { Side }
 pub data Pointer { id: Int, side: Side, at: Point, pixel: F64 }
 
 pub var book = Sketchbook(Setup {}, Sample.cat.strokes())
+pub var unit = Unit.centimeters
 pub var brush = Brush {}
 pub var gesture: Gesture? = none
 pub var pointer: Pointer? = none
 
 pub live camera = @book.drawing.camera
+pub live measured = @book.setup()
 pub live flags = @book.drawing.flags()
 pub live is_blank = @book.drawing.pairs.is_empty()
 
@@ -26,8 +29,7 @@ live erased: List<Int> = @gesture?.erased else []
 pub live shown = @book.drawing.without(@erased)
 
 // This holds the stroke that's under way, if there is one.
-pub live draft =
-  Drawing(@camera.setup, if @gesture?.stroke() is some(stroke) { [stroke] } else { [] })
+pub live draft = Drawing(@measured, if @gesture?.stroke() is some(stroke) { [stroke] } else { [] })
 
 // Every change goes through here. It ends any gesture, whose strokes may no longer be there.
 fn change(make_change: fn(edit Sketchbook)) {
@@ -42,6 +44,10 @@ pub fn undo() {
 pub fn redo() { change(it => it.redo()) }
 
 pub fn clear() { change(it => it.replace_strokes([])) }
+
+pub fn measure(next: Setup) { change(it => it.measure(next)) }
+
+pub fn use_unit(chosen: Unit) { @unit = chosen }
 
 pub fn choose(chosen: Brush) { @brush = chosen }
 

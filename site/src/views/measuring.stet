@@ -1,0 +1,89 @@
+// The panel where the can and the viewer are measured.
+import ../rules/measures { Measure, Unit }
+import ../rules/setup { Paper, Setup }
+import ../state/studio
+import ./side_view { SideView }
+
+pub view Measuring() {
+  <aside aria-label="Measurements">
+    <div>
+      <h2>"Your table"</h2>
+      <SideView setup={studio.measured} unit={studio.unit}/>
+    </div>
+    <div class="fields">
+      for measure in Measure.all { <LengthField measure={measure}/> }
+      <Choices/>
+    </div>
+  </aside>
+}
+
+view Choices() {
+  <div class="choices">
+    <label>
+      "Paper"
+      <select
+        value={studio.measured.paper}
+        on.change={studio.measure(Setup { ..studio.measured, paper: value })}
+      >
+        for paper in Paper.all { <option value={paper.name}>{paper.label}</option> }
+      </select>
+    </label>
+    <label>
+      "Units"
+      <select value={studio.unit} on.change={studio.use_unit(value)}>
+        for unit in Unit.all { <option value={unit.name}>{unit.label}</option> }
+      </select>
+    </label>
+  </div>
+}
+
+table hint(measure: Measure) -> Str {
+  :can_width    => "Straight across, not around"
+  :eye_height   => "Above the tabletop"
+  :eye_distance => "Along the table, to the can's middle"
+  :can_height   => "To the top of the shiny part"
+}
+
+view LengthField(measure: Measure) {
+  var is_refused = false
+  live length = measure.length_in(studio.measured)
+
+  fn enter(entered: F64?) {
+    next = if entered is some(millimeters) {
+      measure.changed(studio.measured, millimeters)
+    } else {
+      none
+    }
+
+    @is_refused = next is none
+    studio.measure(next else return)
+  }
+
+  <div class="length">
+    <label for="field-{measure.name}">{measure.label}</label>
+    <span class="input">
+      <input
+        id="field-{measure.name}"
+        inputmode="decimal"
+        autocomplete="off"
+        aria-describedby="hint-{measure.name}"
+        value={studio.unit.number(@length)}
+        on.change={enter(studio.unit.parse(value))}
+      />
+      {studio.unit.symbol}
+    </span>
+    <input
+      type="range"
+      aria-label="{measure.label} slider"
+      aria-valuetext={studio.unit.show(@length)}
+      min={measure.low}
+      max={measure.high}
+      step={measure.step}
+      value={@length}
+      on.input={enter(value)}
+    />
+    <small id="hint-{measure.name}" class.refused={@is_refused} aria-live="polite">
+      if @is_refused { "Not changed. Use {measure.range(studio.unit)}." } else { {hint(measure)} }
+    </small>
+  </div>
+}

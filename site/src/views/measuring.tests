@@ -1,0 +1,56 @@
+import test_tabs { BrowserTab, css }
+import ../driving { color_in, drag, has_strokes, open_blank_page, views_showing }
+import ../rules/geometry { Point }
+import ../rules/stroke { Ink }
+
+with test_tabs
+
+fn enter(tab: BrowserTab, field: Str, text: Str) {
+  tab.type(field, text)
+  tab.press("enter")
+}
+
+test "new measurements move each stroke's partner, and undo doesn't take them back" {
+  tab = open_blank_page()
+  tab.click("Bold")
+  drag(tab, :mirror, [Point(25.0, -60.0)])
+  drag(tab, :paper, [Point(-60.0, 60.0)])
+  enter(tab, "Can width", "8")
+  enter(tab, "Eye height", "25,5")
+  enter(tab, "Can height", "15")
+  tab.type("Eye distance slider", "400")
+  tab.type("Paper", "A3")
+  setup = Setup {
+    can_width: 80.0,
+    eye_height: 255.0,
+    can_height: 150.0,
+    eye_distance: 400.0,
+    paper: :a3,
+  }
+
+  expect color_in(tab, :paper, Point(-60.0, 60.0), setup) == Ink.black.color
+  expect tab.texts(css("svg text")) == ["25.5 cm", "40 cm"]
+  tab.click("Undo")
+  expect has_strokes(tab, 1) and tab.value("Can width") == "8"
+  expect views_showing(tab, :black, Point(25.0, -60.0), setup) == 2
+}
+
+test "a length that can't be used is refused, and the old one stays" {
+  tab = open_blank_page()
+  for text in ["", "wide", "0", "-7", "66", "NaN", "1e999"] {
+    enter(tab, "Can width", text)
+    expect tab.is_visible("Not changed. Use 3 to 12 cm.") and tab.value("Can width") == "6.6"
+  }
+
+  enter(tab, "Can width", "12")
+  expect not tab.is_visible("Not changed. Use 3 to 12 cm.")
+}
+
+test "inches are the same lengths in another unit" {
+  tab = open_blank_page()
+  tab.type("Units", "Inches")
+  expect tab.value("Can width") == "2.6"
+  enter(tab, "Eye height", "12")
+  tab.type("Units", "Centimeters")
+  expect tab.value("Can width") == "6.6" and tab.value("Eye height") == "30.48"
+}
