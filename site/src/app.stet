@@ -2,6 +2,7 @@ import widgets/toasts
 import widgets/tooltips
 import ./views/boards { Boards }
 import ./views/measuring { Measuring }
+import ./views/starters { Starters }
 import ./views/toolbar { Toolbar }
 import ./views/verdict { Verdict }
 
@@ -18,6 +19,7 @@ view Page() {
       <Toolbar/>
       <Boards/>
       <Verdict/>
+      <Starters/>
     </main>
     <toasts.ToastList/>
     <tooltips.Tooltips/>

@@ -7,7 +7,7 @@ with test_tabs
 
 test "the page opens on a cat, whose smear is where a plain ray tracer puts it" {
   tab = open_tab("/")
-  for (point, ink) in [(Point(20.0, -63.0), Ink.orange), (Point(-11.0, -53.0), Ink.black)] {
+  for (point, ink) in [(Point(26.0, -74.0), Ink.orange), (Point(-13.0, -71.0), Ink.black)] {
     expect color_in(tab, :mirror, point) == ink.color
     expect color_in(tab, :paper, landing(point)) == ink.color
   }

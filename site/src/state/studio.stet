@@ -2,17 +2,18 @@
 import widgets/toasts
 import ../art/samples { Sample }
 import ../rules/drawing { Drawing }
+import ../rules/fitting { fitted }
 import ../rules/geometry { Point }
 import ../rules/gesture { Brush, Gesture }
 import ../rules/measures { Unit }
 import ../rules/setup { Setup }
 import ../rules/sketchbook { Sketchbook }
-import ../rules/stroke { Side }
+import ../rules/stroke { Side, Stroke }
 
 // A mouse, a pen or a finger, over one of the views. `pixel` is a screen pixel's size there.
 pub data Pointer { id: Int, side: Side, at: Point, pixel: F64 }
 
-pub var book = Sketchbook(Setup {}, Sample.cat.strokes())
+pub var book = Sketchbook(Setup {}, enlarged(Setup {}, Sample.cat.strokes()))
 pub var unit = Unit.centimeters
 pub var brush = Brush {}
 pub var gesture: Gesture? = none
@@ -44,6 +45,22 @@ pub fn undo() {
 pub fn redo() { change(it => it.redo()) }
 
 pub fn clear() { change(it => it.replace_strokes([])) }
+
+pub fn start_with(artwork: [Stroke]) {
+  change(it => it.replace_strokes(enlarged(it.setup(), artwork)))
+}
+
+// The nearer a picture comes to the can's edges, the further its smear wraps around.
+fn enlarged(setup: Setup, artwork: [Stroke]) -> List<Stroke> {
+  fitted(setup, artwork, largest: 1.2)?.strokes() else artwork
+}
+
+pub fn fit() {
+  match fitted(@measured, @book.drawing.strokes()) {
+    some(drawing) => change(it => it.replace_strokes(drawing.strokes()))
+    none => toasts.show("None of this picture can be moved into the can's sight.")
+  }
+}
 
 pub fn measure(next: Setup) { change(it => it.measure(next)) }
 

@@ -13,6 +13,9 @@ pub view Verdict() {
       <Icon name={icons.circle_check}/>
     }
     <p role="status">{wording(studio.flags, studio.is_blank)}</p>
+    if not studio.flags.is_clear() {
+      <button class="small" on.click={studio.fit()}>"Fit to the paper"</button>
+    }
   </div>
 }
 

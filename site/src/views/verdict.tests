@@ -1,4 +1,4 @@
-import test_tabs { css }
+import test_tabs { css, open_tab }
 import ../driving { color_in, drag, open_blank_page }
 import ../paint/flags { alarm }
 import ../rules/geometry { Point }
@@ -29,4 +29,15 @@ test "a stroke that strays into the shade is flagged" with test_tabs {
   drag(tab, :paper, [Point(-100.0, -25.0), Point(-30.0, -25.0)])
   expect tab.texts(css(".verdict p"))
     == ["1 stroke goes out of the can's sight. The flagged parts won't print."]
+}
+
+test "lowering the eye pushes the picture off the sheet, and Fit brings it back" with test_tabs {
+  tab = open_tab("/")
+  expect tab.is_visible(all_clear) and not tab.is_visible("Fit to the paper")
+  tab.type("Eye height slider", "150")
+  expect tab.has_text(css(".verdict"), "off the printable paper")
+  tab.click("Fit to the paper")
+  expect tab.is_visible(all_clear)
+  tab.click("Undo")
+  expect tab.is_visible("Fit to the paper")
 }
