@@ -50,8 +50,8 @@ pub fn Scene.stepped_back(camera: Camera) -> Scene {
   room = bounds([
     camera.sees(Place { over: Point(0.0, -setup.radius()), height: setup.can_height }),
     camera.sees(Place { over: Point(0.0, setup.radius()), height: setup.can_height }),
-    camera.sees(Place { over: Point(sheet.left * 0.8, 0.0) }),
-    camera.sees(Place { over: Point(sheet.right * 0.8, 0.0) }),
+    camera.sees(Place { over: Point(sheet.left, 0.0) }),
+    camera.sees(Place { over: Point(sheet.right, 0.0) }),
     camera.sees(Place { over: Point(0.0, sheet.bottom) }),
   ])
   Scene(:mirror, camera, widened(room.grown(15.0), mirror_aspect))

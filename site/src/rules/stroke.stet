@@ -7,7 +7,7 @@ pub type Side = mirror | paper
 
 pub table Ink | label: Str | color: Literal {
   black       | "Black"    | "#1f2430"
-  red         | "Red"      | "#d6336c"
+  pink        | "Pink"     | "#d6336c"
   orange      | "Orange"   | "#f7941e"
   yellow      | "Yellow"   | "#ffd43b"
   green       | "Green"    | "#2f9e44"

@@ -48,7 +48,7 @@ test "erasing a stroke's partner erases the stroke" {
   expect has_strokes(tab, 1) and views_showing(tab, :black, on_bar) == 0
   tab.click("Undo")
   expect has_strokes(tab, 2)
-  tab.click("Red")
+  tab.click("Pink")
   expect tab.attribute("Pen", "aria-pressed") == "true"
 }
 

@@ -12,7 +12,7 @@ aside {
 .fields {
   display: grid;
   grid-template-columns: repeat(auto-fit, minmax(12rem, 1fr));
-  gap: 1.2rem 2rem;
+  gap: 0.9rem 2rem;
 }
 
 .length {
@@ -23,13 +23,16 @@ aside {
 }
 
 .length > input, .length small { grid-column: 1 / -1; }
-.length > input { width: 100%; margin: 0; }
+.length > input { order: 1; width: 100%; height: 1.5rem; min-height: 0; margin: 0; }
+.length label { font-weight: 600; }
+.length .input { padding-right: 0.55rem; }
 .length .input input { min-width: 0; text-align: right; }
 .length small { font-size: 0.75rem; color: var(--muted-foreground); }
 .length small.refused { color: light-dark(#b3200e, #ff9d90); font-weight: 600; }
 
 .choices { display: grid; gap: 0.5rem; }
-.choices label { grid-template-columns: 1fr 8.5rem; align-items: center; }
+.choices label { display: flex; align-items: center; justify-content: space-between; font-weight: 600; }
+.choices select { width: 8.5rem; font-weight: 400; }
 
 @media (640px <= width < 1000px) {
   aside { grid-template-columns: 13rem 1fr; }
