@@ -3,3 +3,6 @@
 
 svg { stroke-linecap: round; stroke-linejoin: round; }
 .starters svg { width: 2rem; height: 2rem; }
+
+.proof { border: 1px solid var(--border); border-radius: 10px; background: white; }
+.proof svg { display: block; width: 12rem; margin: auto; }
