@@ -92,7 +92,7 @@ pub fn Pen.write(
 
   // Browsers space very small type badly, so it's set large and scaled down.
   @context.scale(size * @pixel / 40.0, size * @pixel / 40.0)
-  @context.font = "{weight} 40px system-ui, sans-serif"
+  @context.font = "{weight} 40px Helvetica, Arial, sans-serif"
   @context.text_align = align
   @context.text_baseline = :middle
   @context.fill_style = color

@@ -1,16 +1,21 @@
 // Paints a whole view, from the back to the front.
+import ../rules/measures { Unit }
 import ../rules/tracing { Pair }
 import ./can
 import ./flags
 import ./ink
+import ./marks
 import ./pen { Pen }
 import ./scene { Scene }
 import ./tabletop
 
-pub fn paint_picture(pen: Pen, scene: Scene, pairs: [Frozen<Pair>]) {
+pub fn paint_picture(pen: Pen, scene: Scene, pairs: [Frozen<Pair>], unit: Unit) {
   tabletop.paint_table(pen, scene)
   match scene.side {
-    :paper => tabletop.paint_paper_guides(pen, scene)
+    :paper => {
+      tabletop.paint_paper_guides(pen, scene)
+      marks.paint_marks(pen, scene.camera.setup, unit)
+    }
     :mirror => {
       ink.paint_smear_in_perspective(pen, scene, pairs)
       can.paint_can(pen, scene)
@@ -24,4 +29,10 @@ pub fn paint_picture(pen: Pen, scene: Scene, pairs: [Frozen<Pair>]) {
 pub fn paint_strokes(pen: Pen, scene: Scene, pairs: [Frozen<Pair>]) {
   flags.paint_lost_parts(pen, scene, pairs)
   ink.paint_ink(pen, scene, pairs)
+}
+
+pub fn paint_printout(pen: Pen, scene: Scene, pairs: [Frozen<Pair>], unit: Unit) {
+  pen.fill(scene.frame.corners(), "white")
+  ink.paint_ink(pen, scene, pairs)
+  marks.paint_marks(pen, scene.camera.setup, unit)
 }

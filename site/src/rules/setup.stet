@@ -43,14 +43,15 @@ pub fn Setup.sheet(self) -> Rect {
   Rect { left: -@paper.width / 2.0, top, right: @paper.width / 2.0, bottom: top + @paper.height }
 }
 
+pub fn Setup.printable(self) -> Rect { @sheet().grown(-margin) }
+
 // The strip that holds the ruler and the instructions.
 pub fn Setup.heading(self) -> Rect {
-  printable = @sheet().grown(-margin)
-  Rect { ..printable, bottom: printable.top + heading_height }
+  Rect { ..@printable(), bottom: @printable().top + heading_height }
 }
 
 // The part of the sheet where the picture can be printed.
-pub fn Setup.ink_area(self) -> Rect { Rect { ..@sheet().grown(-margin), top: @heading().bottom } }
+pub fn Setup.ink_area(self) -> Rect { Rect { ..@printable(), top: @heading().bottom } }
 
 pub proof fn everything_fits_the_sheet(setup: Setup) {
   spec sheet = setup.sheet()

@@ -15,11 +15,11 @@ pub view Board(scene: Scene, label: Str) {
   }
 
   task show_picture {
-    restart on @width, scene, studio.shown
+    restart on @width, scene, studio.shown, studio.unit
 
     await next_draw()
     pen = pen_for(scene.side.name, scene, @width) else return
-    paint_picture(pen, scene, studio.shown.pairs)
+    paint_picture(pen, scene, studio.shown.pairs, studio.unit)
   }
 
   task show_pointer {

@@ -1,0 +1,84 @@
+// The last look before printing, and the sheet that's printed.
+import browser
+import icons { Icon }
+import widgets/dialog
+import ../paint/marks
+import ../paint/pen { Pen }
+import ../paint/picture { paint_printout }
+import ../paint/scene { Scene }
+import ../rules/geometry { Rect }
+import ../state/studio
+import ./verdict { Verdict }
+
+const printed_dots_per_millimeter = 10.0
+const previewed_dots_per_millimeter = 4.0
+
+fn paint(canvas: HTMLCanvasElement, frame: Rect, dots_per_millimeter: F64) {
+  pen = Pen(canvas, frame, frame.width(), dots_per_millimeter) else return
+  paint_printout(pen, Scene(:paper, studio.camera, frame), studio.book.drawing.pairs, studio.unit)
+}
+
+// This is all that a printer gets, however printing was started.
+pub view Printout() {
+  area = studio.measured.printable()
+
+  <canvas
+    id="printout"
+    class="paper-{studio.measured.paper.name}"
+    role="img"
+    aria-label="The printed sheet"
+    style.width="{area.width()}mm"
+    style.height="{area.height()}mm"
+    on.mount={paint_when_printing(element)}
+  ></canvas>
+}
+
+fn paint_when_printing(canvas: HTMLCanvasElement) {
+  window.on_beforeprint(
+    _ => paint(canvas, studio.measured.printable(), printed_dots_per_millimeter)
+  )
+}
+
+pub view PrintDialog(on.close) {
+  <dialog.Dialog class="print-dialog" aria-label="Before you print" on.close={on.close()}>
+    <h2>"Before you print"</h2>
+    <Verdict/>
+    <div class="halves">
+      <Preview/>
+      <Steps/>
+    </div>
+    <footer>
+      <button on.click={on.close()}>"Back to drawing"</button>
+      <button class="primary" on.click={Window.print()}>
+        <Icon name={icons.printer}/>
+        if studio.flags.is_clear() { "Print" } else { "Print without the flagged parts" }
+      </button>
+    </footer>
+  </dialog.Dialog>
+}
+
+view Preview() {
+  task show_sheet {
+    restart on studio.book.drawing, studio.unit
+
+    await next_draw()
+    canvas = document.element("canvas#preview").as<HTMLCanvasElement>() else return
+    paint(canvas, studio.measured.sheet(), previewed_dots_per_millimeter)
+  }
+
+  <canvas id="preview" role="img" aria-label="The sheet as it will be printed"></canvas>
+}
+
+view Steps() {
+  <ol>
+    <li>
+      "Print on {studio.measured.paper.label}, in landscape, at "
+      <strong>"100% or “Actual size”"</strong> "."
+    </li>
+    <li>"Hold a real ruler to the printed one. They should match."</li>
+    <li>
+      "Stand the can on the circle. If it's dull, ribbed or painted, wrap it in mirror film, or the smooth silver inside of a snack bag."
+    </li>
+    <li>"{marks.viewpoint(studio.measured, studio.unit)} It helps to close one eye."</li>
+  </ol>
+}

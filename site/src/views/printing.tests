@@ -1,0 +1,87 @@
+import test_tabs { BrowserTab, css, open_tab }
+import ../driving { drag, hex, landing, open_blank_page }
+import ../rules/geometry { Point }
+import ../rules/stroke { Ink }
+
+with test_tabs
+
+const pixels_per_millimeter = 96.0 / 25.4
+
+// A drink can's middle, in millimeters from the top left corner of an A4 printout.
+const can = Point(138.5, 54.0)
+
+fn printed_at(tab: BrowserTab, point: Point) -> Text {
+  pixel = point * pixels_per_millimeter
+  hex(tab.color_at(css("#printout"), pixel.x, pixel.y))
+}
+
+fn is_marked(tab: BrowserTab, point: Point) -> Bool { printed_at(tab, point) != "#ffffff" }
+
+test "only the sheet is printed, at its true size, even while a dialog is open" {
+  tab = open_tab("/")
+  tab.type("Paper", "US Letter")
+  expect not tab.is_visible(css("#printout"))
+  tab.click("Print…")
+  tab.set_printing(true)
+  box = tab.bounding_box(css("#printout"))
+  expect (box.width / pixels_per_millimeter - 259.4).abs() < 0.02
+  expect (box.height / pixels_per_millimeter - 195.9).abs() < 0.02
+  expect not tab.is_visible(css("h1")) and not tab.is_visible(css("dialog"))
+}
+
+test "the ruler's long ticks are a true centimeter and a true inch apart" {
+  tab = open_blank_page()
+  tab.set_printing(true)
+  for (count, length, y) in [(10, 10.0, 5.0), (4, 25.4, 11.0)] {
+    for tick in 0..=count {
+      x = 2.0 + F64(tick) * length
+      expect is_marked(tab, Point(x, y)) and not is_marked(tab, Point(x + 0.5, y))
+    }
+  }
+}
+
+test "the circle is as wide as the can" {
+  tab = open_blank_page()
+  tab.type("Can width slider", "80")
+  tab.set_printing(true)
+  for way in [Point(1.0, 0.0), Point(0.0, 1.0), Point(-1.0, 0.0), Point(-0.6, -0.8)] {
+    marked = [39.5, 40.0, 40.5].map(radius => is_marked(tab, Point(138.5, 61.0) + way * radius))
+    expect marked == [false, true, false]
+  }
+}
+
+test "the printed sheet, seen in a can, is the line that was drawn and nothing else" {
+  tab = open_blank_page()
+  tab.click("Blue")
+  tab.click("Bold")
+  drag(tab, :mirror, [Point(-15.0, -70.0), Point(42.0, -70.0)])
+  tab.set_printing(true)
+  for x in [-30.0, -10.0, 15.0, 40.0] {
+    for offset in [-3.4, -2.6, 2.6, 3.4] {
+      ink = if x > -15.0 and offset.abs() < 3.0 { Ink.blue } else { Ink.white }
+      expect printed_at(tab, can + landing(Point(x, offset - 70.0))) == ink.color
+    }
+  }
+
+  // The shading is only for the screen.
+  expect not is_marked(tab, can + Point(125.0, 125.0))
+}
+
+test "ink that strays toward the ruler is flagged before printing, and isn't printed" {
+  tab = open_blank_page()
+  drag(tab, :paper, [Point(-90.0, 0.0), Point(-90.0, -50.0)])
+  tab.click("Print…")
+  expect tab.has_text(css("dialog"), "1 stroke runs off the printable paper.")
+  expect tab.texts(css("dialog .primary")) == ["Print without the flagged parts"]
+  tab.set_printing(true)
+  expect is_marked(tab, can + Point(-90.0, -35.0)) and not is_marked(tab, can + Point(-90.0, -37.0))
+  tab.set_printing(false)
+  tab.click(css("dialog button", text: "Fit to the paper"))
+  expect tab.texts(css("dialog .primary")) == ["Print"]
+}
+
+test "the steps say where to look from" {
+  tab = open_tab("/")
+  tab.click("Print…")
+  expect tab.has_text(css("dialog ol"), "Look from 35 cm above the table and 30 cm back")
+}
