@@ -1,4 +1,5 @@
 // The picture that's being worked on, and the stroke that's under way.
+import storage
 import widgets/toasts
 import ../art/samples { Sample }
 import ../rules/drawing { Drawing }
@@ -9,12 +10,15 @@ import ../rules/measures { Unit }
 import ../rules/setup { Setup }
 import ../rules/sketchbook { Sketchbook }
 import ../rules/stroke { Side, Stroke }
+import ./saved { Saved }
 
 // A mouse, a pen or a finger, over one of the views. `pixel` is a screen pixel's size there.
 pub data Pointer { id: Int, side: Side, at: Point, pixel: F64 }
 
-pub var book = Sketchbook(Setup {}, enlarged(Setup {}, Sample.cat.strokes()))
-pub var unit = Unit.centimeters
+live kept = storage.slot("picture", first_visit(), on.outside_change: load())
+
+pub var book = Sketchbook(@kept.value.setup, @kept.value.strokes)
+pub var unit = @kept.value.unit
 pub var brush = Brush {}
 pub var gesture: Gesture? = none
 pub var pointer: Pointer? = none
@@ -32,10 +36,24 @@ pub live shown = @book.drawing.without(@erased)
 // This holds the stroke that's under way, if there is one.
 pub live draft = Drawing(@measured, if @gesture?.stroke() is some(stroke) { [stroke] } else { [] })
 
+fn first_visit() -> Saved { Saved { strokes: enlarged(Setup {}, Sample.cat.strokes()) } }
+
+fn save() {
+  @kept.set(Saved { setup: @measured, unit: @unit, strokes: @book.drawing.strokes() })
+}
+
+// Takes up what another tab saved. The history starts over, or Undo would erase that tab's work.
+fn load() {
+  @gesture = none
+  @book = Sketchbook(@kept.value.setup, @kept.value.strokes)
+  @unit = @kept.value.unit
+}
+
 // Every change goes through here. It ends any gesture, whose strokes may no longer be there.
 fn change(make_change: fn(edit Sketchbook)) {
   @gesture = none
   make_change(edit @book)
+  save()
 }
 
 pub fn undo() {
@@ -64,7 +82,10 @@ pub fn fit() {
 
 pub fn measure(next: Setup) { change(it => it.measure(next)) }
 
-pub fn use_unit(chosen: Unit) { @unit = chosen }
+pub fn use_unit(chosen: Unit) {
+  @unit = chosen
+  save()
+}
 
 pub fn choose(chosen: Brush) { @brush = chosen }
 

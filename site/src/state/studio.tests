@@ -1,0 +1,53 @@
+import test_tabs { open_blank_tab, open_tab }
+import ../driving { begin_drag, drag, has_strokes, landing, open_blank_page, views_showing }
+
+with test_tabs
+
+const left = Point(-20.0, -50.0)
+const right = Point(20.0, -50.0)
+
+test "the picture and the measurements outlast a reload" {
+  tab = open_blank_page()
+  tab.click("Bold")
+  tab.click("Purple")
+  drag(tab, :mirror, [left])
+  tab.type("Eye height slider", "400")
+  tab.type("Units", "Inches")
+  tab.reload()
+  expect has_strokes(tab, 1) and tab.value("Eye height") == "15.75"
+  expect views_showing(tab, :purple, left, Setup { eye_height: 400.0 }) == 2
+}
+
+test "two tabs draw on one picture, and neither can undo the other's work" {
+  first = open_blank_page()
+  second = open_tab("/")
+  drag(first, :mirror, [left])
+  drag(second, :paper, [landing(right)])
+  expect has_strokes(first, 2) and has_strokes(second, 2) and first.is_disabled("Undo")
+}
+
+test "an eraser that's down while another tab changes the picture erases nothing" {
+  first = open_blank_page()
+  second = open_tab("/")
+  drag(first, :mirror, [left])
+  first.click("Eraser")
+  begin_drag(first, :mirror, [left])
+  second.click("Whale")
+  first.pointer_up()
+  expect has_strokes(first, Sample.whale.strokes().size)
+}
+
+test "a damaged save gives way to the cat" {
+  tab = open_blank_tab()
+  tab.store(:local, "picture", `{"setup":{"can_width":0},"strokes":[]}`)
+  tab.visit("/")
+  expect has_strokes(tab, Sample.cat.strokes().size)
+}
+
+test "drawing goes on when the browser's storage is full" {
+  tab = open_blank_page()
+  tab.set_storage_full(true)
+  drag(tab, :mirror, [left])
+  drag(tab, :mirror, [right])
+  expect has_strokes(tab, 2)
+}
