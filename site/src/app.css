@@ -12,10 +12,12 @@
   grid-area: masthead;
   display: flex;
   align-items: center;
-  justify-content: space-between;
-  gap: 1rem;
+  flex-wrap: wrap;
+  justify-content: end;
+  gap: 0.5rem;
 }
 
+.masthead hgroup { flex: 1 1 20rem; }
 .masthead p { margin: 0; }
 
 main {

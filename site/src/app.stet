@@ -1,7 +1,12 @@
 import icons { Icon }
+import widgets/shortcuts
 import widgets/toasts
 import widgets/tooltips
+import ./rules/gesture { Brush }
+import ./state/studio
 import ./views/boards { Boards }
+import ./views/help { HelpDialog }
+import ./views/keys { Shortcut }
 import ./views/measuring { Measuring }
 import ./views/printing { PrintDialog, Printout }
 import ./views/starters { Starters }
@@ -9,9 +14,22 @@ import ./views/toolbar { Toolbar }
 import ./views/verdict { Verdict }
 
 var is_about_to_print = false
+var is_reading_help = false
+var listener = shortcuts.Listener()
+
+fn obey(shortcut: Shortcut) {
+  match shortcut {
+    :undo => studio.undo()
+    :redo => studio.redo()
+    :cancel => studio.cancel()
+    :print => @is_about_to_print = true
+    :help => @is_reading_help = true
+    :tool(tool) => studio.choose(Brush { ..studio.brush, tool })
+  }
+}
 
 view Page() {
-  <div>
+  <div on.keydown={if @listener.press(event, keys.commands) is some(shortcut) { obey(shortcut) }}>
     <div class="app">
       <Masthead/>
       <Measuring/>
@@ -22,6 +40,7 @@ view Page() {
         <Starters/>
       </main>
       if @is_about_to_print { <PrintDialog on.close={@is_about_to_print = false}/> }
+      if @is_reading_help { <HelpDialog on.close={@is_reading_help = false}/> }
       <toasts.ToastList/>
       <tooltips.Tooltips/>
     </div>
@@ -35,6 +54,7 @@ view Masthead() {
       <h1>"The Picture in the Can"</h1>
       <p>"Draw a picture, print its smear, and stand a shiny can on it to bring it back."</p>
     </hgroup>
+    <button class="ghost" on.click={@is_reading_help = true}>"How it works"</button>
     <button class="primary" on.click={@is_about_to_print = true}>
       <Icon name={icons.printer}/>"Print…"
     </button>

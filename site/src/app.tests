@@ -1,5 +1,5 @@
-import test_tabs { open_tab }
-import ./driving { color_in, landing }
+import test_tabs { css, open_tab }
+import ./driving { begin_drag, color_in, drag, has_strokes, landing, open_blank_page }
 import ./rules/geometry { Point }
 import ./rules/stroke { Ink }
 
@@ -18,4 +18,58 @@ test "the paper is shaded behind the can, and beyond what its top reflects" {
   expect color_in(tab, :paper, Point(-100.0, 0.0)) == "#ffffff"
   expect color_in(tab, :paper, Point(-42.0, -25.0)) != "#ffffff"
   expect color_in(tab, :paper, Point(125.0, 125.0)) != "#ffffff"
+}
+
+test "keys choose tools, undo, redo, and show the flags before printing" {
+  tab = open_blank_page()
+  tab.press("l")
+  expect tab.attribute("Line", "aria-pressed") == "true"
+  drag(tab, :mirror, [Point(0.0, -60.0), Point(0.0, -130.0)])
+  tab.press("ctrl+z")
+  expect has_strokes(tab, 0)
+  tab.press("ctrl+shift+z")
+  tab.press("ctrl+p")
+  expect tab.has_text(css("dialog"), "1 stroke runs off the printable paper.")
+}
+
+test "Escape or undo in the middle of a stroke drops just that stroke" {
+  tab = open_blank_page()
+  drag(tab, :mirror, [Point(0.0, -30.0)])
+  for key in ["escape", "ctrl+z"] {
+    begin_drag(tab, :mirror, [Point(0.0, -60.0), Point(20.0, -60.0)])
+    tab.press(key)
+    tab.pointer_up()
+    expect has_strokes(tab, 1)
+  }
+}
+
+test "a measurement that's typed just before a stroke is kept, and the keys then undo the stroke" {
+  tab = open_blank_page()
+  tab.type("Eye height", "40")
+  drag(tab, :mirror, [Point(0.0, -60.0), Point(20.0, -60.0)])
+  expect has_strokes(tab, 1) and tab.texts(css("svg text")) == ["40 cm", "30 cm"]
+  tab.press("ctrl+z")
+  expect has_strokes(tab, 0)
+}
+
+test "the help opens and closes" {
+  tab = open_tab("/")
+  tab.click("How it works")
+  expect tab.has_text(css("dialog"), "Drop the stroke you're drawing")
+  tab.press("escape")
+  expect tab.count(css("dialog")) == 0
+}
+
+test "the page fits a phone, and can be drawn on there" {
+  tab = open_blank_page()
+  tab.resize(360, 740, pixel_ratio: 3.0)
+  expect not tab.overflows_horizontally(css("html"))
+  tab.click("Bold")
+  drag(tab, :mirror, [Point(20.0, -60.0)])
+  expect driving.views_showing(tab, :black, Point(20.0, -60.0)) == 2
+}
+
+test "nothing breaks under random use" {
+  set_time_limit(120s)
+  open_tab("/").run_random_steps(60)
 }
