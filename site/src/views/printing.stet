@@ -10,11 +10,24 @@ import ../rules/geometry { Rect }
 import ../state/studio
 import ./verdict { Verdict }
 
-const printed_dots_per_millimeter = 10.0
-const previewed_dots_per_millimeter = 4.0
+// This is how large a CSS pixel is on paper.
+const millimeters_per_pixel = 25.4 / 96.0
 
-fn paint(canvas: HTMLCanvasElement, frame: Rect, dots_per_millimeter: F64) {
-  pen = Pen(canvas, frame, frame.width(), dots_per_millimeter) else return
+// Chromium rounds a printed canvas's scale down to a sixty-fourth, which can shrink the sheet by a
+// few percent. A canvas that's a whole number of pixels, with two dots to each, is left exact.
+const dots_per_pixel = 2.0
+
+fn pixels_in(millimeters: F64) -> F64 { (millimeters / millimeters_per_pixel).ceil() }
+
+fn paint(canvas: HTMLCanvasElement, area: Rect) {
+  (width, height) = (pixels_in(area.width()), pixels_in(area.height()))
+  frame = Rect {
+    ..area,
+    right: area.left + width * millimeters_per_pixel,
+    bottom: area.top + height * millimeters_per_pixel,
+  }
+
+  pen = Pen(canvas, frame, width, dots_per_pixel) else return
   paint_printout(pen, Scene(:paper, studio.camera, frame), studio.book.drawing.pairs, studio.unit)
 }
 
@@ -27,16 +40,14 @@ pub view Printout() {
     class="paper-{studio.measured.paper.name}"
     role="img"
     aria-label="The printed sheet"
-    style.width="{area.width()}mm"
-    style.height="{area.height()}mm"
+    style.width="{pixels_in(area.width())}px"
+    style.height="{pixels_in(area.height())}px"
     on.mount={paint_when_printing(element)}
   ></canvas>
 }
 
 fn paint_when_printing(canvas: HTMLCanvasElement) {
-  window.on_beforeprint(
-    _ => paint(canvas, studio.measured.printable(), printed_dots_per_millimeter)
-  )
+  window.on_beforeprint(_ => paint(canvas, studio.measured.printable()))
 }
 
 pub view PrintDialog(on.close) {
@@ -63,7 +74,7 @@ view Preview() {
 
     await next_draw()
     canvas = document.element("canvas#preview").as<HTMLCanvasElement>() else return
-    paint(canvas, studio.measured.sheet(), previewed_dots_per_millimeter)
+    paint(canvas, studio.measured.sheet())
   }
 
   <canvas id="preview" role="img" aria-label="The sheet as it will be printed"></canvas>

@@ -24,8 +24,9 @@ test "only the sheet is printed, at its true size, even while a dialog is open" 
   tab.click("Print…")
   tab.set_printing(true)
   box = tab.bounding_box(css("#printout"))
-  expect (box.width / pixels_per_millimeter - 259.4).abs() < 0.02
-  expect (box.height / pixels_per_millimeter - 195.9).abs() < 0.02
+
+  // This is 259.4 by 195.9 mm, rounded up to whole pixels.
+  expect box.width == 981.0 and box.height == 741.0
   expect not tab.is_visible(css("h1")) and not tab.is_visible(css("dialog"))
 }
 
