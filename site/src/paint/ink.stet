@@ -6,9 +6,19 @@ import ./scene { Scene }
 
 // The ink that's printed, and that the can shows.
 pub fn paint_ink(pen: Pen, scene: Scene, pairs: [Frozen<Pair>]) {
-  pen.inside(scene.usable, () => {
+  inside_usable(pen, scene, () => {
     for pair in pairs { fill_shapes(pen, scene, pair.value) }
   })
+}
+
+// The usable zone is a fan of rays, which cuts across the sheet's corners. That's too small to see
+// in the can, but on paper it would drop ink that wasn't flagged.
+fn inside_usable(pen: Pen, scene: Scene, paint: fn()) {
+  match scene.side {
+    :mirror => pen.inside(scene.usable, paint)
+    :paper =>
+      pen.inside(scene.camera.setup.ink_area().corners(), () => pen.inside(scene.seen, paint))
+  }
 }
 
 fn fill_shapes(pen: Pen, scene: Scene, pair: Pair) {

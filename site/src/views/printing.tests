@@ -86,3 +86,11 @@ test "the steps say where to look from" {
   tab.click("Print…")
   expect tab.has_text(css("dialog ol"), "Look from 35 cm above the table and 30 cm back")
 }
+
+test "ink is printed right into the corners of its area" {
+  tab = open_blank_page()
+  tab.click("Bold")
+  drag(tab, :paper, [Point(138.0, -36.0)])
+  tab.set_printing(true)
+  expect printed_at(tab, can + Point(138.2, -35.7)) == Ink.black.color
+}
