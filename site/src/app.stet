@@ -52,7 +52,9 @@ view Masthead() {
   <header class="masthead">
     <hgroup>
       <h1>"The Picture in the Can"</h1>
-      <p>"Draw a picture, print its smear, and stand a shiny can on it to bring it back."</p>
+      <p>
+        "Draw on the can or the paper. Print the smear, and a shiny can turns it back into your picture."
+      </p>
     </hgroup>
     <button class="ghost" on.click={@is_reading_help = true}>"How it works"</button>
     <button class="primary" on.click={@is_about_to_print = true}>

@@ -28,7 +28,7 @@ pub fn paint_can(pen: Pen, scene: Scene) {
   pen.inside(side, () => tabletop.shade(pen, scene))
   polish(pen, scene.usable, reflected_paper)
   pen.line(side + [side[0]], "#33474d")
-  paint_lid(pen, scene)
+  if setup.eye_height > setup.can_height { paint_lid(pen, scene) }
 }
 
 fn paint_lid(pen: Pen, scene: Scene) {

@@ -67,3 +67,8 @@ test "the eraser finds the topmost stroke from either view" {
   expect drawing.stroke_at(:paper, drawing.camera.cast(Point(15.0, -30.0)).paper, 1.0) == 0
   expect drawing.stroke_at(:mirror, Point(15.0, -50.0), 1.0) is none
 }
+
+test "erasing leaves the other strokes in their order" {
+  drawing = Drawing(Setup {}, [on_can, on_can, on_paper, on_can])
+  expect drawing.without([3, 1]).strokes() == [on_can, on_paper]
+}

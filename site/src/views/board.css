@@ -2,7 +2,7 @@
   position: relative;
   overflow: hidden;
   border-radius: 14px;
-  background: #264e53;
+  box-shadow: 0 0 0 1px var(--border);
   cursor: crosshair;
   touch-action: none;
   user-select: none;

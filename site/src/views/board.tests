@@ -2,7 +2,9 @@ import test_tabs { css }
 import ../driving {
   begin_drag, drag, has_strokes, hex, landing, open_blank_page, pixel_of, views_showing,
 }
+import ../rules/camera { Camera }
 import ../rules/geometry { Point }
+import ../rules/setup { Setup }
 import ../rules/stroke { Ink }
 
 with test_tabs
@@ -93,4 +95,17 @@ test "pointing at the can shows the ray's path across the paper, until the point
   expect tab.color_at(css("#overlay-paper"), pixel.x + 10.0, pixel.y).a == 0
   tab.hover(css("h1"))
   expect tab.color_at(css("#overlay-paper"), pixel.x, pixel.y).a == 0
+}
+
+test "the can can be drawn on from a step back" {
+  tab = open_blank_page()
+  tab.click("Bold")
+  tab.click("Step back")
+  frame = Scene.stepped_back(Camera(Setup {})).frame
+  scale = tab.bounding_box(css("#mirror")).width / frame.width()
+  tab.point_at(css("#mirror"), (on_bar.x - frame.left) * scale, (on_bar.y - frame.top) * scale)
+  tab.pointer_down()
+  tab.pointer_up()
+  tab.click("Lean in")
+  expect views_showing(tab, :black, on_bar) == 2
 }

@@ -33,7 +33,7 @@ pub view Boards() {
     <figure>
       <figcaption>
         <h2>"On the paper"</h2>
-        <span class="legend">"Shaded areas can't be seen in the can"</span>
+        <span class="legend">"Shaded areas won't show"</span>
       </figcaption>
       <Board scene={@on_paper} label="The sheet of paper"/>
     </figure>

@@ -88,7 +88,7 @@ view Steps() {
     </li>
     <li>"Hold a real ruler to the printed one. They should match."</li>
     <li>
-      "Stand the can on the circle. If it's dull, ribbed or painted, wrap it in mirror film, or the smooth silver inside of a snack bag."
+      "Stand a can that's {studio.unit.show(studio.measured.can_width)} wide on the circle. If it's dull, ribbed or painted, wrap it in mirror film, or the smooth silver inside of a snack bag."
     </li>
     <li>"{marks.viewpoint(studio.measured, studio.unit)} It helps to close one eye."</li>
   </ol>

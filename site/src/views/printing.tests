@@ -85,6 +85,7 @@ test "the steps say where to look from" {
   tab = open_tab("/")
   tab.click("Print…")
   expect tab.has_text(css("dialog ol"), "Look from 35 cm above the table and 30 cm back")
+  expect tab.has_text(css("dialog ol"), "a can that's 6.6 cm wide")
 }
 
 test "ink is printed right into the corners of its area" {

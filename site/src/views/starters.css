@@ -1,5 +1,5 @@
 .starters { display: flex; flex-wrap: wrap; align-items: center; gap: 0.5rem; }
-.starters > button { height: 2.6rem; background: var(--card); }
+.starters > button { height: 2.6rem; border: 1px solid var(--border); background: var(--card); }
 
 svg { stroke-linecap: round; stroke-linejoin: round; }
 .starters svg { width: 2rem; height: 2rem; }
