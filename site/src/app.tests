@@ -73,3 +73,23 @@ test "nothing breaks under random use" {
   set_time_limit(120s)
   open_tab("/").run_random_steps(60)
 }
+
+test "the can is shaded where it reflects beyond the sheet" {
+  tab = open_blank_page()
+  brightness = [-105.0, -120.0].map(y => {
+    pixel = driving.pixel_of(tab, :mirror, Point(0.0, y))
+    tab.color_at(css("#mirror"), pixel.x, pixel.y).g
+  })
+
+  expect brightness[0] > 240 and brightness[1] < 180
+}
+
+test "the smear is seen on the sheet in front of the can" {
+  tab = open_blank_page()
+  tab.click("Bold")
+  drag(tab, :paper, [Point(0.0, 42.0)])
+
+  // Nine millimeters of paper, seen from 53 degrees above, look about 11 units tall.
+  expect color_in(tab, :mirror, Point(0.0, 11.0)) == Ink.black.color
+  expect color_in(tab, :mirror, Point(10.0, 11.0)) == "#ffffff"
+}

@@ -95,3 +95,27 @@ test "ink is printed right into the corners of its area" {
   tab.set_printing(true)
   expect printed_at(tab, can + Point(138.2, -35.7)) == Ink.black.color
 }
+
+// The preview shows the whole sheet, where the can's middle is 64 mm from the top.
+fn previewed_before_can(tab: BrowserTab, millimeters: F64) -> Text {
+  scale = tab.bounding_box(css("#preview")).width / 297.0
+  hex(tab.color_at(css("#preview"), 148.5 * scale, (64.0 + millimeters) * scale))
+}
+
+test "the preview follows a picture that's fitted from the dialog" {
+  tab = open_blank_page()
+  tab.click("Bold")
+  drag(tab, :mirror, [Point(8.0, -20.0), Point(8.0, -130.0)])
+  tab.click("Print…")
+  expect previewed_before_can(tab, 80.0) == "#ffffff"
+  tab.click(css("dialog button", text: "Fit to the paper"))
+  expect previewed_before_can(tab, 80.0) == Ink.black.color
+}
+
+test "the Print button starts the browser's printing, for which the sheet is painted" {
+  tab = open_tab("/")
+  tab.click("Print…")
+  expect tab.attribute(css("#printout"), "width") is none
+  tab.click("Print")
+  expect tab.attribute(css("#printout"), "width") == "2094"
+}
