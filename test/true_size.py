@@ -1,10 +1,13 @@
 #!/usr/bin/env python3
-"""Prints the built page to a PDF in Chromium, and checks that it's one A4 sheet at its true size.
+"""Prints the built page to a PDF in Chromium, on each paper, and measures what's on the sheet.
 
 A page test can't see this, since a browser scales a canvas differently when it really prints.
+Lengths here are millimeters, and a box is its left, top, right and bottom from the sheet's corner.
 """
-import functools
+import collections
 import http.server
+import json
+import math
 import os
 import pathlib
 import re
@@ -15,12 +18,70 @@ import tempfile
 import threading
 import zlib
 
-POINTS_PER_MILLIMETER = 72 / 25.4
+MILLIMETERS_PER_POINT = 25.4 / 72
+
+# Lengths have to be exact. Places can't be, since Chromium rounds the margins to whole pixels.
+LENGTH_TOLERANCE = 0.02
+PLACE_TOLERANCE = 0.3
+
+Sheet = collections.namedtuple("Sheet", "paper width height can_width")
+SHEETS = [
+    Sheet("a4", 297, 210, 66),
+    Sheet("letter", 279.4, 215.9, 53),
+    Sheet("a3", 420, 297, 120),
+    Sheet("tabloid", 431.8, 279.4, 85),
+]
+
+# `window` is the box outside which a mark is cut off.
+Mark = collections.namedtuple("Mark", "is_filled box window")
 
 
-def printed_pdf(chromium):
-    handler = functools.partial(http.server.SimpleHTTPRequestHandler, directory=os.environ["SITE"])
-    server = http.server.ThreadingHTTPServer(("127.0.0.1", 0), handler)
+def patch_on(sheet):
+    """A box that's measured from the can's middle, and reaches nearly to three of the margins."""
+    radius = sheet.can_width / 2
+    return 11 - sheet.width / 2, radius + 20, sheet.width / 2 - 12, sheet.height - radius - 42
+
+
+def saved_picture(sheet):
+    left, top, right, bottom = patch_on(sheet)
+    path = [[left, top], [right, top], [right, bottom], [left, bottom]]
+    return {
+        "setup": {"paper": sheet.paper, "can_width": sheet.can_width, "can_height": 250},
+        "strokes": [{"side": "paper", "path": path, "ink": "sky", "width": 0.5, "is_filled": True}],
+    }
+
+
+def handler_with(picture):
+    """Serves the site, with a script that puts a picture in storage before the page starts."""
+    site = os.environ["SITE"]
+    page = pathlib.Path(site, "index.html").read_text()
+    save = f"localStorage.picture = JSON.stringify({json.dumps(picture)})"
+    replies = {
+        "/": ("text/html", page.replace("</title>", '</title><script src="/save.js"></script>', 1)),
+        "/save.js": ("text/javascript", save),
+    }
+
+    class Handler(http.server.SimpleHTTPRequestHandler):
+        def __init__(self, *arguments):
+            super().__init__(*arguments, directory=site)
+
+        def do_GET(self):
+            if self.path not in replies:
+                return super().do_GET()
+            content_type, body = replies[self.path]
+            self.send_response(200)
+            self.send_header("Content-Type", content_type)
+            self.end_headers()
+            self.wfile.write(body.encode())
+
+        def log_message(self, *_):
+            pass
+
+    return Handler
+
+
+def printed_pdf(chromium, picture):
+    server = http.server.ThreadingHTTPServer(("127.0.0.1", 0), handler_with(picture))
     threading.Thread(target=server.serve_forever, daemon=True).start()
     with tempfile.TemporaryDirectory(ignore_cleanup_errors=True) as folder:
         pdf = pathlib.Path(folder, "sheet.pdf")
@@ -31,16 +92,94 @@ def printed_pdf(chromium):
         return pdf.read_bytes()
 
 
-def drawing_scale(pdf):
-    """How many real millimeters each of the canvas's takes up."""
+def box_around(points):
+    across, down = zip(*points)
+    return min(across), min(down), max(across), max(down)
+
+
+def overlap(a, b):
+    return max(a[0], b[0]), max(a[1], b[1]), min(a[2], b[2]), min(a[3], b[3])
+
+
+def size_of(box):
+    return box[2] - box[0], box[3] - box[1]
+
+
+def shifted(box, x, y):
+    return box[0] + x, box[1] + y, box[2] + x, box[3] + y
+
+
+def marks_in(pdf, height_in_points):
+    """The lines and filled shapes that are painted, in order. Lettering is left out."""
     streams = re.findall(rb"/FlateDecode[^>]*>> stream\n(.*?)\nendstream", pdf, re.S)
     contents = [zlib.decompress(stream).decode("latin-1") for stream in streams]
+    [page] = [content for content in contents if " l\nS\n" in content]
 
-    # The printout begins with a white rectangle, whose corner is this far from the can.
-    corner = "-138.5 -54 m"
-    page = next(content for content in contents if corner in content)
-    scales = re.findall(r"^([\d.]+) 0 0 \S+ \S+ \S+ cm$", page.split(corner)[0], re.M)
-    return float(scales[0]) * float(scales[-1]) / POINTS_PER_MILLIMETER
+    # A PDF measures in points, from the bottom of the sheet.
+    unit = MILLIMETERS_PER_POINT
+    transforms = [(unit, 0, 0, -unit, 0, height_in_points * unit)]
+    window = (-math.inf, -math.inf, math.inf, math.inf)
+    saved, path, marks = [], [], []
+
+    def placed(x, y):
+        for a, b, c, d, e, f in reversed(transforms):
+            x, y = a * x + c * y + e, b * x + d * y + f
+        return x, y
+
+    for line in page.splitlines():
+        match line.split():
+            case ["q"]:
+                saved.append((transforms, window))
+            case ["Q"]:
+                transforms, window = saved.pop()
+            case [*numbers, "cm"]:
+                transforms = transforms + [tuple(map(float, numbers))]
+            case [x, y, "m" | "l"]:
+                path.append(placed(float(x), float(y)))
+            case [*numbers, "re"]:
+                x, y, width, height = map(float, numbers)
+                path += [placed(x, y), placed(x + width, y + height)]
+            case ["W" | "W*", "n"]:
+                window, path = overlap(window, box_around(path)), []
+            case ["f" | "S" as operator]:
+                marks.append(Mark(operator == "f", box_around(path), window))
+                path = []
+    return marks
+
+
+def faults_in(pdf, sheet):
+    pages = re.findall(rb"/MediaBox \[0 0 (\S+) (\S+)\]", pdf)
+    if len(pages) != 1:
+        yield f"it takes {len(pages)} pages"
+        return
+
+    page = [float(side) for side in pages[0]]
+    marks = marks_in(pdf, page[1])
+    lines = [mark for mark in marks if not mark.is_filled]
+    ruler = lines[0]
+    circle = max(lines, key=lambda line: size_of(line.box)[1])
+    patch = [mark for mark in marks if mark.is_filled][-1]
+    can = (circle.box[0] + circle.box[2]) / 2, (circle.box[1] + circle.box[3]) / 2
+    paper = [side * MILLIMETERS_PER_POINT for side in page]
+
+    for what, found, wanted, tolerance in [
+        ("the paper's size", paper, (sheet.width, sheet.height), PLACE_TOLERANCE),
+        ("the ruler's size", size_of(ruler.box), (100, 0), LENGTH_TOLERANCE),
+        ("the ruler's place", ruler.box[:2], (12, 18), PLACE_TOLERANCE),
+        ("the circle's size", size_of(circle.box), [sheet.can_width] * 2, LENGTH_TOLERANCE),
+        ("the circle's place", can, (sheet.width / 2, sheet.can_width / 2 + 31), PLACE_TOLERANCE),
+        ("the patch", patch.box, shifted(patch_on(sheet), *can), LENGTH_TOLERANCE),
+    ]:
+        if any(abs(a - b) > tolerance for a, b in zip(found, wanted, strict=True)):
+            yield f"{what} is {shown(found)}, and should be {shown(wanted)}"
+
+    for what, mark in [("the ruler", ruler), ("the circle", circle), ("the patch", patch)]:
+        if overlap(mark.box, mark.window) != mark.box:
+            yield f"{what} is cut off at {shown(mark.window)}"
+
+
+def shown(lengths):
+    return "(" + ", ".join(f"{length:.2f}" for length in lengths) + ") mm"
 
 
 def main():
@@ -49,15 +188,13 @@ def main():
         pathlib.Path(os.environ["SKIP_FILE"]).write_text("Chromium wasn't found.")
         return
 
-    pdf = printed_pdf(chromium)
-    boxes = re.findall(rb"/MediaBox \[0 0 (\S+) (\S+)\]", pdf)
-    sheets = [tuple(round(float(side) / POINTS_PER_MILLIMETER) for side in box) for box in boxes]
-    if sheets != [(297, 210)]:
-        sys.exit(f"It should be one A4 sheet in landscape, but it's {sheets}.")
-
-    ruler = 100 * drawing_scale(pdf)
-    if abs(ruler - 100) > 0.02:
-        sys.exit(f"The 100 mm ruler is printed {ruler:.2f} mm long.")
+    faults = [
+        f"On {sheet.paper}, {fault}."
+        for sheet in SHEETS
+        for fault in faults_in(printed_pdf(chromium, saved_picture(sheet)), sheet)
+    ]
+    if faults:
+        sys.exit("\n".join(faults))
 
 
 main()
