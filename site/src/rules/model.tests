@@ -35,8 +35,53 @@ pub fn seen_at(setup: Setup, picture: Point) -> Point? {
   Point(landing.x, landing.y)
 }
 
+// The point of the picture whose line of sight goes through a place.
+fn picture_of(setup: Setup, place: Vec3<F64>) -> Point {
+  start = line_of_sight(setup, Point(0.0, 0.0))
+  right = line_of_sight(setup, Point(1.0, 0.0)) - start
+  down = line_of_sight(setup, Point(0.0, 1.0)) - start
+  forward = right.cross(down)
+  ray = place - vec3(0.0, setup.eye_distance, setup.eye_height)
+  offset = ray * (start.dot(forward) / ray.dot(forward)) - start
+  Point(offset.dot(right) / right.dot(right), offset.dot(down) / down.dot(down))
+}
+
+// Where the can shows a point of the table. Light takes the shortest way by the mirror, so this
+// searches for that, and uses no law of reflection.
+pub fn shown_at(setup: Setup, paper: Point) -> Point? {
+  radius = setup.can_width / 2.0
+  eye = Point(0.0, setup.eye_distance)
+  var hit = Point(0.0, radius), turn = 1.0
+  for _ in 0..24 {
+    nearby = [hit, hit.turned(turn), hit.turned(-turn)]
+    hit = nearby.min_by(at => eye.distance(at) + at.distance(paper)) else hit
+    turn /= 2.0
+  }
+
+  height = setup.eye_height * hit.distance(paper) / (eye.distance(hit) + hit.distance(paper))
+  is_in_sight = [eye, paper].all(end => hit.toward(end).dot(hit / radius) > 75.0.to_radians().cos())
+  if not is_in_sight or height > setup.can_height { return none }
+  picture_of(setup, vec3(hit.x, hit.y, height))
+}
+
+test "the model's two directions agree" (setup: Setup, x: Percent, y: Percent) {
+  paper = Point(between(-140.1, 140.0, x), between(-60.1, 140.0, y))
+  picture = shown_at(setup, paper) else return
+  expect seen_at(setup, picture) is some(seen) and seen.distance(paper) < 1e-3
+}
+
 pub type Percent = Int where 0 <= it <= 100
 
 pub fn between(low: F64, high: F64, percent: Percent) -> F64 {
   low + (high - low) * F64(percent) / 100.0
+}
+
+// A corner is how many radians round the can it lies, and how far out.
+pub type Corners = List<(Percent, Percent)> where 1 <= it.size <= 4
+
+// These keep near the can, so that a line through them often passes under it or behind it.
+pub fn around_can(setup: Setup, corners: Corners) -> List<Point> {
+  corners.map(((round, out)) => {
+    Point(0.0, between(0.6, 3.0, out) * setup.radius()).turned(F64(round))
+  })
 }

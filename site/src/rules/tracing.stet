@@ -80,19 +80,51 @@ fn Sketch.of_mirror(stroke: Stroke) -> Sketch {
 }
 
 fn Sketch.of_paper(camera: Camera, stroke: Stroke) -> Sketch {
+  spots = geometry.subdivided(stroke.line(), 1.5).map(point => Spot(camera, point))
   var sketch = Sketch {}
-  for point in geometry.subdivided(stroke.line(), 1.5) {
-    if camera.reflection_of(point) is some(mirror) and camera.cast(mirror).fate != :unseen {
-      sketch.runs[sketch.runs.size - 1].push(mirror)
-      sketch.whole.push(mirror)
-    } else {
-      sketch.runs.push([])
-      sketch.whole.push(camera.reflection_of(point) else detour(point))
-      sketch.has_gaps = true
+  for i, spot in spots {
+    if i > 0 and spots[i - 1].is_seen != spot.is_seen {
+      (before, after) = edge_of_sight(camera, spots[i - 1], spot)
+      sketch.add(before)
+      sketch.add(after)
     }
+
+    sketch.add(spot)
   }
 
   sketch
+}
+
+fn Sketch.add(edit self, spot: Spot) {
+  @whole.push(spot.mirror)
+  if spot.is_seen {
+    @runs[@runs.size - 1].push(spot.mirror)
+  } else {
+    @runs.push([])
+    @has_gaps = true
+  }
+}
+
+// A point of a line on the paper, and where that line passes in the mirror.
+type Spot { paper: Point, mirror: Point, is_seen: Bool }
+
+fn Spot.new(camera: Camera, paper: Point) -> Spot {
+  match camera.reflection_of(paper) {
+    some(mirror) => Spot { paper, mirror, is_seen: camera.cast(mirror).fate != :unseen }
+    none => Spot { paper, mirror: detour(paper), is_seen: false }
+  }
+}
+
+// The spots just before and after a line goes into or out of sight. Without them a line would stop
+// short of the can, and a detour would cut across the reflection.
+fn edge_of_sight(camera: Camera, from: Spot, to: Spot) -> (Spot, Spot) {
+  var before = from, after = to
+  for _ in 0..8 {
+    middle = Spot(camera, before.paper.mix(after.paper, 0.5))
+    if middle.is_seen == from.is_seen { before = middle } else { after = middle }
+  }
+
+  (before, after)
 }
 
 // Where a filled shape's edge passes behind or under the can, it goes round below the reflection.

@@ -1,5 +1,6 @@
 import math { tau }
-import ./model { Percent, between }
+import ./gesture { Thickness }
+import ./model { Corners, Percent, around_can, between }
 import ./setup { Setup }
 
 const usual = Camera(Setup {})
@@ -77,4 +78,80 @@ test "a filled shape that covers the whole can is flagged, though its edge is of
   pair = trace(usual, Stroke(:mirror, box.corners(), is_filled: true))
   expect pair.miss is not none and not pair.is_wholly_unseen
   expect is_inked(pair, :paper, Point(100.0, 100.0))
+}
+
+// How far the edge of a mark may stray, where the can is 100 wide.
+const leeway = 0.2
+
+// A grid over the can, a row along its foot, and points on both sides of the edge of a mark.
+fn probes(setup: Setup, middle: [Point], width: F64) -> List<Point> {
+  grid = List.filled_by(300, i => Point(F64(i % 15) * 7.0 - 48.9, F64(i / 15) * -7.0 - 1.1))
+  foot = geometry.ellipse(geometry.origin, Point(1.0, 1.0) * (setup.radius() + 0.2), steps: 101)
+  edge = middle.chunks(middle.size / 40 + 1).map(chunk => chunk[0]).flat_map(point => {
+    List.filled_by(12, i => {
+      reach = width / 2.0 + if i % 2 == 0 { 1.1 * leeway } else { -1.1 * leeway }
+      point + Point(reach, 0.0).turned(F64(i / 2) + point.x)
+    })
+  })
+
+  grid + foot.filter_map(point => model.shown_at(setup, point)) + edge
+}
+
+// In the can, a stroke from the paper is all that's within half its width of its line's reflection,
+// and for a patch, all that shows the inside.
+fn expect_even_in_can(setup: Setup, stroke: Stroke) {
+  pair = trace(Camera(setup), stroke)
+  middle = geometry.subdivided(stroke.line(), 0.05).filter_map(it => model.shown_at(setup, it))
+  for probe in probes(setup, middle, stroke.width) {
+    paper = model.seen_at(setup, probe) else continue
+    if not setup.ink_area().has(paper) or model.shown_at(setup, paper) is none { continue }
+    is_inside = stroke.is_filled and geometry.covers(stroke.line(), paper)
+    if is_inside or middle.any(point => point.distance(probe) < stroke.width / 2.0 - leeway) {
+      expect is_inked(pair, :paper, paper) and is_inked(pair, :mirror, probe)
+    } else if middle.all(point => point.distance(probe) > stroke.width / 2.0 + leeway) {
+      expect not is_inked(pair, :paper, paper) and not is_inked(pair, :mirror, probe)
+    }
+  }
+}
+
+test "any line on the paper looks evenly thick" (setup: Setup, corners: Corners, pen: Thickness) {
+  set_time_limit(120s)
+  expect_even_in_can(setup, Stroke(:paper, around_can(setup, corners), width: pen.width))
+}
+
+test "any patch on the paper is filled and evenly edged" (
+  setup: Setup,
+  corners: Corners,
+  pen: Thickness,
+) {
+  set_time_limit(120s)
+  patch = Stroke(:paper, around_can(setup, corners), width: pen.width, is_filled: true)
+  expect_even_in_can(setup, patch)
+}
+
+test "a ring that passes behind any can looks even" (
+  setup: Setup,
+  start: Percent,
+  is_filled: Bool,
+) {
+  set_time_limit(120s)
+  first = Point(setup.radius() + 8.0, 0.0).turned(between(0.0, tau, start))
+  ring =
+    Stroke(:paper, List.filled_by(25, i => first.turned(F64(i) * tau / 24.0)), is_filled: is_filled)
+  expect_even_in_can(setup, ring)
+  pair = trace(Camera(setup), ring)
+  expect pair.is_partly_unseen and is_inked(pair, :paper, Point(0.0, setup.radius() + 7.8))
+}
+
+test "a line on the paper goes right up to the can's foot" {
+  line = Stroke(:paper, [Point(3.0, 40.1), Point(3.0, 10.1)], width: 1.2)
+  expect_even_in_can(Setup { can_width: 30.0 }, line)
+}
+
+test "a patch that goes under the front of the can leaves no streak along its foot" {
+  corners = [Point(6.2, 19.9), Point(-6.2, 10.2), Point(30.0, 10.0)]
+  expect_even_in_can(
+    Setup { can_width: 30.0 },
+    Stroke(:paper, corners, width: 1.2, is_filled: true),
+  )
 }
