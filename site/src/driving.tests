@@ -37,20 +37,20 @@ pub fn open_blank_page() -> BrowserTab {
   tab
 }
 
-pub fn point_at(tab: BrowserTab, side: Side, point: Point) {
-  pixel = pixel_of(tab, side, point)
+pub fn point_at(tab: BrowserTab, side: Side, point: Point, setup: Setup = Setup {}) {
+  pixel = pixel_of(tab, side, point, setup)
   tab.point_at(css("#{side.name}"), pixel.x, pixel.y)
 }
 
-pub fn begin_drag(tab: BrowserTab, side: Side, points: [Point]) {
+pub fn begin_drag(tab: BrowserTab, side: Side, points: [Point], setup: Setup = Setup {}) {
   for i, point in points {
-    point_at(tab, side, point)
+    point_at(tab, side, point, setup)
     if i == 0 { tab.pointer_down() }
   }
 }
 
-pub fn drag(tab: BrowserTab, side: Side, points: [Point]) {
-  begin_drag(tab, side, points)
+pub fn drag(tab: BrowserTab, side: Side, points: [Point], setup: Setup = Setup {}) {
+  begin_drag(tab, side, points, setup)
   tab.pointer_up()
 }
 

@@ -1,6 +1,8 @@
 import test_tabs { BrowserTab, css, open_tab }
 import ../driving { drag, hex, landing, open_blank_page }
 import ../rules/geometry { Point }
+import ../rules/model
+import ../rules/setup { Paper, Setup }
 import ../rules/stroke { Ink }
 
 with test_tabs
@@ -66,6 +68,90 @@ test "the printed sheet, seen in a can, is the line that was drawn and nothing e
 
   // The shading is only for the screen.
   expect not is_marked(tab, can + Point(125.0, 125.0))
+}
+
+// The can's middle is halfway across any printout, and its circle begins 21 mm from the top.
+fn printed_near_can(tab: BrowserTab, setup: Setup, point: Point) -> Text {
+  printed_at(tab, point + Point(setup.paper.width / 2.0 - 10.0, setup.can_width / 2.0 + 21.0))
+}
+
+const dot_on_can = Point(25.0, -75.0)
+const dot_on_paper = Point(-50.0, 60.0)
+
+fn open_page_with_dots() -> BrowserTab {
+  tab = open_blank_page()
+  tab.click("Bold")
+  tab.click("Blue")
+  drag(tab, :mirror, [dot_on_can])
+  tab.click("Green")
+  drag(tab, :paper, [dot_on_paper])
+  tab
+}
+
+// Prints, and looks at the sheet in the can. Each dot should be in its place, round, and 6 wide.
+fn expect_dots_printed_for(tab: BrowserTab, setup: Setup) {
+  reflection = model.shown_at(setup, dot_on_paper) else panic("the dot is out of sight")
+  tab.set_printing(true)
+  for (middle, ink) in [(dot_on_can, Ink.blue), (reflection, Ink.green)] {
+    for way in [Point(1.0, 0.0), Point(0.0, 1.0), Point(-1.0, 0.0), Point(0.0, -1.0)] {
+      expect printed_near_can(tab, setup, landing(middle + way * 2.4, setup)) == ink.color
+      expect printed_near_can(tab, setup, landing(middle + way * 3.6, setup)) == Ink.white.color
+    }
+  }
+
+  tab.set_printing(false)
+}
+
+test "after each new measurement, the smear is printed for the table as it is now" {
+  tab = open_page_with_dots()
+  var setup = Setup {}
+  expect_dots_printed_for(tab, setup)
+  tab.type("Can width slider", "80")
+  setup.can_width = 80.0
+  expect_dots_printed_for(tab, setup)
+  tab.type("Eye height slider", "520")
+  setup.eye_height = 520.0
+  expect_dots_printed_for(tab, setup)
+  tab.type("Eye distance slider", "650")
+  setup.eye_distance = 650.0
+  expect_dots_printed_for(tab, setup)
+
+  // This brings back a picture that was traced for other measurements.
+  tab.click("Clear")
+  tab.type("Can width slider", "60")
+  setup.can_width = 60.0
+  tab.click("Undo")
+  expect_dots_printed_for(tab, setup)
+}
+
+test "the smear is printed rightly on every paper, right out to the margins" {
+  tab = open_page_with_dots()
+  tab.type("Can height slider", "250")
+  tab.click("Pink")
+  for paper in Paper.all.reversed() {
+    setup = Setup { can_height: 250.0, paper }
+    tab.type("Paper", paper.label)
+    corner = Point(10.5 - paper.width / 2.0, paper.height - 74.5)
+    drag(tab, :paper, [corner], setup)
+    expect_dots_printed_for(tab, setup)
+    tab.set_printing(true)
+    expect printed_near_can(tab, setup, corner) == Ink.pink.color
+    tab.set_printing(false)
+    tab.click("Undo")
+  }
+}
+
+test "ink that a shorter can can't show is flagged and left out, until the can is tall again" {
+  tab = open_page_with_dots()
+  tab.type("Can height slider", "50")
+  tab.click("Print…")
+  expect tab.has_text(css("dialog"), "2 strokes go out of the can's sight.")
+  tab.set_printing(true)
+  expect not is_marked(tab, can + landing(dot_on_can)) and not is_marked(tab, can + dot_on_paper)
+  tab.set_printing(false)
+  tab.click("Back to drawing")
+  tab.type("Can height slider", "115")
+  expect_dots_printed_for(tab, Setup {})
 }
 
 test "ink that strays toward the ruler is flagged before printing, and isn't printed" {
