@@ -20,7 +20,12 @@ pub fn Drawing.new(setup: Setup, strokes: [Stroke]) -> Drawing {
   Drawing { camera, pairs: strokes.map(stroke => Frozen.of(trace(camera, stroke))) }
 }
 
-pub fn Drawing.strokes(self) -> List<Stroke> { @pairs.map(pair => pair.stroke) }
+pub fn Drawing.strokes(self) -> List<Stroke> {
+  claim result.size == @pairs.size
+  claim every i, pair in @pairs { identical(result[i], pair.stroke) }
+
+  @pairs.map(pair => pair.stroke)
+}
 
 // Returns false for a stroke that would have no partner, since the can shows none of it.
 pub fn Drawing.add(edit self, stroke: Stroke) -> Bool {
@@ -39,12 +44,27 @@ pub fn Drawing.add(edit self, stroke: Stroke) -> Bool {
 }
 
 pub fn Drawing.without(self, positions: [Int]) -> Drawing {
+  claim identical(result.camera, @camera)
+  claim identical(result.pairs, spared(@pairs, positions))
+
+  // No stroke is lost that the eraser didn't touch.
+  claim every i, pair in @pairs {
+    positions.has(i) or any kept in result.pairs { identical(kept, pair) }
+  }
+
   var pairs = List<Frozen<Pair>>()
   for i, pair in @pairs {
     if not positions.has(i) { pairs.push(pair) }
   }
 
   Drawing { camera: @camera, pairs }
+}
+
+// The pairs that aren't at any of these positions, in their order.
+pub spec fn spared(pairs: [Frozen<Pair>], positions: [Int]) -> [Frozen<Pair>] {
+  last = pairs.last() else return []
+  earlier = spared(pairs[..pairs.size - 1], positions)
+  if positions.has(pairs.size - 1) { earlier } else { earlier + [last] }
 }
 
 // The position of the topmost stroke that's within `slack` of a point.

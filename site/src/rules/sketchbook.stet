@@ -1,8 +1,11 @@
 // A drawing with its history. Undo is about strokes, and never takes back a measurement.
 import extra/undo { History }
-import ./drawing { Drawing }
+import ./drawing { Drawing, spared }
 import ./setup { Setup }
 import ./stroke { Stroke }
+import ./tracing { trace }
+
+part sketchbook_laws
 
 const max_steps = 200
 
@@ -24,15 +27,33 @@ pub fn Sketchbook.can_redo(self) -> Bool { @history.can_redo() }
 
 // Returns false, and makes no step, if the can shows none of the stroke.
 pub fn Sketchbook.add(edit self, stroke: Stroke) -> Bool {
+  spec pair = trace(old @drawing.camera, stroke)
+  claim result == not pair.is_wholly_unseen
+  claim if result {
+    identical(@drawing.pairs, old @drawing.pairs + [Frozen.of(pair)])
+  }
+
+  claim if not result { identical(self, old self) }
+  claim @setup() == old @setup()
+
   before = copy @drawing
   if not @drawing.add(stroke) { return false }
   @history.record(before)
   true
 }
 
-pub fn Sketchbook.erase(edit self, positions: [Int]) { @step_to(@drawing.without(positions)) }
+pub fn Sketchbook.erase(edit self, positions: [Int]) {
+  claim @drawing.strokes() == spared(old @drawing.pairs, positions).map(pair => pair.stroke)
+  claim @setup() == old @setup()
 
+  @step_to(@drawing.without(positions))
+}
+
+// This is how a picture is cleared, fitted or started over.
 pub fn Sketchbook.replace_strokes(edit self, strokes: [Stroke]) {
+  claim @drawing.strokes() == strokes
+  claim @setup() == old @setup()
+
   @step_to(Drawing(@setup(), strokes))
 }
 
@@ -63,13 +84,4 @@ pub fn Sketchbook.redo(edit self) {
   setup = @setup()
   @history.redo(edit @drawing)
   @measure(setup)
-}
-
-pub proof fn undo_removes_a_stroke_and_its_partner(book: Sketchbook, stroke: Stroke) {
-  claim identical(added_and_undone(book, stroke), book.drawing)
-}
-
-fn added_and_undone(take book: Sketchbook, stroke: Stroke) -> Drawing {
-  if book.add(stroke) { book.undo() }
-  book.drawing
 }

@@ -9,7 +9,9 @@ type Step =
   | draw_on_paper
   | draw_under_can
   | erase_first
+  | erase_second
   | clear
+  | start_over
   | measure(Bool)
   | undo
   | redo
@@ -32,9 +34,17 @@ test "any steps leave what a plain list of versions does" (steps: List<Step>) {
         book.erase([0])
         if not next.is_empty() { _ = next.remove(0) }
       }
+      :erase_second => {
+        book.erase([1])
+        if next.size > 1 { _ = next.remove(1) }
+      }
       :clear => {
         book.replace_strokes([])
         next.clear()
+      }
+      :start_over => {
+        book.replace_strokes([on_paper, on_can])
+        next = [on_paper, on_can]
       }
       :measure(is_tall) => {
         setup.eye_height = if is_tall { 600.0 } else { 300.0 }
@@ -59,6 +69,16 @@ test "any steps leave what a plain list of versions does" (steps: List<Step>) {
     expect book.drawing == Drawing(setup, versions[current])
     expect book.can_undo() == (current > 0) and book.can_redo() == (current < versions.size - 1)
   }
+}
+
+test "undo goes back 200 steps, and redo comes all the way forward again" {
+  dots = List.filled_by(203, i => Stroke(:mirror, [Point(F64(i) / 10.0, -30.0)]))
+  var book = Sketchbook(Setup {}, [])
+  for dot in dots { expect book.add(dot) }
+  for _ in dots { book.undo() }
+  expect book.drawing.strokes() == dots[..3]
+  for _ in dots { book.redo() }
+  expect book.drawing.strokes() == dots
 }
 
 test "the eraser finds the topmost stroke from either view" {

@@ -1,0 +1,77 @@
+// What undo and redo leave, whatever a sketchbook has been through before.
+part of sketchbook
+
+pub type Change = add(Stroke) | erase(List<Int>) | replace_strokes(List<Stroke>)
+
+pub proof fn undo_removes_a_stroke_and_its_partner(book: Sketchbook, stroke: Stroke) {
+  claim identical(added_and_undone(book, stroke), book.drawing)
+}
+
+pub proof fn undo_takes_back_any_change(book: Sketchbook, change: Change, setup: Setup) {
+  spec next = changed(book, change)
+  spec is_a_step = next.drawing.strokes() != book.drawing.strokes()
+  claim if is_a_step { next.can_undo() and not next.can_redo() }
+  claim if is_a_step { identical(undone(next).drawing, book.drawing) }
+
+  // A measurement that's entered in between isn't a step, and costs no stroke.
+  claim if is_a_step {
+    identical(undone(measured(next, setup)).drawing.strokes(), book.drawing.strokes())
+  }
+
+  // A change that does nothing uses up no undo, and loses no redo.
+  claim if not is_a_step { identical(next, book) }
+}
+
+pub proof fn redo_takes_back_an_undo(book: Sketchbook, setup: Setup) {
+  spec next = undone(book)
+  claim if book.can_undo() {
+    next.can_redo() and identical(redone(next).drawing, book.drawing)
+  }
+
+  claim if book.can_undo() {
+    identical(redone(measured(next, setup)).drawing.strokes(), book.drawing.strokes())
+  }
+
+  claim if not book.can_undo() { identical(next, book) }
+}
+
+pub proof fn undo_takes_back_a_redo(book: Sketchbook) {
+  spec next = redone(book)
+  claim if book.can_redo() {
+    next.can_undo() and identical(undone(next).drawing, book.drawing)
+  }
+
+  claim if not book.can_redo() { identical(next, book) }
+}
+
+// A claim can't make a call that edits, so these make theirs on a copy.
+
+fn added_and_undone(take book: Sketchbook, stroke: Stroke) -> Drawing {
+  if book.add(stroke) { book.undo() }
+  book.drawing
+}
+
+fn changed(take book: Sketchbook, change: Change) -> Sketchbook {
+  match change {
+    :add(stroke) => _ = book.add(stroke)
+    :erase(positions) => book.erase(positions)
+    :replace_strokes(strokes) => book.replace_strokes(strokes)
+  }
+
+  book
+}
+
+fn measured(take book: Sketchbook, setup: Setup) -> Sketchbook {
+  book.measure(setup)
+  book
+}
+
+fn undone(take book: Sketchbook) -> Sketchbook {
+  book.undo()
+  book
+}
+
+fn redone(take book: Sketchbook) -> Sketchbook {
+  book.redo()
+  book
+}
