@@ -3,13 +3,14 @@ import ./camera { Camera }
 import ./geometry { Point }
 import ./setup { Setup }
 import ./stroke { Side, Stroke }
-import ./tracing { Pair, trace }
+import ./tracing { Pair, is_outlined, trace }
 
 // A stroke and its partner are one item of one list, so neither can come or go without the other.
 pub type Drawing { pub readonly camera: Camera, pub readonly pairs: List<Frozen<Pair>> }
   // Each partner is the one that's traced from its stroke, for the measurements as they are now.
   claim every pair in @pairs { identical(pair.value, trace(@camera, pair.stroke)) }
   claim every pair in @pairs { pair.is_flagged() or is_on_sheet(@camera, pair.value) }
+  claim every pair in @pairs { pair.is_flagged() or is_outlined(@camera, pair.value) }
 
 pub fn Drawing.new(setup: Setup, strokes: [Stroke]) -> Drawing {
   claim identical(result.camera, Camera(setup))
@@ -97,6 +98,11 @@ pub fn Drawing.flags(self) -> Flags {
   // Nobody is told that all is well while any ink lies off the printed part of the sheet.
   claim if result.is_clear() {
     every pair in @pairs { is_on_sheet(@camera, pair.value) }
+  }
+
+  // Nor while any stroke's outline is missing, in whole or in part.
+  claim if result.is_clear() {
+    every pair in @pairs { is_outlined(@camera, pair.value) }
   }
 
   Flags {

@@ -78,6 +78,8 @@ pub fn ellipse(center: Point, radii: Point, steps: Size = 60) -> List<Point> {
 
 // The same chain with no step longer than `longest`, and with no point twice in a row.
 pub fn subdivided(chain: [Point], longest: F64) -> List<Point> {
+  claim result.is_empty() == chain.is_empty()
+
   var points: List<Point> = [chain.first() else return []]
   for i in 1..chain.size {
     steps = (chain[i - 1].distance(chain[i]) / longest).ceil().to_int_clamped()

@@ -7,6 +7,8 @@ const arc_step = 0.3
 
 // One closed polygon, to be filled by the nonzero rule. It may cross itself.
 pub fn outline(chain: [Point], width: F64) -> List<Point> {
+  claim chain.is_empty() or result.size >= 3
+
   points = geometry.subdivided(chain, 2.0)
   radius = width / 2.0
   if points is [dot] { return arc(dot, Point(radius, 0.0), 2.0 * pi) }

@@ -48,6 +48,19 @@ pub fn trace(camera: Camera, stroke: Stroke) -> Pair {
     }
   }
 
+  // A stroke can't escape a flag by having no outline, nor by leaving out part of it.
+  claim result.is_partly_unseen or is_outlined(camera, result)
+
+  // A flag for missing the paper points at a ray that does miss it.
+  claim if result.miss is some(ray) { not camera.setup.ink_area().has(ray.paper) }
+
+  // A stroke isn't given up on while the can shows any corner of it.
+  claim if result.is_wholly_unseen {
+    every shape in result.shapes {
+      every ray in shape.corners { ray.fate == :unseen }
+    }
+  }
+
   sketch = if stroke.side == :mirror {
     Sketch.of_mirror(stroke)
   } else {
@@ -72,6 +85,34 @@ pub fn trace(camera: Camera, stroke: Stroke) -> Pair {
   }
 }
 
+// The stroke's whole line is thickened into one shape, and a patch has a second for its inside.
+pub spec fn is_outlined(camera: Camera, pair: Pair) -> Bool {
+  opaque
+  stroke = pair.stroke
+  if stroke.path.is_empty() { return true }
+  line = whole_reflection(camera, stroke) else return false
+  pair.shapes.size == (if stroke.is_filled { 2 } else { 1 })
+    and pair.shapes[0].corners.size >= 3
+    and is_cast_from(camera, pair.shapes[0], outline(line, stroke.width))
+    and if stroke.is_filled {
+      is_cast_from(camera, pair.shapes[1], geometry.subdivided(line, 2.0))
+    }
+}
+
+// A stroke's line in the mirror, if none of it is under the can or behind it.
+fn whole_reflection(camera: Camera, stroke: Stroke) -> List<Point>? {
+  if stroke.side == :mirror { return stroke.line() }
+  points = geometry.subdivided(stroke.line(), 1.5)
+  if points.any(point => camera.reflection_of(point) is none) { return none }
+  points.map(point => camera.reflection_of(point) else point)
+}
+
+spec fn is_cast_from(camera: Camera, shape: Shape, polygon: [Point]) -> Bool {
+  every point in polygon {
+    any ray in shape.corners { identical(ray, camera.cast(point)) }
+  }
+}
+
 // A stroke's line as it lies in the mirror: in the `runs` that are reflected, and as a `whole`.
 type Sketch { runs: List<List<Point>> = [[]], whole: List<Point> = [], has_gaps: Bool = false }
 
@@ -80,9 +121,25 @@ fn Sketch.of_mirror(stroke: Stroke) -> Sketch {
 }
 
 fn Sketch.of_paper(camera: Camera, stroke: Stroke) -> Sketch {
+  proved require stroke.side == :paper
+  claim if not result.has_gaps {
+    identical(whole_reflection(camera, stroke), some(result.whole))
+      and result.runs.size == 1
+      and identical(result.runs[0], result.whole)
+  }
+
   spots = geometry.subdivided(stroke.line(), 1.5).map(point => Spot(camera, point))
   var sketch = Sketch {}
   for i, spot in spots {
+    invariant if not sketch.has_gaps {
+      sketch.runs.size == 1
+        and identical(sketch.runs[0], sketch.whole)
+        and sketch.whole.size == i
+        and every j in 0..i {
+          spots[j].is_seen and identical(sketch.whole[j], spots[j].mirror)
+        }
+    }
+
     if i > 0 and spots[i - 1].is_seen != spot.is_seen {
       (before, after) = edge_of_sight(camera, spots[i - 1], spot)
       sketch.add(before)
@@ -138,6 +195,7 @@ fn Sketch.polygons(self, stroke: Stroke) -> List<List<Point>> {
 
 fn cast_polygon(camera: Camera, polygon: [Point]) -> Shape {
   claim every ray in result.corners { is_truthful(camera, ray) }
+  claim is_cast_from(camera, result, polygon) and result.corners.size >= polygon.size
 
   ends = polygon.map(point => camera.cast(point))
   var corners = List<Ray>()
@@ -153,6 +211,8 @@ fn cast_polygon(camera: Camera, polygon: [Point]) -> Shape {
 fn cast_between(camera: Camera, from: Ray, to: Ray, halvings: Size, edit corners: List<Ray>) {
   proved require every ray in corners { is_truthful(camera, ray) }
   claim every ray in corners { is_truthful(camera, ray) }
+  claim corners.size >= old corners.size
+  claim every i, ray in old corners { identical(corners[i], ray) }
 
   if halvings == 0 { return }
   middle = camera.cast(from.mirror.mix(to.mirror, 0.5))
@@ -163,5 +223,5 @@ fn cast_between(camera: Camera, from: Ray, to: Ray, halvings: Size, edit corners
 }
 
 spec fn is_truthful(camera: Camera, ray: Ray) -> Bool {
-  ray.fate != :lands or camera.setup.ink_area().has(ray.paper)
+  ray.fate == :unseen or (ray.fate == :lands) == camera.setup.ink_area().has(ray.paper)
 }

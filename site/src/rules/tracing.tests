@@ -155,3 +155,36 @@ test "a patch that goes under the front of the can leaves no streak along its fo
     Stroke(:paper, corners, width: 1.2, is_filled: true),
   )
 }
+
+// Whether all that's `reach` from a line in the mirror shows the printed area, going by the model.
+fn lands_around(setup: Setup, line: [Point], reach: F64) -> Bool {
+  line.flat_map(point => geometry.ellipse(point, Point(reach, reach), steps: 16)).all(point => {
+    model.seen_at(setup, point) is some(paper)
+      and setup.ink_area().has(paper)
+      and model.shown_at(setup, paper) is not none
+  })
+}
+
+test "a line is flagged just when some of it is lost" (
+  setup: Setup,
+  side: Side,
+  x: Percent,
+  y: Percent,
+) {
+  set_time_limit(120s)
+  (start, end) = match side {
+    :mirror => (Point(0.0, -6.0), Point(between(-55.0, 55.0, x), between(-6.0, -150.0, y)))
+    :paper =>
+      (Point(0.0, setup.radius() + 9.0), Point(between(-150.0, 150.0, x), between(0.0, 150.0, y)))
+  }
+
+  stroke = Stroke(side, [start, end], width: 4.0)
+  points = geometry.subdivided(stroke.line(), 0.5)
+  line = if side == :mirror { points } else { points.filter_map(it => model.shown_at(setup, it)) }
+  pair = trace(Camera(setup), stroke)
+  if line.size < points.size or not lands_around(setup, line, 2.0 - leeway) {
+    expect pair.is_flagged()
+  } else if lands_around(setup, line, 2.0 + leeway) {
+    expect not pair.is_flagged() and not pair.is_wholly_unseen
+  }
+}

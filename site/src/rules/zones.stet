@@ -18,6 +18,10 @@ pub fn usable(camera: Camera) -> Zone {
 
 // Rays from just inside the far edge of what's seen.
 pub fn far_edge(camera: Camera) -> List<Ray> {
+  claim every ray in result {
+    ray.fate != :misses_paper or not camera.setup.ink_area().has(ray.paper)
+  }
+
   setup = camera.setup
   fan(camera).map(ray => camera.cast(camera.sees(ray.place(setup, ray.top_reach(setup) - 0.01))))
 }
