@@ -102,7 +102,7 @@ pub spec fn is_outlined(camera: Camera, pair: Pair) -> Bool {
 // A stroke's line in the mirror, if none of it is under the can or behind it.
 fn whole_reflection(camera: Camera, stroke: Stroke) -> List<Point>? {
   if stroke.side == :mirror { return stroke.line() }
-  points = geometry.subdivided(stroke.line(), 1.5)
+  points = geometry.subdivided(stroke.line(), step_on_paper(camera))
   if points.any(point => camera.reflection_of(point) is none) { return none }
   points.map(point => camera.reflection_of(point) else point)
 }
@@ -128,7 +128,8 @@ fn Sketch.of_paper(camera: Camera, stroke: Stroke) -> Sketch {
       and identical(result.runs[0], result.whole)
   }
 
-  spots = geometry.subdivided(stroke.line(), 1.5).map(point => Spot(camera, point))
+  spots =
+    geometry.subdivided(stroke.line(), step_on_paper(camera)).map(point => Spot(camera, point))
   var sketch = Sketch {}
   for i, spot in spots {
     invariant if not sketch.has_gaps {
@@ -151,6 +152,9 @@ fn Sketch.of_paper(camera: Camera, stroke: Stroke) -> Sketch {
 
   sketch
 }
+
+// The narrower the can, the more sharply a line bends in it.
+fn step_on_paper(camera: Camera) -> F64 { min(camera.setup.can_width / 30.0, 1.5) }
 
 fn Sketch.add(edit self, spot: Spot) {
   @whole.push(spot.mirror)

@@ -156,6 +156,11 @@ test "a patch that goes under the front of the can leaves no streak along its fo
   )
 }
 
+test "a line that skims the narrowest can keeps to its curve" {
+  setup = Setup { can_width: 30.0, eye_height: 420.0, eye_distance: 239.0 }
+  expect_even_in_can(setup, Stroke(:paper, [Point(-30.55, -5.05), Point(42.46, 12.56)], width: 6.0))
+}
+
 // Whether all that's `reach` from a line in the mirror shows the printed area, going by the model.
 fn lands_around(setup: Setup, line: [Point], reach: F64) -> Bool {
   line.flat_map(point => geometry.ellipse(point, Point(reach, reach), steps: 16)).all(point => {
