@@ -2,6 +2,7 @@
 import ./camera { Camera }
 import ./drawing { Drawing }
 import ./geometry { Point, Rect }
+import ./optics { Place }
 import ./setup { Setup }
 import ./stroke { Stroke }
 
@@ -45,14 +46,49 @@ fn moved(stroke: Stroke, scale: F64, shift: Point) -> Stroke {
 // under or behind the can has none, and is left out.
 fn in_mirror(camera: Camera, stroke: Stroke) -> List<Stroke> {
   if stroke.side == :mirror { return [stroke] }
-  var runs: List<List<Point>> = [[]]
-  for point in geometry.subdivided(stroke.line(), 1.5) {
-    match camera.reflection_of(point) {
-      some(mirror) => runs[runs.size - 1].push(mirror)
-      none => if not stroke.is_filled { runs.push([]) }
-    }
+  points = geometry.subdivided(stroke.line(), 1.5)
+  var runs: List<List<Point>> = if stroke.is_filled {
+    [reflected_edge(camera, points)]
+  } else {
+    reflected_runs(camera, points)
   }
 
   runs.retain(run => not run.is_empty())
   runs.map(run => Stroke(:mirror, run, stroke.ink, stroke.width, stroke.is_filled))
+}
+
+// A line breaks wherever it's hidden.
+fn reflected_runs(camera: Camera, points: [Point]) -> List<List<Point>> {
+  var runs: List<List<Point>> = [[]]
+  for point in points {
+    match camera.reflection_of(point) {
+      some(mirror) => runs[runs.size - 1].push(mirror)
+      none => runs.push([])
+    }
+  }
+
+  runs
+}
+
+// Where a patch's edge is hidden, its color reaches down to the can's foot. So the edge follows the
+// foot there, since a straight line across could turn the patch inside out.
+fn reflected_edge(camera: Camera, points: [Point]) -> List<Point> {
+  places = points.filter_map(point => optics.reflection_of(camera.setup, point))
+  var edge = List<Place>()
+  for i, place in places {
+    edge.push(place)
+    edge.extend(foot_between(camera.setup, place, places[(i + 1) % places.size]))
+  }
+
+  edge.map(place => camera.sees(place))
+}
+
+// This is empty for places that are close enough round the can to be joined directly.
+fn foot_between(setup: Setup, from: Place, to: Place) -> List<Place> {
+  start = from.over.x.atan2(from.over.y)
+  sweep = to.over.x.atan2(to.over.y) - start
+  if sweep.abs() < 0.25 { return [] }
+  List.filled_by(21, i => Place {
+    over: optics.facing(start + sweep * F64(i) / 20.0) * setup.radius(),
+  })
 }

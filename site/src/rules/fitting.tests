@@ -11,3 +11,23 @@ test "a picture from both views keeps its shape as it's fitted" {
 
 expect fitted(Setup {}, []) is none
 expect fitted(Setup {}, [Stroke(:paper, [geometry.origin])]) is none
+
+test "a patch that goes round behind the can stays filled on the same side as it's fitted" {
+  // The ring may start in sight or out of it, and go either way.
+  (start, way) = (each(Point(0.0, 60.0), Point(0.0, -60.0)), each(1.0, -1.0))
+  ring = List.filled_by(63, i => start.turned(F64(i) * way / 10.0))
+  dots = [Point(0.0, 38.0), Point(36.0, 20.0), Point(0.0, 66.0)].map(at => Stroke(:paper, [at]))
+  drawing =
+    fitted(Setup {}, dots + [Stroke(:paper, ring, is_filled: true)]) else panic("it didn't fit")
+
+  // The patch still covers the two dots that were inside it, and not the third.
+  topmost = drawing.strokes()[..3].map(dot => drawing.stroke_at(:mirror, dot.line()[0], 0.01))
+  expect topmost == [some(3), some(3), some(2)]
+}
+
+test "a patch that only dips behind one side of the can grows no tail as it's fitted" {
+  camera = Camera(Setup {})
+  corners = [Point(70.0, -35.0), Point(20.0, -35.0), Point(70.0, -20.0)]
+  [patch] = in_mirror(camera, Stroke(:paper, corners, is_filled: true)) else panic("it's in pieces")
+  expect patch.line().all(point => point.x > 40.0 and point.y < -55.0)
+}
