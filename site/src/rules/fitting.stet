@@ -9,9 +9,38 @@ import ./stroke { Stroke }
 // Returns none if it finds no place for the picture, at `largest` times its size or less.
 pub fn fitted(setup: Setup, strokes: [Stroke], largest: F64 = 1.0) -> Drawing? {
   claim if result is some(drawing) { drawing.flags().is_clear() and drawing.camera.setup == setup }
+  claim if result is some(drawing) { not drawing.pairs.is_empty() }
+
+  // It's the whole picture as it looks in the can, in its order, with one scale and one shift.
+  claim if result is some(drawing) {
+    any scale: F64 {
+      any shift: Point {
+        is_moved(drawing, all_in_mirror(Camera(setup), strokes), scale, shift)
+      }
+    }
+  }
+
+  // A picture that was drawn on the can comes back stroke for stroke.
+  claim if result is some(drawing) and strokes.all(stroke => stroke.side == :mirror) {
+    drawing.pairs.size == strokes.size
+      and every i, stroke in strokes { is_drawn_like(drawing.pairs[i].stroke, stroke) }
+  }
+
+  // From either view, no stroke is lost unless all of it is under or behind the can.
+  claim if result is some(drawing) {
+    every stroke in strokes {
+      if is_reflected(Camera(setup), stroke) {
+        any pair in drawing.pairs { is_drawn_like(pair.stroke, stroke) }
+      }
+    }
+  }
+
+  claim if result is some(drawing) {
+    drawing.pairs.size >= strokes.count(stroke => is_reflected(Camera(setup), stroke))
+  }
 
   camera = Camera(setup)
-  picture = strokes.flat_map(stroke => in_mirror(camera, stroke))
+  picture = all_in_mirror(camera, strokes)
   points = picture.flat_map(stroke => geometry.subdivided(stroke.line(), 5.0))
   middle = (try Rect.around(points)).center()
   var scale = largest
@@ -30,6 +59,24 @@ pub fn fitted(setup: Setup, strokes: [Stroke], largest: F64 = 1.0) -> Drawing? {
   none
 }
 
+spec fn is_moved(drawing: Drawing, picture: [Stroke], scale: F64, shift: Point) -> Bool {
+  drawing.pairs.size == picture.size and every i, stroke in picture {
+    identical(drawing.pairs[i].stroke, moved(stroke, scale, shift))
+  }
+}
+
+spec fn is_drawn_like(stroke: Stroke, original: Stroke) -> Bool {
+  stroke.ink == original.ink
+    and stroke.is_filled == original.is_filled
+    and stroke.path.is_empty() == original.path.is_empty()
+}
+
+spec fn is_reflected(camera: Camera, stroke: Stroke) -> Bool {
+  stroke.side == :mirror or any point in geometry.subdivided(stroke.line(), 1.5) {
+    camera.reflection_of(point) is not none
+  }
+}
+
 // Where to put the picture's middle, so that it has room both above and below.
 fn room_for(camera: Camera, probes: [Point]) -> Point? {
   centers = List.filled_by(80, i => Point(0.0, -2.0 * F64(i)))
@@ -38,13 +85,31 @@ fn room_for(camera: Camera, probes: [Point]) -> Point? {
 }
 
 fn moved(stroke: Stroke, scale: F64, shift: Point) -> Stroke {
+  claim is_drawn_like(result, stroke) and result.path.size >= stroke.path.size
+
   points = stroke.line().map(point => point * scale + shift)
   Stroke(:mirror, points, stroke.ink, (stroke.width * scale).clamp(0.5, 20.0), stroke.is_filled)
+}
+
+fn all_in_mirror(camera: Camera, strokes: [Stroke]) -> List<Stroke> {
+  claim if strokes.all(stroke => stroke.side == :mirror) { identical(result, strokes) }
+  claim result.size >= strokes.count(stroke => is_reflected(camera, stroke))
+  claim every stroke in strokes {
+    if is_reflected(camera, stroke) {
+      any piece in result { is_drawn_like(piece, stroke) }
+    }
+  }
+
+  strokes.flat_map(stroke => in_mirror(camera, stroke))
 }
 
 // The picture has to move as one, so a stroke on the paper is exchanged for its reflection. What's
 // under or behind the can has none, and is left out.
 fn in_mirror(camera: Camera, stroke: Stroke) -> List<Stroke> {
+  claim if stroke.side == :mirror { identical(result, [stroke]) }
+  claim if is_reflected(camera, stroke) { not result.is_empty() }
+  claim every piece in result { is_drawn_like(piece, stroke) }
+
   if stroke.side == :mirror { return [stroke] }
   points = geometry.subdivided(stroke.line(), 1.5)
   var runs: List<List<Point>> = if stroke.is_filled {
@@ -59,6 +124,13 @@ fn in_mirror(camera: Camera, stroke: Stroke) -> List<Stroke> {
 
 // A line breaks wherever it's hidden.
 fn reflected_runs(camera: Camera, points: [Point]) -> List<List<Point>> {
+  claim every run in result { run.size <= points.size }
+  claim every point in points {
+    if camera.reflection_of(point) is some(mirror) {
+      any run in result { holds(run, mirror) }
+    }
+  }
+
   var runs: List<List<Point>> = [[]]
   for point in points {
     match camera.reflection_of(point) {
@@ -73,22 +145,33 @@ fn reflected_runs(camera: Camera, points: [Point]) -> List<List<Point>> {
 // Where a patch's edge is hidden, its color reaches down to the can's foot. So the edge follows the
 // foot there, since a straight line across could turn the patch inside out.
 fn reflected_edge(camera: Camera, points: [Point]) -> List<Point> {
-  places = points.filter_map(point => optics.reflection_of(camera.setup, point))
-  var edge = List<Place>()
-  for i, place in places {
-    edge.push(place)
-    edge.extend(foot_between(camera.setup, place, places[(i + 1) % places.size]))
+  claim every point in points {
+    if camera.reflection_of(point) is some(mirror) { holds(result, mirror) }
   }
 
-  edge.map(place => camera.sees(place))
+  places = points.filter_map(point => optics.reflection_of(camera.setup, point))
+  var edge = List<Point>()
+  for i, place in places {
+    invariant every done in places[..i] { holds(edge, camera.sees(done)) }
+
+    edge.push(camera.sees(place))
+    edge.extend(foot_between(camera, place, places[(i + 1) % places.size]))
+  }
+
+  edge
 }
 
 // This is empty for places that are close enough round the can to be joined directly.
-fn foot_between(setup: Setup, from: Place, to: Place) -> List<Place> {
+fn foot_between(camera: Camera, from: Place, to: Place) -> List<Point> {
   start = from.over.x.atan2(from.over.y)
   sweep = to.over.x.atan2(to.over.y) - start
   if sweep.abs() < 0.25 { return [] }
-  List.filled_by(21, i => Place {
-    over: optics.facing(start + sweep * F64(i) / 20.0) * setup.radius(),
+  List.filled_by(21, i => {
+    normal = optics.facing(start + sweep * F64(i) / 20.0)
+    camera.sees(Place { over: normal * camera.setup.radius() })
   })
+}
+
+spec fn holds(points: [Point], wanted: Point) -> Bool {
+  any point in points { identical(point, wanted) }
 }

@@ -31,3 +31,16 @@ test "a patch that only dips behind one side of the can grows no tail as it's fi
   [patch] = in_mirror(camera, Stroke(:paper, corners, is_filled: true)) else panic("it's in pieces")
   expect patch.line().all(point => point.x > 40.0 and point.y < -55.0)
 }
+
+test "on any table, a fit loses only what was under or behind the can" (setup: Setup) {
+  set_time_limit(120s)
+  radius = setup.radius()
+  drawing = fitted(setup, [
+    Stroke(:mirror, [Point(70.0, -20.0), Point(70.0, -180.0)], :blue),
+    Stroke(:paper, [geometry.origin], :pink),
+    Stroke(:paper, [Point(-2.0, -0.3) * radius, Point(2.0, -0.3) * radius], :green),
+    Stroke(:paper, [Point(0.0, radius + 20.0)], :orange),
+  ]) else panic("it didn't fit")
+
+  expect drawing.strokes().map(stroke => stroke.ink) == [:blue, :green, :green, :orange]
+}

@@ -55,6 +55,8 @@ fn rounded(number: F64) -> Coordinate { number.round_to(2).clamp(-farthest, fart
 
 // The middle of the line. A filled shape's comes back to where it began.
 pub fn Stroke.line(self) -> List<Point> {
+  claim result.is_empty() == @path.is_empty()
+
   var points = @path.map(((x, y)) => Point(x, y))
   if @is_filled and points.first() is some(first) and points.last() != first { points.push(first) }
   points
