@@ -161,6 +161,12 @@ test "a line that skims the narrowest can keeps to its curve" {
   expect_even_in_can(setup, Stroke(:paper, [Point(-30.55, -5.05), Point(42.46, 12.56)], width: 6.0))
 }
 
+test "a line that comes out from under the can, and goes straight into the shade, shows there" {
+  setup = Setup { can_width: 75.0, can_height: 50.0, eye_height: 203.0, eye_distance: 209.0 }
+  line = Stroke(:paper, [Point(-15.65, 103.22), Point(84.46, -72.95)], width: 6.0)
+  expect_even_in_can(setup, line)
+}
+
 // Whether all that's `reach` from a line in the mirror shows the printed area, going by the model.
 fn lands_around(setup: Setup, line: [Point], reach: F64) -> Bool {
   line.flat_map(point => geometry.ellipse(point, Point(reach, reach), steps: 16)).all(point => {
