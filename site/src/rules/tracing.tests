@@ -1,6 +1,7 @@
 import math { tau }
 import ./gesture { Thickness }
 import ./model { Corners, Percent, around_can, between }
+import ./optics
 import ./setup { Setup }
 
 const usual = Camera(Setup {})
@@ -165,6 +166,33 @@ test "a line that comes out from under the can, and goes straight into the shade
   setup = Setup { can_width: 75.0, can_height: 50.0, eye_height: 203.0, eye_distance: 209.0 }
   line = Stroke(:paper, [Point(-15.65, 103.22), Point(84.46, -72.95)], width: 6.0)
   expect_even_in_can(setup, line)
+}
+
+// The places where a straight line can be in sight for as short a way as one likes.
+type Sliver = beside_foot | far_corner | along_far_edge
+
+test "however briefly a line is in sight, it shows there" (
+  setup: Setup,
+  sliver: Sliver,
+  round: Percent,
+  lead: Percent,
+) {
+  share = between(-0.99, 0.98, round)
+  angle = if sliver == :along_far_edge { share } else { 0.9999.copysign(share) }
+  ray = optics.bounce(setup, optics.facing(angle * optics.widest_angle(setup)))
+  nearer = optics.bounce(setup, optics.facing(0.9999 * angle * optics.widest_angle(setup)))
+  far = ray.landing(ray.top_reach(setup) - 0.001)
+  (point, way) = match sliver {
+    :beside_foot => (ray.landing(0.1), ray.onward.turned(1.5))
+    :far_corner => (far, ray.onward.turned(0.8.copysign(share)))
+    :along_far_edge => (far, far.toward(nearer.landing(nearer.top_reach(setup) - 0.001)))
+  }
+
+  reflection = model.shown_at(setup, point) else panic("that's out of sight")
+  ends = [point - way * between(2.0, 4.0, lead), point + way * 3.0]
+  line = Stroke { side: :paper, path: ends.map(end => (end.x, end.y)), ink: :black, width: 1.2 }
+  pair = trace(Camera(setup), line)
+  expect not pair.is_wholly_unseen and is_inked(pair, :mirror, reflection)
 }
 
 // Whether all that's `reach` from a line in the mirror shows the printed area, going by the model.
