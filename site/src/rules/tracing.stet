@@ -5,6 +5,7 @@
 import ./camera { Camera, Ray }
 import ./geometry { Point }
 import ./outline { outline }
+import ./sight { Spot, spots_along }
 import ./stroke { Side, Stroke }
 import ./zones
 
@@ -99,12 +100,12 @@ pub spec fn is_outlined(camera: Camera, pair: Pair) -> Bool {
     }
 }
 
-// A stroke's line in the mirror, if none of it is under the can or behind it.
+// A stroke's line in the mirror, unless it's on the paper and partly out of sight.
 fn whole_reflection(camera: Camera, stroke: Stroke) -> List<Point>? {
   if stroke.side == :mirror { return stroke.line() }
-  points = geometry.subdivided(stroke.line(), step_on_paper(camera))
-  if points.any(point => camera.reflection_of(point) is none) { return none }
-  points.map(point => camera.reflection_of(point) else point)
+  spots = spots_along(camera.setup, stroke.line())
+  if spots.any(spot => not spot.is_seen()) { return none }
+  spots.map(spot => passes_at(camera, spot))
 }
 
 spec fn is_cast_from(camera: Camera, shape: Shape, polygon: [Point]) -> Bool {
@@ -128,8 +129,7 @@ fn Sketch.of_paper(camera: Camera, stroke: Stroke) -> Sketch {
       and identical(result.runs[0], result.whole)
   }
 
-  spots =
-    geometry.subdivided(stroke.line(), step_on_paper(camera)).map(point => Spot(camera, point))
+  spots = spots_along(camera.setup, stroke.line())
   var sketch = Sketch {}
   for i, spot in spots {
     invariant if not sketch.has_gaps {
@@ -137,59 +137,31 @@ fn Sketch.of_paper(camera: Camera, stroke: Stroke) -> Sketch {
         and identical(sketch.runs[0], sketch.whole)
         and sketch.whole.size == i
         and every j in 0..i {
-          spots[j].is_seen and identical(sketch.whole[j], spots[j].mirror)
+          spots[j].is_seen() and identical(sketch.whole[j], passes_at(camera, spots[j]))
         }
     }
 
-    if i > 0 and spots[i - 1].is_seen != spot.is_seen {
-      (before, after) = edge_of_sight(camera, spots[i - 1], spot)
-      sketch.add(before)
-      sketch.add(after)
-    }
-
-    sketch.add(spot)
+    sketch.add(passes_at(camera, spot), spot.is_seen())
   }
 
   sketch
 }
 
-// The narrower the can, the more sharply a line bends in it.
-fn step_on_paper(camera: Camera) -> F64 { min(camera.setup.can_width / 30.0, 1.5) }
-
-fn Sketch.add(edit self, spot: Spot) {
-  @whole.push(spot.mirror)
-  if spot.is_seen {
-    @runs[@runs.size - 1].push(spot.mirror)
+fn Sketch.add(edit self, mirror: Point, is_seen: Bool) {
+  @whole.push(mirror)
+  if is_seen {
+    @runs[@runs.size - 1].push(mirror)
   } else {
     @runs.push([])
     @has_gaps = true
   }
 }
 
-// A point of a line on the paper, and where that line passes in the mirror.
-type Spot { paper: Point, mirror: Point, is_seen: Bool }
-
-fn Spot.new(camera: Camera, paper: Point) -> Spot {
-  match camera.reflection_of(paper) {
-    some(mirror) => Spot { paper, mirror, is_seen: camera.cast(mirror).fate != :unseen }
-    none => Spot { paper, mirror: detour(paper), is_seen: false }
-  }
+// Where a line on the paper passes in the mirror. Where a filled shape's edge is behind or under
+// the can, it goes round below the reflection.
+fn passes_at(camera: Camera, spot: Spot) -> Point {
+  camera.sees(spot.place else return Point(80.0.copysign(spot.paper.x), 10.0))
 }
-
-// The spots just before and after a line goes into or out of sight. Without them a line would stop
-// short of the can, and a detour would cut across the reflection.
-fn edge_of_sight(camera: Camera, from: Spot, to: Spot) -> (Spot, Spot) {
-  var before = from, after = to
-  for _ in 0..8 {
-    middle = Spot(camera, before.paper.mix(after.paper, 0.5))
-    if middle.is_seen == from.is_seen { before = middle } else { after = middle }
-  }
-
-  (before, after)
-}
-
-// Where a filled shape's edge passes behind or under the can, it goes round below the reflection.
-fn detour(hidden: Point) -> Point { Point(80.0.copysign(hidden.x), 10.0) }
 
 fn Sketch.polygons(self, stroke: Stroke) -> List<List<Point>> {
   var polygons = @runs.filter(run => not run.is_empty()).map(run => outline(run, stroke.width))
