@@ -44,3 +44,11 @@ test "on any table, a fit loses only what was under or behind the can" (setup: S
 
   expect drawing.strokes().map(stroke => stroke.ink) == [:blue, :green, :green, :orange]
 }
+
+test "a line that goes under the can is fitted right up to where it met the foot" {
+  setup = Setup { can_width: 30.0 }
+  line = Stroke(:paper, [Point(0.0, 40.4), Point(0.0, 10.4)])
+  dot_at_foot = Stroke(:paper, [Point(0.0, 15.01)])
+  strokes = fitted(setup, [line, dot_at_foot])?.strokes() else panic("it didn't fit")
+  expect strokes[0].line().any(point => point.distance(strokes[1].line()[0]) < 0.2)
+}
