@@ -1,3 +1,5 @@
+import ./model { Corners, around_can }
+
 test "a picture from both views keeps its shape as it's fitted" {
   camera = Camera(Setup {})
   post = Stroke(:mirror, [Point(10.0, -20.0), Point(10.0, -180.0)], width: 4.0)
@@ -51,4 +53,51 @@ test "a line that goes under the can is fitted right up to where it met the foot
   dot_at_foot = Stroke(:paper, [Point(0.0, 15.01)])
   strokes = fitted(setup, [line, dot_at_foot])?.strokes() else panic("it didn't fit")
   expect strokes[0].line().any(point => point.distance(strokes[1].line()[0]) < 0.2)
+}
+
+// How far a fitted line may stray, where the can is 100 wide.
+const leeway = 0.3
+
+// The lines that a stroke is fitted as, taken back to the place and size that it had. Two dots are
+// fitted along with it, to show how it was moved.
+fn fitted_and_put_back(setup: Setup, stroke: Stroke) -> List<List<Point>> {
+  dots = [0.0, -100.0].map(y => Stroke(:mirror, [Point(0.0, y)]))
+  strokes = fitted(setup, dots + [stroke])?.strokes() else panic("it didn't fit")
+  (foot, top) = (strokes[0].line()[0], strokes[1].line()[0])
+  scale = foot.distance(top) / 100.0
+  strokes[2..].map(piece => piece.line().map(point => (point - foot) / scale))
+}
+
+fn is_near(points: [Point], target: Point) -> Bool {
+  points.any(point => point.distance(target) < leeway)
+}
+
+fn clearly_seen_at(setup: Setup, point: Point) -> Point? {
+  paper = try model.seen_at(setup, point)
+  model.shown_at(setup, paper).map(_ => paper)
+}
+
+test "any stroke from the paper is fitted as it looked in the can" (
+  setup: Setup,
+  corners: Corners,
+  is_filled: Bool,
+) {
+  set_time_limit(120s)
+  stroke = Stroke(:paper, around_can(setup, corners), is_filled: is_filled)
+  seen = geometry.subdivided(stroke.line(), 0.05).filter_map(it => model.shown_at(setup, it))
+  lines = fitted_and_put_back(setup, stroke)
+  kept = lines.flat_map(line => geometry.subdivided(line, 0.2))
+  expect seen.all(point => is_near(kept, point))
+
+  // No line is added either, apart from a patch's edge along the can's foot.
+  for point in kept {
+    is_at_foot = is_filled and model.seen_at(setup, point + Point(0.0, leeway)) is none
+    expect clearly_seen_at(setup, point) is none or is_near(seen, point) or is_at_foot
+  }
+
+  if not is_filled { return }
+  for point in List.filled_by(300, i => Point(F64(i % 15) * 7.0 - 48.9, F64(i / 15) * -7.0 - 1.1)) {
+    was_inside = geometry.covers(stroke.line(), clearly_seen_at(setup, point) else continue)
+    expect is_near(seen, point) or lines.any(line => geometry.covers(line, point)) == was_inside
+  }
 }
