@@ -4,6 +4,7 @@ import ./drawing { Drawing }
 import ./geometry { Point, Rect }
 import ./optics { Place }
 import ./setup { Setup }
+import ./sight { Spot, spots_along }
 import ./stroke { Stroke }
 
 // Returns none if it finds no place for the picture, at `largest` times its size or less.
@@ -72,9 +73,8 @@ spec fn is_drawn_like(stroke: Stroke, original: Stroke) -> Bool {
 }
 
 spec fn is_reflected(camera: Camera, stroke: Stroke) -> Bool {
-  stroke.side == :mirror or any point in geometry.subdivided(stroke.line(), 1.5) {
-    camera.reflection_of(point) is not none
-  }
+  stroke.side == :mirror
+    or any spot in spots_along(camera.setup, stroke.line()) { spot.place is not none }
 }
 
 // Where to put the picture's middle, so that it has room both above and below.
@@ -111,11 +111,11 @@ fn in_mirror(camera: Camera, stroke: Stroke) -> List<Stroke> {
   claim every piece in result { is_drawn_like(piece, stroke) }
 
   if stroke.side == :mirror { return [stroke] }
-  points = geometry.subdivided(stroke.line(), 1.5)
+  spots = spots_along(camera.setup, stroke.line())
   var runs: List<List<Point>> = if stroke.is_filled {
-    [reflected_edge(camera, points)]
+    [reflected_edge(camera, spots)]
   } else {
-    reflected_runs(camera, points)
+    reflected_runs(camera, spots)
   }
 
   runs.retain(run => not run.is_empty())
@@ -123,18 +123,18 @@ fn in_mirror(camera: Camera, stroke: Stroke) -> List<Stroke> {
 }
 
 // A line breaks wherever it's hidden.
-fn reflected_runs(camera: Camera, points: [Point]) -> List<List<Point>> {
-  claim every run in result { run.size <= points.size }
-  claim every point in points {
-    if camera.reflection_of(point) is some(mirror) {
-      any run in result { holds(run, mirror) }
+fn reflected_runs(camera: Camera, spots: [Spot]) -> List<List<Point>> {
+  claim every run in result { run.size <= spots.size }
+  claim every spot in spots {
+    if spot.place is some(place) {
+      any run in result { holds(run, camera.sees(place)) }
     }
   }
 
   var runs: List<List<Point>> = [[]]
-  for point in points {
-    match camera.reflection_of(point) {
-      some(mirror) => runs[runs.size - 1].push(mirror)
+  for spot in spots {
+    match spot.place {
+      some(place) => runs[runs.size - 1].push(camera.sees(place))
       none => runs.push([])
     }
   }
@@ -144,12 +144,12 @@ fn reflected_runs(camera: Camera, points: [Point]) -> List<List<Point>> {
 
 // Where a patch's edge is hidden, its color reaches down to the can's foot. So the edge follows the
 // foot there, since a straight line across could turn the patch inside out.
-fn reflected_edge(camera: Camera, points: [Point]) -> List<Point> {
-  claim every point in points {
-    if camera.reflection_of(point) is some(mirror) { holds(result, mirror) }
+fn reflected_edge(camera: Camera, spots: [Spot]) -> List<Point> {
+  claim every spot in spots {
+    if spot.place is some(place) { holds(result, camera.sees(place)) }
   }
 
-  places = points.filter_map(point => optics.reflection_of(camera.setup, point))
+  places = spots.filter_map(spot => spot.place)
   var edge = List<Point>()
   for i, place in places {
     invariant every done in places[..i] { holds(edge, camera.sees(done)) }
@@ -161,13 +161,16 @@ fn reflected_edge(camera: Camera, points: [Point]) -> List<Point> {
   edge
 }
 
-// This is empty for places that are close enough round the can to be joined directly.
+// This is empty for places that are close enough round the can to be joined directly, unless the
+// edge went under the can between them.
 fn foot_between(camera: Camera, from: Place, to: Place) -> List<Point> {
   start = from.over.x.atan2(from.over.y)
   sweep = to.over.x.atan2(to.over.y) - start
-  if sweep.abs() < 0.25 { return [] }
-  List.filled_by(21, i => {
-    normal = optics.facing(start + sweep * F64(i) / 20.0)
+  are_at_foot = max(from.height, to.height) < 0.02
+  if sweep.abs() < 0.25 and not are_at_foot { return [] }
+  steps = (sweep.abs() / 0.04).ceil().to_int_clamped(1, 100)
+  List.filled_by(steps + 1, i => {
+    normal = optics.facing(start + sweep * F64(i) / F64(steps))
     camera.sees(Place { over: normal * camera.setup.radius() })
   })
 }

@@ -77,6 +77,12 @@ fn clearly_seen_at(setup: Setup, point: Point) -> Point? {
   model.shown_at(setup, paper).map(_ => paper)
 }
 
+// The foot curves up at the sides, so there it's beside a point and not below it.
+fn is_at_foot(setup: Setup, point: Point) -> Bool {
+  steps = [Point(0.0, leeway), Point(leeway.copysign(point.x), 0.0)]
+  steps.any(step => model.seen_at(setup, point + step) is none)
+}
+
 test "any stroke from the paper is fitted as it looked in the can" (
   setup: Setup,
   corners: Corners,
@@ -84,20 +90,23 @@ test "any stroke from the paper is fitted as it looked in the can" (
 ) {
   set_time_limit(120s)
   stroke = Stroke(:paper, around_can(setup, corners), is_filled: is_filled)
-  seen = geometry.subdivided(stroke.line(), 0.05).filter_map(it => model.shown_at(setup, it))
+  points = geometry.subdivided(stroke.line(), 0.05)
+  seen = points.filter_map(it => model.shown_at(setup, it))
   lines = fitted_and_put_back(setup, stroke)
   kept = lines.flat_map(line => geometry.subdivided(line, 0.2))
   expect seen.all(point => is_near(kept, point))
 
   // No line is added either, apart from a patch's edge along the can's foot.
+  reflection = points.filter_map(it => model.reflected_at(setup, it))
   for point in kept {
-    is_at_foot = is_filled and model.seen_at(setup, point + Point(0.0, leeway)) is none
-    expect clearly_seen_at(setup, point) is none or is_near(seen, point) or is_at_foot
+    if clearly_seen_at(setup, point) is none { continue }
+    expect is_near(reflection, point) or (is_filled and is_at_foot(setup, point))
   }
 
   if not is_filled { return }
   for point in List.filled_by(300, i => Point(F64(i % 15) * 7.0 - 48.9, F64(i / 15) * -7.0 - 1.1)) {
-    was_inside = geometry.covers(stroke.line(), clearly_seen_at(setup, point) else continue)
-    expect is_near(seen, point) or lines.any(line => geometry.covers(line, point)) == was_inside
+    paper = clearly_seen_at(setup, point) else continue
+    if is_near(reflection, point) or is_at_foot(setup, point) { continue }
+    expect lines.any(line => geometry.covers(line, point)) == geometry.covers(stroke.line(), paper)
   }
 }
