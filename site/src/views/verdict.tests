@@ -41,3 +41,16 @@ test "lowering the eye pushes the picture off the sheet, and Fit brings it back"
   tab.click("Undo")
   expect tab.is_visible("Fit to the paper")
 }
+
+const left_out = "What was under or behind the can has been left out. Undo brings it back."
+
+test "Fit says so when it drops a stroke that a wider can has covered" with test_tabs {
+  tab = open_blank_page()
+  drag(tab, :mirror, [Point(20.0, -40.0)])
+  drag(tab, :paper, [Point(0.0, 45.0)])
+  tab.type("Can width slider", "100")
+  tab.click("Fit to the paper")
+  expect driving.has_strokes(tab, 1) and tab.is_visible(left_out)
+  tab.click("Undo")
+  expect driving.has_strokes(tab, 2)
+}
