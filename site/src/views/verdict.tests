@@ -1,8 +1,12 @@
-import test_tabs { css, open_tab }
+import json
+import test_tabs { css, open_blank_tab, open_tab }
 import ../driving { color_in, drag, open_blank_page }
 import ../paint/flags { alarm }
 import ../rules/geometry { Point }
-import ../rules/stroke { Ink }
+import ../rules/model { Corners, around_can }
+import ../rules/setup { Setup }
+import ../rules/stroke { Ink, Stroke }
+import ../state/saved { Saved }
 
 const all_clear = "The whole picture lands on the paper and shows in the can."
 
@@ -53,4 +57,21 @@ test "Fit says so when it drops a stroke that a wider can has covered" with test
   expect driving.has_strokes(tab, 1) and tab.is_visible(left_out)
   tab.click("Undo")
   expect driving.has_strokes(tab, 2)
+}
+
+test "Fit says that it left something out just when something had no reflection" (
+  setup: Setup,
+  corners: Corners,
+  is_filled: Bool,
+) with test_tabs {
+  set_time_limit(120s)
+  stroke = Stroke(:paper, around_can(setup, corners), is_filled: is_filled)
+  stray = Stroke(:mirror, [Point(0.0, 10.0)])
+  tab = open_blank_tab()
+  tab.store(:local, "picture", json.encode(Saved { setup, strokes: [stray, stroke] }))
+  tab.visit("/")
+  tab.click("Fit to the paper")
+  points = geometry.subdivided(stroke.line(), 0.5)
+  expect tab.is_visible(all_clear)
+  expect tab.is_visible(left_out) == points.any(point => model.reflected_at(setup, point) is none)
 }
