@@ -60,6 +60,17 @@ pub fn fitted(setup: Setup, strokes: [Stroke], largest: F64 = 1.0) -> Drawing? {
   none
 }
 
+// Whether any of the picture is under or behind the can, where a fit can't take it along.
+pub fn leaves_some_out(setup: Setup, strokes: [Stroke]) -> Bool {
+  claim result or every stroke in strokes {
+    stroke.path.is_empty() or is_reflected(Camera(setup), stroke)
+  }
+
+  strokes.any(stroke => {
+    stroke.side == :paper and spots_along(setup, stroke.line()).any(spot => spot.place is none)
+  })
+}
+
 spec fn is_moved(drawing: Drawing, picture: [Stroke], scale: F64, shift: Point) -> Bool {
   drawing.pairs.size == picture.size and every i, stroke in picture {
     identical(drawing.pairs[i].stroke, moved(stroke, scale, shift))

@@ -3,7 +3,7 @@ import storage
 import widgets/toasts
 import ../art/samples { Sample }
 import ../rules/drawing { Drawing }
-import ../rules/fitting { fitted }
+import ../rules/fitting { fitted, leaves_some_out }
 import ../rules/geometry { Point }
 import ../rules/gesture { Brush, Gesture }
 import ../rules/measures { Unit }
@@ -74,9 +74,15 @@ fn enlarged(setup: Setup, artwork: [Stroke]) -> List<Stroke> {
 }
 
 pub fn fit() {
-  match fitted(@measured, @book.drawing.strokes()) {
-    some(drawing) => change(it => it.replace_strokes(drawing.strokes()))
-    none => toasts.show("None of this picture can be moved into the can's sight.")
+  strokes = @book.drawing.strokes()
+  drawing = fitted(@measured, strokes) else {
+    toasts.show("None of this picture can be moved into the can's sight.")
+    return
+  }
+
+  change(it => it.replace_strokes(drawing.strokes()))
+  if leaves_some_out(@measured, strokes) {
+    toasts.show("What was under or behind the can has been left out. Undo brings it back.")
   }
 }
 

@@ -3,7 +3,7 @@ import test_tabs { css, open_blank_tab, open_tab }
 import ../driving { color_in, drag, open_blank_page }
 import ../paint/flags { alarm }
 import ../rules/geometry { Point }
-import ../rules/model { Corners, around_can }
+import ../rules/model
 import ../rules/setup { Setup }
 import ../rules/stroke { Ink, Stroke }
 import ../state/saved { Saved }
@@ -59,19 +59,20 @@ test "Fit says so when it drops a stroke that a wider can has covered" with test
   expect driving.has_strokes(tab, 2)
 }
 
-test "Fit says that it left something out just when something had no reflection" (
-  setup: Setup,
-  corners: Corners,
-  is_filled: Bool,
-) with test_tabs {
+test "Fit says that it left something out just when something had no reflection" with test_tabs {
   set_time_limit(120s)
-  stroke = Stroke(:paper, around_can(setup, corners), is_filled: is_filled)
+
+  // The ends are under the can, behind it, on either side of it, and too far off for it to show.
+  start = each(Point(5.0, 5.0), Point(-70.0, -10.0), Point(130.0, 130.0))
+  end = each(Point(0.0, -50.0), Point(70.0, -10.0), Point(0.0, 90.0))
+  stroke = Stroke(:paper, [start, end], is_filled: each(false, true))
   stray = Stroke(:mirror, [Point(0.0, 10.0)])
   tab = open_blank_tab()
-  tab.store(:local, "picture", json.encode(Saved { setup, strokes: [stray, stroke] }))
+  tab.store(:local, "picture", json.encode(Saved { strokes: [stray, stroke] }))
   tab.visit("/")
   tab.click("Fit to the paper")
   points = geometry.subdivided(stroke.line(), 0.5)
   expect tab.is_visible(all_clear)
-  expect tab.is_visible(left_out) == points.any(point => model.reflected_at(setup, point) is none)
+  expect tab.is_visible(left_out)
+    == points.any(point => model.reflected_at(Setup {}, point) is none)
 }
