@@ -7,8 +7,12 @@ import ./setup { Setup }
 import ./sight { Spot, spots_along }
 import ./stroke { Stroke }
 
+// A picture is never flipped, nor shrunk to nothing.
+const smallest = 0.005
+pub type Scale = F64 where smallest <= it <= 2.0
+
 // Returns none if it finds no place for the picture, at `largest` times its size or less.
-pub fn fitted(setup: Setup, strokes: [Stroke], largest: F64 = 1.0) -> Drawing? {
+pub fn fitted(setup: Setup, strokes: [Stroke], largest: Scale = 1.0) -> Drawing? {
   claim if result is some(drawing) { drawing.flags().is_clear() and drawing.camera.setup == setup }
   claim if result is some(drawing) { not drawing.pairs.is_empty() }
 
@@ -16,7 +20,8 @@ pub fn fitted(setup: Setup, strokes: [Stroke], largest: F64 = 1.0) -> Drawing? {
   claim if result is some(drawing) {
     any scale: F64 {
       any shift: Point {
-        is_moved(drawing, all_in_mirror(Camera(setup), strokes), scale, shift)
+        smallest <= scale <= largest
+          and is_moved(drawing, all_in_mirror(Camera(setup), strokes), scale, shift)
       }
     }
   }
@@ -44,10 +49,12 @@ pub fn fitted(setup: Setup, strokes: [Stroke], largest: F64 = 1.0) -> Drawing? {
   picture = all_in_mirror(camera, strokes)
   points = picture.flat_map(stroke => geometry.subdivided(stroke.line(), 5.0))
   middle = (try Rect.around(points)).center()
-  var scale = largest
+  var scale: F64 = largest
 
   // A quick search by a few of the points proposes each size, and a full trace decides.
-  for _ in 0..100 {
+  while scale >= smallest {
+    invariant scale <= largest
+
     probes = points.chunks(points.size / 400 + 1).map(chunk => (chunk[0] - middle) * scale)
     if room_for(camera, probes) is some(center) {
       drawing = Drawing(setup, picture.map(stroke => moved(stroke, scale, center - middle * scale)))

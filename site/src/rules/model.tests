@@ -51,9 +51,14 @@ pub fn shown_at(setup: Setup, paper: Point) -> Point? {
   reflected_at(setup, paper, widest_degrees: 75.0, highest: setup.can_height)
 }
 
-// The same for a can that's tall enough, right out to its edges. Light takes the shortest way by the
-// mirror, so this searches for that, and uses no law of reflection.
-pub fn reflected_at(setup: Setup, paper: Point, widest_degrees: F64 = 90.0, highest: F64 = 1000.0) -> Point? {
+// The same for a can that's tall enough, right out to its edges. Light takes the shortest way by
+// the mirror, so this searches for that, and uses no law of reflection.
+pub fn reflected_at(
+  setup: Setup,
+  paper: Point,
+  widest_degrees: F64 = 90.0,
+  highest: F64 = 1000.0,
+) -> Point? {
   radius = setup.can_width / 2.0
   eye = Point(0.0, setup.eye_distance)
   var hit = Point(0.0, radius), turn = 1.0
@@ -64,7 +69,8 @@ pub fn reflected_at(setup: Setup, paper: Point, widest_degrees: F64 = 90.0, high
   }
 
   height = setup.eye_height * hit.distance(paper) / (eye.distance(hit) + hit.distance(paper))
-  is_in_sight = [eye, paper].all(end => hit.toward(end).dot(hit / radius) > widest_degrees.to_radians().cos())
+  is_in_sight =
+    [eye, paper].all(end => hit.toward(end).dot(hit / radius) > widest_degrees.to_radians().cos())
   if not is_in_sight or height > highest { return none }
   picture_of(setup, vec3(hit.x, hit.y, height))
 }
