@@ -31,3 +31,24 @@ test "a quick sweep of the eraser takes each stroke that it crosses, but not one
   posts = [-20.0, 0.0, 0.0, 35.0].map(x => Stroke(:mirror, [Point(x, -30.0), Point(x, -70.0)]))
   expect dragged(:eraser, [Point(-30.0, -50.0), Point(20.0, -50.0)], posts).erased == [0, 2]
 }
+
+fn is_erased_by(drawing: Drawing, side: Side, path: [Point], pixel: F64) -> Bool {
+  var gesture = Gesture { brush: Brush { tool: :eraser }, side }
+  for point in path { gesture.move_to(point, drawing, pixel) }
+  not gesture.erased.is_empty()
+}
+
+test "the eraser can't slip through a fine line's smear" {
+  drawing =
+    Drawing(Setup {}, [Stroke(:mirror, [Point(-30.0, -60.0), Point(30.0, -60.0)], width: 1.2)])
+  for x in 0..40 {
+    expect is_erased_by(drawing, :paper, [Point(F64(x), 50.0), Point(F64(x), 130.0)], 0.37)
+  }
+}
+
+test "the eraser takes what's shown under it, and not a stroke that can't be seen there" {
+  dashed = Stroke(:paper, [Point(-40.0, 50.0), Point(0.0, 120.0)])
+  over_the_rim = Stroke(:mirror, [Point(0.0, -20.0), Point(0.0, -110.0)])
+  drawing = Drawing(Setup { can_height: 60.0 }, [dashed, over_the_rim])
+  expect drawing.stroke_at(:paper, Point(0.0, 120.0), 2.0) == 0
+}
