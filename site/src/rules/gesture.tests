@@ -1,3 +1,5 @@
+import math { tau }
+import ./model { Corners, Percent, around_can, between }
 import ./setup { Setup }
 
 const bend = [Point(0.0, -50.0), Point(20.0, -50.0), Point(6.0, -42.0)]
@@ -51,4 +53,44 @@ test "the eraser takes what's shown under it, and not a stroke that can't be see
   over_the_rim = Stroke(:mirror, [Point(0.0, -20.0), Point(0.0, -110.0)])
   drawing = Drawing(Setup { can_height: 60.0 }, [dashed, over_the_rim])
   expect drawing.stroke_at(:paper, Point(0.0, 120.0), 2.0) == 0
+}
+
+test "a sweep through any point of a line erases it, from either view" (
+  setup: Setup,
+  side: Side,
+  corners: Corners,
+  turn: Percent,
+  zoom: Percent,
+) {
+  set_time_limit(120s)
+  stroke = Stroke(:paper, around_can(setup, corners), width: 0.5)
+  drawing = Drawing(setup, [stroke])
+  for i, paper in geometry.subdivided(stroke.line(), 7.3) {
+    mirror = model.shown_at(setup, paper) else continue
+    point = if side == :mirror { mirror } else { paper }
+    way = Point(1.0, 0.0).turned(between(0.0, tau, turn) + F64(i))
+    path = [point - way * (5.0 + F64(i) / 7.0), point + way * 5.0]
+    expect is_erased_by(drawing, side, path, between(0.1, 1.0, zoom))
+  }
+}
+
+test "where the can shows nothing, only the line that was drawn there can be erased" (
+  setup: Setup,
+  drawn_on: Side,
+  side: Side,
+  corners: Corners,
+  is_filled: Bool,
+) {
+  set_time_limit(120s)
+  stroke = Stroke(drawn_on, around_can(setup, corners), width: 6.0, is_filled: is_filled)
+  drawing = Drawing(setup, [stroke])
+  dashes = geometry.subdivided(stroke.line(), 0.5)
+  for point in List.filled_by(400, i => Point(F64(i % 20) - 9.5, F64(i / 20) - 11.5) * 9.0) {
+    if not is_erased_by(drawing, side, [point], 0.02) { continue }
+    is_by_dashes = side == drawn_on and dashes.any(dash => dash.distance(point) < 0.5)
+    expect is_by_dashes or geometry.ellipse(point, Point(0.5, 0.5), steps: 200).any(near => {
+      (if side == :mirror { model.seen_at(setup, near) } else { model.shown_at(setup, near) })
+        is not none
+    })
+  }
 }
