@@ -2,6 +2,7 @@
 import ./camera { Camera }
 import ./geometry { Point }
 import ./setup { Setup }
+import ./sight { Spot }
 import ./stroke { Side, Stroke }
 import ./tracing { Pair, is_outlined, trace }
 
@@ -68,25 +69,42 @@ pub spec fn spared(pairs: [Frozen<Pair>], positions: [Int]) -> [Frozen<Pair>] {
   if positions.has(pairs.size - 1) { earlier } else { earlier + [last] }
 }
 
-// The position of the topmost stroke that's within `slack` of a point.
+// The position of the topmost stroke that shows within `slack` of a point.
 pub fn Drawing.stroke_at(self, side: Side, point: Point, slack: F64) -> Int? {
-  @pairs.find_last_where(pair => touches(pair.value, side, point, slack))
+  @pairs.find_last_where(pair => touches(@camera, pair.value, side, point, slack))
 }
 
-fn touches(pair: Pair, side: Side, point: Point, slack: F64) -> Bool {
+fn touches(camera: Camera, pair: Pair, side: Side, point: Point, slack: F64) -> Bool {
   for shape in pair.shapes {
     polygon = shape.polygon(side)
-    if geometry.covers(polygon, point) or passes_near(polygon, point, slack) { return true }
+    var touched = points_near(polygon, point, slack, is_closed: true)
+    if geometry.covers(polygon, point) { touched.push(point) }
+
+    // A shape goes on beyond the can's sight, but isn't painted there.
+    if touched.any(near => is_in_sight(camera, side, near)) { return true }
   }
 
   // An unseen part has no ink, but it can still be rubbed out where it was drawn.
-  pair.is_partly_unseen
-    and pair.stroke.side == side
-    and passes_near(geometry.subdivided(pair.stroke.line(), slack), point, slack)
+  pair.stroke.side == side and not points_near(pair.stroke.line(), point, slack).is_empty()
 }
 
-fn passes_near(points: [Point], target: Point, slack: F64) -> Bool {
-  points.any(point => point.distance(target) <= slack)
+fn is_in_sight(camera: Camera, side: Side, point: Point) -> Bool {
+  match side {
+    :mirror => camera.cast(point).fate != :unseen
+    :paper => Spot(camera.setup, point).is_seen()
+  }
+}
+
+// The nearest point of each of a chain's steps that passes within `slack` of the target.
+fn points_near(chain: [Point], target: Point, slack: F64, is_closed: Bool = false) -> List<Point> {
+  var near = List<Point>()
+  for i, from in chain {
+    to = chain.get(i + 1) else if is_closed { chain[0] } else { from }
+    nearest = target.nearest_between(from, to)
+    if nearest.distance(target) <= slack { near.push(nearest) }
+  }
+
+  near
 }
 
 // How many strokes have a part that misses the paper, and how many a part that the can can't show.

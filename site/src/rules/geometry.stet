@@ -21,6 +21,13 @@ pub fn Point.toward(self, other: Point) -> Point { (other - self) / @distance(ot
 
 pub fn Point.mix(self, other: Point, share: F64) -> Point { self + (other - self) * share }
 
+// The closest point to this one on the straight line from one end to the other.
+pub fn Point.nearest_between(self, from: Point, to: Point) -> Point {
+  along = to - from
+  if along.dot(along) == 0.0 { return from }
+  from.mix(to, ((self - from).dot(along) / along.dot(along)).clamp(0.0, 1.0))
+}
+
 pub fn Point.turned(self, angle: F64) -> Point {
   (cos, sin) = (angle.cos(), angle.sin())
   Point(@x * cos - @y * sin, @x * sin + @y * cos)

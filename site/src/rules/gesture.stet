@@ -38,7 +38,7 @@ pub fn Gesture.move_to(edit self, point: Point, drawing: Drawing, pixel: F64) {
 // A stroke that's been rubbed still shields those under it, so a shaky click removes just one
 // layer.
 fn Gesture.rub(edit self, path: [Point], drawing: Drawing, slack: F64) {
-  for point in geometry.subdivided(path, 2.0 * slack) {
+  for point in geometry.subdivided(path, slack) {
     position = drawing.stroke_at(@side, point, slack) else continue
     if not @erased.has(position) { @erased.push(position) }
   }

@@ -55,6 +55,11 @@ test "the eraser takes what's shown under it, and not a stroke that can't be see
   expect drawing.stroke_at(:paper, Point(0.0, 120.0), 2.0) == 0
 }
 
+fn is_shown(setup: Setup, side: Side, point: Point) -> Bool {
+  paper = if side == :paper { point } else { model.seen_at(setup, point) else return false }
+  model.shown_at(setup, paper) is not none
+}
+
 test "a sweep through any point of a line erases it, from either view" (
   setup: Setup,
   side: Side,
@@ -65,12 +70,16 @@ test "a sweep through any point of a line erases it, from either view" (
   set_time_limit(120s)
   stroke = Stroke(:paper, around_can(setup, corners), width: 0.5)
   drawing = Drawing(setup, [stroke])
+  pixel = between(0.1, 1.0, zoom)
   for i, paper in geometry.subdivided(stroke.line(), 7.3) {
     mirror = model.shown_at(setup, paper) else continue
     point = if side == :mirror { mirror } else { paper }
     way = Point(1.0, 0.0).turned(between(0.0, tau, turn) + F64(i))
+
+    // At the very tip of the can's sight, the ink that shows can be less than a pixel wide.
+    if not [4.0, -4.0].any(n => is_shown(setup, side, point + way * (n * pixel))) { continue }
     path = [point - way * (5.0 + F64(i) / 7.0), point + way * 5.0]
-    expect is_erased_by(drawing, side, path, between(0.1, 1.0, zoom))
+    expect is_erased_by(drawing, side, path, pixel)
   }
 }
 
@@ -88,9 +97,7 @@ test "where the can shows nothing, only the line that was drawn there can be era
   for point in List.filled_by(400, i => Point(F64(i % 20) - 9.5, F64(i / 20) - 11.5) * 9.0) {
     if not is_erased_by(drawing, side, [point], 0.02) { continue }
     is_by_dashes = side == drawn_on and dashes.any(dash => dash.distance(point) < 0.5)
-    expect is_by_dashes or geometry.ellipse(point, Point(0.5, 0.5), steps: 200).any(near => {
-      (if side == :mirror { model.seen_at(setup, near) } else { model.shown_at(setup, near) })
-        is not none
-    })
+    around = geometry.ellipse(point, Point(0.5, 0.5), steps: 200)
+    expect is_by_dashes or around.any(near => is_shown(setup, side, near))
   }
 }
