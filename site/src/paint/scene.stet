@@ -39,7 +39,10 @@ pub fn Scene.from_above(camera: Camera) -> Scene {
 // The can from the viewer's eye, close enough to draw on.
 pub fn Scene.close_up(camera: Camera) -> Scene {
   usable = bounds(zones.usable(camera).mirror)
-  room = Rect { left: -60.0, top: usable.top - 28.0, right: 60.0, bottom: 16.0 }
+
+  // From a high eye, the can looks wider toward its top.
+  half_width = max(60.0, usable.right + 3.0)
+  room = Rect { left: -half_width, top: usable.top - 28.0, right: half_width, bottom: 16.0 }
   Scene(:mirror, camera, widened(room, mirror_aspect))
 }
 
