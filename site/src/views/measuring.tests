@@ -54,3 +54,16 @@ test "inches are the same lengths in another unit" {
   tab.type("Units", "Centimeters")
   expect tab.value("Can width") == "6.6" and tab.value("Eye height") == "30.48"
 }
+
+fn draw_with_a_finger(tab: BrowserTab, board: Str) {
+  tab.finger_down(css(board), 150.0, 280.0)
+  tab.finger_move(css(board), 220.0, 280.0)
+  tab.finger_up()
+}
+
+test "a measurement that's been typed is used once a finger starts to draw" {
+  tab = open_blank_page()
+  tab.type("Eye height", "45")
+  draw_with_a_finger(tab, "#mirror")
+  expect has_strokes(tab, 1) and tab.texts(css("svg text")) == ["45 cm", "30 cm"]
+}
