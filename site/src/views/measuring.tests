@@ -67,3 +67,22 @@ test "a measurement that's been typed is used once a finger starts to draw" {
   draw_with_a_finger(tab, "#mirror")
   expect has_strokes(tab, 1) and tab.texts(css("svg text")) == ["45 cm", "30 cm"]
 }
+
+type NextStep = mouse | finger_on_can | finger_on_paper | sample | print_keys | browsers_print
+
+test "whatever is done next, it's for the lengths that the fields show" {
+  set_time_limit(120s)
+  measure = each(Measure.all)
+  tab = open_blank_page()
+  tab.type(measure.label, Unit.centimeters.number(measure.high))
+  match each(NextStep.all) {
+    :mouse => drag(tab, :paper, [Point(-60.0, 60.0)])
+    :finger_on_can => draw_with_a_finger(tab, "#mirror")
+    :finger_on_paper => draw_with_a_finger(tab, "#paper")
+    :sample => tab.tap("Whale")
+    :print_keys => tab.press("ctrl+p")
+    :browsers_print => tab.set_printing(true)
+  }
+
+  expect test_tabs.open_tab("/").value(measure.label) == Unit.centimeters.number(measure.high)
+}
