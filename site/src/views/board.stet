@@ -36,6 +36,7 @@ pub view Board(scene: Scene, label: Str) {
   <div
     class="board {scene.side.name}"
     on.mount={watch_width(element)}
+    on.pointerenter={if event.touch or event.pen { leave_field() }}
     on.pointerdown={if event.button == 0 { studio.press(pointer_of(event, scene)) }}
     on.pointermove={studio.move(pointer_of(event, scene))}
     on.pointerup={studio.release(pointer_of(event, scene))}
@@ -50,6 +51,12 @@ pub view Board(scene: Scene, label: Str) {
     ></canvas>
     <canvas id="overlay-{scene.side.name}" class="overlay" aria-hidden="true"></canvas>
   </div>
+}
+
+// A typed length only counts once its field is left, and only a mouse's drag does that by itself.
+// This comes before the press, since a new measurement ends the stroke that's under way.
+fn leave_field() {
+  if document.active_element?.as<HTMLInputElement>() is some(field) { field.blur() }
 }
 
 fn pen_for(id: Str, scene: Scene, width: F64) -> Pen? {

@@ -1,7 +1,9 @@
+import json
 import test_tabs { BrowserTab, css }
 import ../driving { color_in, drag, has_strokes, open_blank_page, views_showing }
 import ../rules/geometry { Point }
 import ../rules/stroke { Ink }
+import ../state/saved { Saved }
 
 with test_tabs
 
@@ -84,5 +86,6 @@ test "whatever is done next, it's for the lengths that the fields show" {
     :browsers_print => tab.set_printing(true)
   }
 
-  expect test_tabs.open_tab("/").value(measure.label) == Unit.centimeters.number(measure.high)
+  saved = json.decode<Saved>(tab.stored(:local, "picture") else "")
+  expect measure.length_in(saved.setup) == measure.high
 }
