@@ -26,6 +26,13 @@ test "two tabs draw on one picture, and neither can undo the other's work" {
   expect has_strokes(first, 2) and has_strokes(second, 2) and first.is_disabled("Undo")
 }
 
+test "a cleared picture can still be brought back after another tab changes the units" {
+  first = open_blank_page()
+  open_tab("/").type("Units", "Inches")
+  first.press("ctrl+z")
+  expect has_strokes(first, Sample.cat.strokes().size) and first.value("Can width") == "2.6"
+}
+
 test "an eraser that's down while another tab changes the picture erases nothing" {
   first = open_blank_page()
   second = open_tab("/")
