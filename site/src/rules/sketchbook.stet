@@ -70,6 +70,20 @@ pub fn Sketchbook.measure(edit self, setup: Setup) {
   if setup != @setup() { @drawing = Drawing(setup, @drawing.strokes()) }
 }
 
+// Takes up what another tab saved.
+pub fn Sketchbook.take_up(edit self, setup: Setup, strokes: [Stroke]) {
+  claim @setup() == setup and @drawing.strokes() == strokes
+
+  // Undo can't erase that tab's strokes, and loses no step unless it would.
+  claim if strokes == old @drawing.strokes() {
+    identical(@history, old @history)
+  } else {
+    not @can_undo() and not @can_redo()
+  }
+
+  self = Sketchbook(setup, strokes)
+}
+
 pub fn Sketchbook.undo(edit self) {
   claim @setup() == old @setup()
 

@@ -42,10 +42,9 @@ fn save() {
   @kept.set(Saved { setup: @measured, unit: @unit, strokes: @book.drawing.strokes() })
 }
 
-// Takes up what another tab saved. The history starts over, or Undo would erase that tab's work.
 fn load() {
   @gesture = none
-  @book = Sketchbook(@kept.value.setup, @kept.value.strokes)
+  @book.take_up(@kept.value.setup, @kept.value.strokes)
   @unit = @kept.value.unit
 }
 
