@@ -81,7 +81,7 @@ pub fn Sketchbook.take_up(edit self, setup: Setup, strokes: [Stroke]) {
     not @can_undo() and not @can_redo()
   }
 
-  self = Sketchbook(setup, strokes)
+  if strokes == @drawing.strokes() { @measure(setup) } else { self = Sketchbook(setup, strokes) }
 }
 
 pub fn Sketchbook.undo(edit self) {
