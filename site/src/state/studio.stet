@@ -15,7 +15,10 @@ import ./saved { Saved }
 // A mouse, a pen or a finger, over one of the views. `pixel` is a screen pixel's size there.
 pub data Pointer { id: Int, side: Side, at: Point, pixel: F64 }
 
-live kept = storage.slot("picture", first_visit(), on.outside_change: load())
+// Only the `:unsent` area outlasts a crash. Until something is saved there, the page opens on what
+// an earlier version of it left in plain local storage.
+live earlier = storage.slot("picture", first_visit())
+live kept = storage.slot("picture", @earlier.value, area: :unsent, on.outside_change: load())
 
 pub var book = Sketchbook(@kept.value.setup, @kept.value.strokes)
 pub var unit = @kept.value.unit

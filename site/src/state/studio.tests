@@ -1,4 +1,4 @@
-import test_tabs { open_blank_tab, open_tab }
+import test_tabs { TabStorageArea, open_blank_tab, open_tab }
 import ../driving { begin_drag, drag, has_strokes, landing, open_blank_page, views_showing }
 
 with test_tabs
@@ -44,10 +44,22 @@ test "an eraser that's down while another tab changes the picture erases nothing
   expect has_strokes(first, Sample.whale.strokes().size)
 }
 
-test "a damaged save gives way to the cat" {
+test "a picture that an earlier version saved is opened, and can be drawn on" {
   tab = open_blank_tab()
-  tab.store(:local, "picture", `{"setup":{"can_width":0},"strokes":[]}`)
+  dot = `{"side":"mirror","path":[[-20,-50]],"ink":"pink","width":6}`
+  tab.store(:local, "picture", `{"unit":"inches","strokes":[` + dot + "]}")
   tab.visit("/")
+  drag(tab, :mirror, [right])
+  tab.reload()
+  expect has_strokes(tab, 2) and views_showing(tab, :pink, left) == 2
+  expect tab.value("Can width") == "2.6" and tab.browser_messages().is_empty()
+}
+
+test "a damaged save gives way to the cat" (is_from_earlier_version: Bool) {
+  tab = open_tab("/")
+  area: TabStorageArea = if is_from_earlier_version { :local } else { :unsent }
+  tab.store(area, "picture", `{"setup":{"can_width":0},"strokes":[]}`)
+  tab.reload()
   expect has_strokes(tab, Sample.cat.strokes().size)
 }
 

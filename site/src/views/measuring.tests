@@ -86,6 +86,6 @@ test "whatever is done next, it's for the lengths that the fields show" {
     :browsers_print => tab.set_printing(true)
   }
 
-  saved = json.decode<Saved>(tab.stored(:local, "picture") else "")
+  saved = json.decode<Saved>(tab.stored(:unsent, "picture") else "")
   expect measure.length_in(saved.setup) == measure.high
 }

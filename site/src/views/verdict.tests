@@ -1,5 +1,5 @@
 import json
-import test_tabs { css, open_blank_tab, open_tab }
+import test_tabs { css, open_tab }
 import ../driving { color_in, drag, open_blank_page }
 import ../paint/flags { alarm }
 import ../rules/geometry { Point }
@@ -67,9 +67,8 @@ test "Fit says that it left something out just when something had no reflection"
   end = each(Point(0.0, -50.0), Point(70.0, -10.0), Point(0.0, 90.0))
   stroke = Stroke(:paper, [start, end], is_filled: each(false, true))
   stray = Stroke(:mirror, [Point(0.0, 10.0)])
-  tab = open_blank_tab()
-  tab.store(:local, "picture", json.encode(Saved { strokes: [stray, stroke] }))
-  tab.visit("/")
+  tab = open_tab("/")
+  tab.store(:unsent, "picture", json.encode(Saved { strokes: [stray, stroke] }))
   tab.click("Fit to the paper")
   points = geometry.subdivided(stroke.line(), 0.5)
   expect tab.is_visible(all_clear)
