@@ -109,3 +109,10 @@ test "the can can be drawn on from a step back" {
   tab.click("Lean in")
   expect views_showing(tab, :black, on_bar) == 2
 }
+
+test "a stroke can be drawn with only a keyboard" {
+  tab = open_blank_page()
+  tab.focus("Step back")
+  for key in ["tab", "enter", "right", "down", "enter"] { tab.press(key) }
+  expect has_strokes(tab, 1)
+}
