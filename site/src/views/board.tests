@@ -1,11 +1,14 @@
-import test_tabs { css }
+import json
+import test_tabs { BrowserTab, css, open_tab }
 import ../driving {
   begin_drag, drag, has_strokes, hex, landing, open_blank_page, pixel_of, views_showing,
 }
 import ../rules/camera { Camera }
 import ../rules/geometry { Point }
+import ../rules/gesture { Tool }
 import ../rules/setup { Setup }
-import ../rules/stroke { Ink }
+import ../rules/stroke { Ink, Side, Stroke }
+import ../state/saved { Saved }
 
 with test_tabs
 
@@ -115,4 +118,31 @@ test "a stroke can be drawn with only a keyboard" {
   tab.focus("Step back")
   for key in ["tab", "enter", "right", "down", "enter"] { tab.press(key) }
   expect has_strokes(tab, 1)
+}
+
+fn saved_strokes(tab: BrowserTab) -> List<Stroke> {
+  json.decode<Saved>(tab.stored(:unsent, "picture") else "").strokes
+}
+
+test "the keys do what the mouse does, with every tool and in both views" {
+  set_time_limit(120s)
+  tab = open_tab("/")
+  tab.click(each(Tool.all).label)
+  board = css(".board.{each(Side.all).name}")
+  box = tab.bounding_box(board)
+  for i, (x, y) in [(0.0, 10.0), (10.0, 10.0), (10.0, 20.0), (0.0, 20.0), (0.0, 18.0)] {
+    tab.point_at(board, box.width / 2.0 + x, box.height / 2.0 + y)
+    if i == 0 { tab.pointer_down() }
+  }
+
+  tab.pointer_up()
+  by_mouse = saved_strokes(tab).flat_map(stroke => stroke.line())
+  tab.click("Undo")
+  for key in ["down", "enter", "right", "down", "left", "shift+up", "enter"] {
+    tab.press_in(board, key)
+  }
+
+  by_keys = saved_strokes(tab).flat_map(stroke => stroke.line())
+  expect by_keys.size == by_mouse.size
+  for i, point in by_keys { expect point.distance(by_mouse[i]) < 0.5 }
 }
