@@ -55,9 +55,9 @@ test "a picture that an earlier version saved is opened, and can be drawn on" {
   expect tab.value("Can width") == "2.6" and tab.browser_messages().is_empty()
 }
 
-test "a damaged save gives way to the cat" (is_from_earlier_version: Bool) {
+test "a damaged save gives way to the cat" {
   tab = open_tab("/")
-  area: TabStorageArea = if is_from_earlier_version { :local } else { :unsent }
+  area = each(TabStorageArea.local, TabStorageArea.unsent)
   tab.store(area, "picture", `{"setup":{"can_width":0},"strokes":[]}`)
   tab.reload()
   expect has_strokes(tab, Sample.cat.strokes().size)
