@@ -26,6 +26,15 @@ pub fn paint_ray(pen: Pen, scene: Scene, ray: Ray, width: Width) {
   }
 }
 
+// This stands in for the mouse's cursor while the keys are pointing.
+pub fn paint_crosshair(pen: Pen, at: Point) {
+  for (color, width) in [("white", 3.5), ("#1d3f45", 1.5)] {
+    for arm in [Point(9.0, 0.0), Point(0.0, 9.0)] {
+      pen.line([at - arm * pen.pixel, at + arm * pen.pixel], color, width)
+    }
+  }
+}
+
 fn path_of(scene: Scene, ray: Ray) -> List<Point> {
   setup = scene.camera.setup
   match scene.side {

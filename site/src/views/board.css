@@ -19,3 +19,17 @@ canvas {
 }
 
 .overlay { pointer-events: none; }
+
+small {
+  display: none;
+  position: absolute;
+  inset: auto 0 0;
+  padding: 0.15rem 0.5rem;
+  background: rgb(0 0 0 / 0.7);
+  color: white;
+  font-size: 0.75rem;
+  text-align: center;
+  pointer-events: none;
+}
+
+.board:focus-visible small { display: block; }

@@ -5,10 +5,58 @@ import ../paint/light
 import ../paint/pen { Pen }
 import ../paint/picture { paint_picture, paint_strokes }
 import ../paint/scene { Scene }
+import ../rules/geometry { Point }
 import ../state/studio { Pointer }
+
+// The keys steer a pointer of their own, whose id no mouse or finger has.
+const keyboard_id = -1
+
+table arrow(key: Str) -> Point? {
+  "ArrowLeft"  => Point(-1.0, 0.0)
+  "ArrowRight" => Point(1.0, 0.0)
+  "ArrowUp"    => Point(0.0, -1.0)
+  "ArrowDown"  => Point(0.0, 1.0)
+  else         => none
+}
 
 pub view Board(scene: Scene, label: Str) {
   var width = 0.0
+
+  // This is where the keys are pointing, as shares of the board's width and height.
+  var aim = Point(0.5, 0.5)
+  live keyboard = Pointer {
+    id: keyboard_id,
+    side: scene.side,
+    at: scene.point_at(@aim.x, @aim.y),
+    pixel: scene.frame.width() / @width,
+  }
+
+  fn steer(event: KeyEvent) {
+    if event.ctrl or event.alt or event.meta { return }
+    way = arrow(event.key) else return
+    event.prevent_default()
+    step = way * (@keyboard.pixel * if event.shift { 2.0 } else { 10.0 })
+    @aim = Point(
+      (@aim.x + step.x / scene.frame.width()).clamp(0.0, 1.0),
+      (@aim.y + step.y / scene.frame.height()).clamp(0.0, 1.0),
+    )
+    studio.move(@keyboard)
+  }
+
+  fn press_or_release() {
+    if studio.gesture is none { studio.press(@keyboard) } else { studio.release(@keyboard) }
+  }
+
+  // A stroke that the keys leave unfinished is kept, and mustn't go on blocking other pointers.
+  fn put_keys_away() {
+    studio.release(@keyboard)
+    studio.leave()
+  }
+
+  fn press(event: PointerEvent) {
+    put_keys_away()
+    studio.press(pointer_of(event, scene))
+  }
 
   fn watch_width(element: HTMLElement) {
     ResizeObserver(_ => @width = element.get_bounding_client_rect().width).observe(element)
@@ -29,15 +77,28 @@ pub view Board(scene: Scene, label: Str) {
     pen = pen_for("overlay-{scene.side.name}", scene, @width) else return
     paint_strokes(pen, scene, studio.draft.pairs)
     pointer = studio.pointer else return
+    if pointer.id == keyboard_id and pointer.side == scene.side {
+      light.paint_crosshair(pen, pointer.at)
+    }
+
     ray = light.ray_through(scene.camera, pointer.side, pointer.at) else return
     light.paint_ray(pen, scene, ray, studio.brush.thickness.width)
   }
 
   <div
     class="board {scene.side.name}"
+    role="application"
+    aria-label="Draw on the {if scene.side == :mirror { "can" } else { "paper" }}"
+    aria-describedby="keys-{scene.side.name}"
+    tabindex="0"
     on.mount={watch_width(element)}
+    on.keydown={
+      if event.key == "Enter" and not event.repeat { press_or_release() } else { steer(event) }
+    }
+    on.keyup={if event.key == "Tab" { studio.move(@keyboard) }}
+    on.blur={put_keys_away()}
     on.pointerenter={if event.touch or event.pen { leave_field() }}
-    on.pointerdown={if event.button == 0 { studio.press(pointer_of(event, scene)) }}
+    on.pointerdown={if event.button == 0 { press(event) }}
     on.pointermove={studio.move(pointer_of(event, scene))}
     on.pointerup={studio.release(pointer_of(event, scene))}
     on.pointercancel={studio.interrupt(pointer_of(event, scene))}
@@ -50,6 +111,9 @@ pub view Board(scene: Scene, label: Str) {
       aria-label="{label}, with {studio.shown.pairs.size.with_noun("stroke", "strokes")}"
     ></canvas>
     <canvas id="overlay-{scene.side.name}" class="overlay" aria-hidden="true"></canvas>
+    <small id="keys-{scene.side.name}">
+      "Arrows move, finely with Shift. Enter starts and ends a stroke."
+    </small>
   </div>
 }
 

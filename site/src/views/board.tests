@@ -146,3 +146,26 @@ test "the keys do what the mouse does, with every tool and in both views" {
   expect by_keys.size == by_mouse.size
   for i, point in by_keys { expect point.distance(by_mouse[i]) < 0.5 }
 }
+
+test "the keys' pointer shows once a view is tabbed to, and so does its ray" {
+  tab = open_blank_page()
+  box = tab.bounding_box(css("#mirror"))
+  on_ray = pixel_of(tab, :paper, Point(0.0, 50.0))
+  tab.focus("Step back")
+  for (key, is_shown) in [("tab", true), ("shift+tab", false)] {
+    tab.press(key)
+    crosshair = tab.color_at(css("#overlay-mirror"), box.width / 2.0 + 8.0, box.height / 2.0)
+    expect (crosshair.a > 0) == is_shown and tab.is_visible(css("#keys-mirror")) == is_shown
+    expect (tab.color_at(css("#overlay-paper"), on_ray.x, on_ray.y).a > 0) == is_shown
+  }
+}
+
+test "a stroke that the keys leave unfinished is kept, and doesn't block the mouse" {
+  tab = open_blank_page()
+  tab.press_in("Draw on the can", "enter")
+  tab.press("tab")
+  expect has_strokes(tab, 1)
+  tab.press_in("Draw on the can", "enter")
+  drag(tab, each(Side.all), [Point(40.0, -30.0), Point(55.0, -10.0)])
+  expect has_strokes(tab, 3)
+}
