@@ -55,6 +55,10 @@ def handler_with(picture):
     """Serves the site, with a script that puts a picture in storage before the page starts."""
     site = os.environ["SITE"]
     page = pathlib.Path(site, "index.html").read_text()
+
+    # Chromium falls back on US Letter, which would hide a page that didn't ask for it.
+    assert "@page{size:landscape" in page, "the rule for the fallback paper wasn't found"
+    page = page.replace("@page{size:landscape", "@page{size:A5")
     save = f"localStorage.picture = JSON.stringify({json.dumps(picture)})"
     replies = {
         "/": ("text/html", page.replace("</title>", '</title><script src="/save.js"></script>', 1)),
