@@ -130,6 +130,22 @@ test "any patch on the paper is filled and evenly edged" (
   expect_even_in_can(setup, patch)
 }
 
+test "any patch on the can is printed so as to fill just its inside" (
+  setup: Setup,
+  corners: Corners,
+) {
+  set_time_limit(120s)
+  patch = Stroke(:mirror, around_can(setup, corners), width: 0.5, is_filled: true)
+  pair = trace(Camera(setup), patch)
+  edge = geometry.subdivided(patch.line(), 0.5)
+  for probe in probes(setup, [], patch.width) {
+    paper = model.seen_at(setup, probe) else continue
+    if not setup.ink_area().has(paper) or model.shown_at(setup, paper) is none { continue }
+    if edge.any(point => point.distance(probe) < 0.6) { continue }
+    expect is_inked(pair, :paper, paper) == geometry.covers(patch.line(), probe)
+  }
+}
+
 test "a ring that passes behind any can looks even" (
   setup: Setup,
   start: Percent,
