@@ -13,6 +13,9 @@ const barely = 0.1
 pub type Spot { pub readonly paper: Point, pub readonly place: Place?, sight: Sight }
 
 pub fn Spot.new(setup: Setup, paper: Point) -> Spot {
+  claim identical(result.place, optics.reflection_of(setup, paper))
+  claim if result.is_seen() { result.place is not none }
+
   place = optics.reflection_of(setup, paper)
   Spot { paper, place, sight: sight_of(setup, paper, place) }
 }

@@ -160,6 +160,8 @@ fn Sketch.add(edit self, mirror: Point, is_seen: Bool) {
 // Where a line on the paper passes in the mirror. Where a filled shape's edge is behind or under
 // the can, it goes round below the reflection.
 fn passes_at(camera: Camera, spot: Spot) -> Point {
+  claim if spot.place is some(place) { identical(result, camera.sees(place)) }
+
   camera.sees(spot.place else return Point(80.0.copysign(spot.paper.x), 10.0))
 }
 
