@@ -3,98 +3,26 @@
 
 A page test can't see this, since its browser never loses what it was given to store.
 """
-import contextlib
-import functools
-import http.server
-import itertools
 import json
-import os
-import pathlib
-import shutil
-import signal
-import subprocess
-import sys
 import tempfile
-import threading
 import time
 
-PICTURE = "document.querySelector('#mirror')?.ariaLabel"
-WHALE = "[...document.querySelectorAll('button')].find(it => it.textContent == 'Whale')"
-
-
-class Tab:
-    """A tab that's driven by the DevTools protocol, over the browser's standard input and output."""
-
-    def __init__(self, browser, address):
-        self.browser, self.ids, self.session = browser, itertools.count(1), {}
-        target = self.call("Target.createTarget", url=address)
-        self.session = self.call("Target.attachToTarget", flatten=True, **target)
-
-    def call(self, method, **params):
-        request = {"id": next(self.ids), "method": method, "params": params, **self.session}
-        self.browser.stdin.write(json.dumps(request).encode() + b"\0")
-        self.browser.stdin.flush()
-        while (reply := self.next_message()).get("id") != request["id"]:
-            pass
-        return reply.get("result", {})
-
-    def next_message(self):
-        message = b""
-        while (byte := self.browser.stdout.read(1)) not in (b"\0", b""):
-            message += byte
-        return json.loads(message)
-
-    def value_of(self, script):
-        return self.call("Runtime.evaluate", expression=script).get("result", {}).get("value")
-
-    def wait_for(self, script, complaint):
-        deadline = time.monotonic() + 20
-        while not (value := self.value_of(script)):
-            if time.monotonic() > deadline:
-                sys.exit(complaint)
-            time.sleep(0.1)
-        return value
-
-
-@contextlib.contextmanager
-def doomed_tab(chromium, profile, address):
-    # Chromium's sandbox won't start as root, and it opens nothing here but our own page.
-    flags = ["--headless", "--no-sandbox", f"--user-data-dir={profile}", "--remote-debugging-pipe"]
-    command = ["sh", "-c", 'exec "$@" 3<&0 4>&1 >/dev/null 2>&1', "sh", chromium, *flags]
-    pipe = subprocess.PIPE
-    with subprocess.Popen(command, stdin=pipe, stdout=pipe, start_new_session=True) as browser:
-        try:
-            yield Tab(browser, address)
-        finally:
-            os.killpg(browser.pid, signal.SIGKILL)
-
-
-class QuietHandler(http.server.SimpleHTTPRequestHandler):
-    def log_message(self, *_):
-        pass
+from chromium import PICTURE, doomed_tab, serve_site
 
 
 def main():
-    chromium = os.environ.get("CHROME_PATH") or shutil.which("chromium")
-    if not chromium:
-        pathlib.Path(os.environ["SKIP_FILE"]).write_text("Chromium wasn't found.")
-        return
-
-    handler = functools.partial(QuietHandler, directory=os.environ["SITE"])
-    server = http.server.ThreadingHTTPServer(("127.0.0.1", 0), handler)
-    threading.Thread(target=server.serve_forever, daemon=True).start()
-    address = f"http://127.0.0.1:{server.server_port}/"
+    address = serve_site()
     with tempfile.TemporaryDirectory(ignore_cleanup_errors=True) as profile:
-        with doomed_tab(chromium, profile, address) as tab:
+        with doomed_tab(profile, address) as tab:
             cat = tab.wait_for(PICTURE, "The page didn't open.")
-            tab.value_of(f"{WHALE}.click()")
+            tab.click("Whale")
             tab.wait_for(f"{PICTURE} != {json.dumps(cat)}", "The picture didn't change.")
             whale = tab.value_of(PICTURE)
 
             # Chromium waits at least five seconds before it writes plain local storage to disk.
             time.sleep(3)
 
-        with doomed_tab(chromium, profile, address) as tab:
+        with doomed_tab(profile, address) as tab:
             tab.wait_for(f"{PICTURE} == {json.dumps(whale)}", "The crash lost the picture.")
 
 

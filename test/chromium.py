@@ -1,0 +1,89 @@
+"""Drives the built page in a real Chromium, for the scripts beside this file."""
+import contextlib
+import functools
+import http.server
+import itertools
+import json
+import os
+import pathlib
+import shutil
+import signal
+import subprocess
+import sys
+import threading
+import time
+
+PICTURE = "document.querySelector('#mirror')?.ariaLabel"
+
+
+class Tab:
+    """A tab that's driven by the DevTools protocol, over the browser's standard input and output."""
+
+    def __init__(self, browser, address):
+        self.browser, self.ids, self.session = browser, itertools.count(1), {}
+        target = self.call("Target.createTarget", url=address)
+        self.session = self.call("Target.attachToTarget", flatten=True, **target)
+
+    def call(self, method, **params):
+        request = {"id": next(self.ids), "method": method, "params": params, **self.session}
+        self.browser.stdin.write(json.dumps(request).encode() + b"\0")
+        self.browser.stdin.flush()
+        while (reply := self.next_message()).get("id") != request["id"]:
+            pass
+        return reply.get("result", {})
+
+    def next_message(self):
+        message = b""
+        while (byte := self.browser.stdout.read(1)) not in (b"\0", b""):
+            message += byte
+        return json.loads(message)
+
+    def value_of(self, script):
+        reply = self.call("Runtime.evaluate", expression=script, returnByValue=True)
+        return reply.get("result", {}).get("value")
+
+    def wait_for(self, script, complaint):
+        deadline = time.monotonic() + 20
+        while not (value := self.value_of(script)):
+            if time.monotonic() > deadline:
+                sys.exit(complaint)
+            time.sleep(0.1)
+        return value
+
+    def click(self, label):
+        buttons = "[...document.querySelectorAll('button')]"
+        button = f"{buttons}.find(it => it.textContent == {json.dumps(label)})"
+        self.wait_for(f"!!{button}", f"There's no button that says {label}.")
+        self.value_of(f"{button}.click()")
+
+
+@contextlib.contextmanager
+def doomed_tab(profile, address):
+    """Opens a tab, and ends by killing its browser. Without Chromium, the script is skipped."""
+    chromium = os.environ.get("CHROME_PATH") or shutil.which("chromium")
+    if not chromium:
+        pathlib.Path(os.environ["SKIP_FILE"]).write_text("Chromium wasn't found.")
+        sys.exit()
+
+    # Chromium's sandbox won't start as root, and it opens nothing here but our own page.
+    flags = ["--headless", "--no-sandbox", f"--user-data-dir={profile}", "--remote-debugging-pipe"]
+    command = ["sh", "-c", 'exec "$@" 3<&0 4>&1 >/dev/null 2>&1', "sh", chromium, *flags]
+    pipe = subprocess.PIPE
+    with subprocess.Popen(command, stdin=pipe, stdout=pipe, start_new_session=True) as browser:
+        try:
+            yield Tab(browser, address)
+        finally:
+            os.killpg(browser.pid, signal.SIGKILL)
+
+
+class QuietHandler(http.server.SimpleHTTPRequestHandler):
+    def log_message(self, *_):
+        pass
+
+
+def serve_site():
+    """Returns the page's address."""
+    handler = functools.partial(QuietHandler, directory=os.environ["SITE"])
+    server = http.server.ThreadingHTTPServer(("127.0.0.1", 0), handler)
+    threading.Thread(target=server.serve_forever, daemon=True).start()
+    return f"http://127.0.0.1:{server.server_port}/"
