@@ -3,6 +3,7 @@
 
 A page test can't see this, since its clock stands still while the page works.
 """
+import collections
 import statistics
 import sys
 import tempfile
@@ -11,18 +12,26 @@ import time
 from chromium import PICTURE, doomed_tab, serve_site
 
 TIMED_MOVES = 30
-MOVES_PER_SWEEP = 20
 
 # This is how many times longer a move may take, and still count as about as long.
 LEEWAY = 1.5
 
 
-def scribble(tab, side, moves):
-    """Goes left and right across the middle half of a view, and drifts down it."""
+# A hand goes left and right across the middle of a view, and drifts down it. It covers `width` of
+# the view from `top` to `bottom`, all as shares.
+Hand = collections.namedtuple("Hand", "name moves_per_sweep width top bottom")
+STEADY = Hand("steady", 20, 0.5, 0.45, 0.7)
+QUICK = Hand("quick", 6, 0.5, 0.45, 0.7)
+# This one goes into the shade, under the can and off the sheet.
+WILD = Hand("wild", 20, 0.98, 0.1, 0.9)
+
+
+def scribble(tab, side, hand, moves):
     box = tab.value_of(f"document.querySelector('#{side}').getBoundingClientRect().toJSON()")
     for i in range(moves + 1):
-        across = 0.25 + 0.5 * abs(i % (2 * MOVES_PER_SWEEP) / MOVES_PER_SWEEP - 1)
-        down = 0.45 + 0.25 * i / moves
+        swing = abs(i / hand.moves_per_sweep % 2 - 1)
+        across = 0.5 + hand.width * (swing - 0.5)
+        down = hand.top + (hand.bottom - hand.top) * i / moves
         yield box["x"] + box["width"] * across, box["y"] + box["height"] * down
 
 
@@ -38,9 +47,9 @@ def hurry_through(tab, side, points):
     }}""")
 
 
-def last_moves(tab, side, moves):
+def last_moves(tab, side, hand, moves):
     """Returns how many milliseconds a move usually takes, at the end of a scribble."""
-    points = list(scribble(tab, side, moves))
+    points = list(scribble(tab, side, hand, moves))
     mouse(tab, "mousePressed", points[0])
     hurry_through(tab, side, points[1:-TIMED_MOVES])
     times = []
@@ -60,21 +69,40 @@ def last_moves(tab, side, moves):
     return statistics.median(times)
 
 
+def keeps_up(tab, tool, drawn, yardstick):
+    """Each scribble is a side, a hand and a count of moves. Another script may upset one timing."""
+    tab.click(tool)
+    for _ in range(3):
+        expected, taken = last_moves(tab, *yardstick), last_moves(tab, *drawn)
+        if taken <= LEEWAY * expected:
+            return True
+
+    side, hand, _ = drawn
+    print(f"{tool}, {hand.name}, on the {side}: {taken:.0f} ms a move, and not {expected:.0f}")
+    return False
+
+
 def main():
-    complaints = []
+    # The paper keeps up as the can does.
+    cases = [
+        (tool, ("paper", STEADY, moves), ("mirror", STEADY, moves))
+        for tool, moves in [("Pen", 1500), ("Patch", 900)]
+    ]
+
+    # A long line's moves are as quick as a short one's, wherever it goes and however fast.
+    cases += [
+        ("Pen", (side, hand, 1500), (side, hand, 60))
+        for side in ["mirror", "paper"]
+        for hand in [QUICK, WILD]
+    ]
+
     with tempfile.TemporaryDirectory(ignore_cleanup_errors=True) as profile:
         with doomed_tab(profile, serve_site()) as tab:
             screen = {"width": 1280, "height": 800, "deviceScaleFactor": 1, "mobile": False}
             tab.call("Emulation.setDeviceMetricsOverride", **screen)
             tab.click("Clear")
-            for tool, moves in [("Pen", 1500), ("Patch", 900)]:
-                tab.click(tool)
-                can, paper = [last_moves(tab, side, moves) for side in ["mirror", "paper"]]
-                print(f"{tool}: {can:.0f} ms a move on the can, and {paper:.0f} ms on the paper")
-                if paper > LEEWAY * can:
-                    complaints.append(f"With {tool}, the paper falls behind the can.")
-
-    sys.exit("\n".join(complaints) or None)
+            if not all([keeps_up(tab, *case) for case in cases]):
+                sys.exit("A long scribble fell behind the hand.")
 
 
 main()
