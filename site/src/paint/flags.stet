@@ -1,6 +1,6 @@
 // Marks the parts of strokes that won't appear in the can.
 import ../rules/geometry { Point }
-import ../rules/tracing { Pair }
+import ../rules/tracing { Pair, Shape }
 import ./pen { Pen }
 import ./scene { Scene }
 
@@ -12,6 +12,12 @@ pub fn paint_lost_parts(pen: Pen, scene: Scene, pairs: [Frozen<Pair>]) {
     for pair in pairs {
       if pair.is_flagged() { paint_in_alarm(pen, scene, pair.value) }
     }
+  })
+}
+
+pub fn paint_lost_part(pen: Pen, scene: Scene, shape: Shape) {
+  pen.outside(scene.usable, () => {
+    pen.inside(scene.seen, () => pen.fill(shape.polygon(scene.side), alarm))
   })
 }
 

@@ -1,5 +1,6 @@
 // Paints strokes, in either view.
-import ../rules/tracing { Pair }
+import ../rules/stroke { Ink }
+import ../rules/tracing { Pair, Shape }
 import ../rules/zones
 import ./pen { Pen }
 import ./scene { Scene }
@@ -9,6 +10,10 @@ pub fn paint_ink(pen: Pen, scene: Scene, pairs: [Frozen<Pair>]) {
   inside_usable(pen, scene, () => {
     for pair in pairs { fill_shapes(pen, scene, pair.value) }
   })
+}
+
+pub fn paint_shape(pen: Pen, scene: Scene, shape: Shape, ink: Ink) {
+  inside_usable(pen, scene, () => pen.fill(shape.polygon(scene.side), ink.color))
 }
 
 // The usable zone is a fan of rays, which cuts across the sheet's corners. That's too small to see

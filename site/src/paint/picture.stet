@@ -1,4 +1,5 @@
 // Paints a whole view, from the back to the front.
+import ../rules/draft { Draft }
 import ../rules/measures { Unit }
 import ../rules/tracing { Pair }
 import ./can
@@ -29,6 +30,16 @@ pub fn paint_picture(pen: Pen, scene: Scene, pairs: [Frozen<Pair>], unit: Unit) 
 pub fn paint_strokes(pen: Pen, scene: Scene, pairs: [Frozen<Pair>]) {
   flags.paint_lost_parts(pen, scene, pairs)
   ink.paint_ink(pen, scene, pairs)
+}
+
+// The part of a stroke that's under way which has to be painted again at each move.
+pub fn paint_unsettled(pen: Pen, scene: Scene, draft: Draft) {
+  tip = draft.tip()
+  last = tip.last() else return
+  inside = draft.inside()
+  if draft.is_flagged() { flags.paint_lost_part(pen, scene, inside) }
+  paint_strokes(pen, scene, tip)
+  ink.paint_shape(pen, scene, inside, last.stroke.ink)
 }
 
 pub fn paint_printout(pen: Pen, scene: Scene, pairs: [Frozen<Pair>], unit: Unit) {

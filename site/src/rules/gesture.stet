@@ -1,4 +1,5 @@
 // One press, drag and release, and what it does with each tool.
+import ./draft { Draft }
 import ./drawing { Drawing }
 import ./geometry { Point }
 import ./stroke { Ink, Side, Stroke, Width }
@@ -25,6 +26,7 @@ pub data Gesture {
   points: List<Point> = [],
   // These are the positions of the strokes that the eraser has passed over.
   erased: List<Int> = [],
+  draft: Draft = Draft(),
 }
 
 // `pixel` is the size of a screen pixel, in the coordinates of the gesture's side.
@@ -33,6 +35,7 @@ pub fn Gesture.move_to(edit self, point: Point, drawing: Drawing, pixel: F64) {
   if not @points.is_empty() and previous.distance(point) < 1.5 * pixel { return }
   if @brush.tool == :eraser { @rub([previous, point], drawing, 4.0 * pixel) }
   @points.push(point)
+  if @stroke() is some(stroke) { @draft.follow(drawing.camera, stroke) }
 }
 
 // A stroke that's been rubbed still shields those under it, so a shaky click removes just one

@@ -62,12 +62,7 @@ pub fn trace(camera: Camera, stroke: Stroke) -> Pair {
     }
   }
 
-  sketch = if stroke.side == :mirror {
-    Sketch.of_mirror(stroke)
-  } else {
-    Sketch.of_paper(camera, stroke)
-  }
-
+  sketch = Sketch(camera, stroke)
   shapes = sketch.polygons(stroke).map(polygon => cast_polygon(camera, polygon))
   var rays = shapes.flat_map(shape => shape.corners)
 
@@ -84,6 +79,18 @@ pub fn trace(camera: Camera, stroke: Stroke) -> Pair {
     is_partly_unseen: sketch.has_gaps or rays.any(ray => ray.fate == :unseen),
     is_wholly_unseen: rays.all(ray => ray.fate == :unseen),
   }
+}
+
+// The corners that the inside of a patch has along one piece of its line.
+pub fn edge_of(camera: Camera, piece: Stroke) -> List<Ray> {
+  ends = geometry.subdivided(Sketch(camera, piece).whole, 2.0).map(point => camera.cast(point))
+  var corners = List<Ray>()
+  for i, end in ends {
+    if i > 0 { cast_between(camera, ends[i - 1], end, 5, edit corners) }
+    corners.push(end)
+  }
+
+  corners
 }
 
 // The stroke's whole line is thickened into one shape, and a patch has a second for its inside.
@@ -116,6 +123,10 @@ spec fn is_cast_from(camera: Camera, shape: Shape, polygon: [Point]) -> Bool {
 
 // A stroke's line as it lies in the mirror: in the `runs` that are reflected, and as a `whole`.
 type Sketch { runs: List<List<Point>> = [[]], whole: List<Point> = [], has_gaps: Bool = false }
+
+fn Sketch.new(camera: Camera, stroke: Stroke) -> Sketch {
+  if stroke.side == :mirror { Sketch.of_mirror(stroke) } else { Sketch.of_paper(camera, stroke) }
+}
 
 fn Sketch.of_mirror(stroke: Stroke) -> Sketch {
   Sketch { runs: [stroke.line()], whole: stroke.line() }

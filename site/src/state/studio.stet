@@ -2,7 +2,7 @@
 import storage
 import widgets/toasts
 import ../art/samples { Sample }
-import ../rules/drawing { Drawing }
+import ../rules/draft { Draft }
 import ../rules/fitting { fitted, leaves_some_out }
 import ../rules/geometry { Point }
 import ../rules/gesture { Brush, Gesture }
@@ -36,8 +36,8 @@ live erased: List<Int> = @gesture?.erased else []
 // Strokes vanish as the eraser passes, but aren't removed until it's lifted.
 pub live shown = @book.drawing.without(@erased)
 
-// This holds the stroke that's under way, if there is one.
-pub live draft = Drawing(@measured, if @gesture?.stroke() is some(stroke) { [stroke] } else { [] })
+// This shows the stroke that's under way, if there is one.
+pub live draft = @gesture?.draft else Draft()
 
 fn first_visit() -> Saved { Saved { strokes: enlarged(Setup {}, Sample.cat.strokes()) } }
 

@@ -1,11 +1,13 @@
-// One of the two views, to look at and to draw on. Whatever follows the pointer is on a second
-// canvas, so that moving doesn't repaint the whole picture.
+// One of the two views, to look at and to draw on. It has three canvases, so that a move repaints
+// little: one for the picture, one for the settled part of the stroke that's under way, and one for
+// whatever follows the pointer.
 import browser
 import ../paint/light
 import ../paint/pen { Pen }
-import ../paint/picture { paint_picture, paint_strokes }
+import ../paint/picture { paint_picture, paint_strokes, paint_unsettled }
 import ../paint/scene { Scene }
 import ../rules/geometry { Point }
+import ../rules/tracing { Pair }
 import ../state/studio { Pointer }
 
 // The keys steer a pointer of their own, whose id no mouse or finger has.
@@ -19,8 +21,13 @@ table arrow(key: Str) -> Point? {
   else         => none
 }
 
+// A canvas, with what has been painted on it since it was wiped.
+data Layer { pen: Pen, scene: Scene, width: F64, pairs: List<Frozen<Pair>> = [] }
+
 pub view Board(scene: Scene, label: Str) {
   var width = 0.0
+  var layer: Layer? = none
+  live settled = studio.draft.settled()
 
   // This is where the keys are pointing, as shares of the board's width and height.
   var aim = Point(0.5, 0.5)
@@ -70,12 +77,31 @@ pub view Board(scene: Scene, label: Str) {
     paint_picture(pen, scene, studio.shown.pairs, studio.unit)
   }
 
+  task show_settled {
+    restart on @width, scene, @settled
+
+    await next_draw()
+    is_current = @layer is some(it)
+      and it.scene == scene
+      and it.width == @width
+      and @settled.starts_with(it.pairs)
+    if not is_current {
+      @layer = pen_for("settled-{scene.side.name}", scene, @width)
+        .map(pen => Layer { pen, scene, width: @width })
+    }
+
+    if edit @layer is some(layer) {
+      paint_strokes(layer.pen, scene, @settled[layer.pairs.size..])
+      layer.pairs = @settled
+    }
+  }
+
   task show_pointer {
     restart on @width, scene, studio.draft, studio.pointer, studio.brush
 
     await next_draw()
     pen = pen_for("overlay-{scene.side.name}", scene, @width) else return
-    paint_strokes(pen, scene, studio.draft.pairs)
+    paint_unsettled(pen, scene, studio.draft)
     pointer = studio.pointer else return
     if pointer.id == keyboard_id and pointer.side == scene.side {
       light.paint_crosshair(pen, pointer.at)
@@ -110,6 +136,7 @@ pub view Board(scene: Scene, label: Str) {
       role="img"
       aria-label="{label}, with {studio.shown.pairs.size.with_noun("stroke", "strokes")}"
     ></canvas>
+    <canvas id="settled-{scene.side.name}" class="overlay" aria-hidden="true"></canvas>
     <canvas id="overlay-{scene.side.name}" class="overlay" aria-hidden="true"></canvas>
     <small id="keys-{scene.side.name}">
       "Arrows move, finely with Shift. Enter starts and ends a stroke."

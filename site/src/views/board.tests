@@ -3,6 +3,7 @@ import test_tabs { BrowserTab, css, open_tab }
 import ../driving {
   begin_drag, drag, has_strokes, hex, landing, open_blank_page, pixel_of, views_showing,
 }
+import ../paint/flags { alarm }
 import ../rules/camera { Camera }
 import ../rules/geometry { Point }
 import ../rules/gesture { Tool }
@@ -168,4 +169,46 @@ test "a stroke that the keys leave unfinished is kept, and doesn't block the mou
   tab.press_in("Draw on the can", "enter")
   drag(tab, each(Side.all), [Point(40.0, -30.0), Point(55.0, -10.0)])
   expect has_strokes(tab, 3)
+}
+
+// This is long enough to be in several pieces, and too narrow to bend much in the other view.
+const zigzag = List.filled_by(40, i => Point(if i % 2 == 0 { -8.0 } else { 8.0 }, -20.0 - F64(i)))
+
+// In how many of the two views the stroke that's under way covers a point of the picture.
+fn views_drafting(tab: BrowserTab, picture: Point) -> Int {
+  [(Side.mirror, picture), (Side.paper, landing(picture))].count(((side, point)) => {
+    pixel = pixel_of(tab, side, point)
+    ["settled", "overlay"].any(layer => {
+      hex(tab.color_at(css("#{layer}-{side.name}"), pixel.x, pixel.y)) == Ink.green.color
+    })
+  })
+}
+
+test "both views show all of a long scribble until it's lifted, even as the window changes" {
+  set_time_limit(120s)
+  side = each(Side.all)
+  tab = open_blank_page()
+  tab.click("Green")
+  tab.click("Bold")
+  begin_drag(tab, side, zigzag.map(point => if side == :paper { landing(point) } else { point }))
+
+  // These keep to the left, clear of the pointer's ray.
+  probes = [-26.0, -40.0, -54.0].map(y => Point(-3.0, y))
+  expect probes.all(probe => views_drafting(tab, probe) == 2)
+  tab.resize(1100, 800)
+  expect probes.all(probe => views_drafting(tab, probe) == 2)
+  tab.pointer_up()
+  expect has_strokes(tab, 1)
+  expect probes.all(probe => views_drafting(tab, probe) == 0)
+  expect probes.all(probe => views_showing(tab, :green, probe) == 2)
+}
+
+test "a patch that's under way is colored in, and flagged where it misses the paper" {
+  tab = open_blank_page()
+  tab.click("Green")
+  tab.click("Patch")
+  begin_drag(tab, :mirror, geometry.ellipse(Point(0.0, -90.0), Point(25.0, 40.0), steps: 30)[..30])
+  expect views_drafting(tab, Point(8.0, -90.0)) == 2
+  lost = pixel_of(tab, :mirror, Point(0.0, -118.0))
+  expect hex(tab.color_at(css("#overlay-mirror"), lost.x, lost.y)) == alarm
 }

@@ -1,0 +1,79 @@
+import ./drawing { Drawing }
+import ./geometry { Point }
+import ./gesture { Brush, Gesture, Tool }
+import ./model { Corners, Percent, around_can, between }
+import ./setup { Setup }
+import ./stroke { Side }
+
+type DrawingTool = Tool where it != :eraser
+
+// A hand that wobbles as it goes round the corners, in steps of about `stride`.
+fn wander(setup: Setup, corners: Corners, stride: F64) -> List<Point> {
+  points = geometry.subdivided(around_can(setup, corners), stride)
+  List.filled_by(
+    min(points.size, 120),
+    i => points[i] + Point(0.4 * stride, 0.0).turned(F64(i * i)),
+  )
+}
+
+fn is_inked(shapes: [Shape], point: Point) -> Bool {
+  shapes.any(shape => geometry.covers(shape.polygon(:mirror), point))
+}
+
+test "a stroke that's under way looks as it will when it's finished" (
+  setup: Setup,
+  side: Side,
+  tool: DrawingTool,
+  corners: Corners,
+  pace: Percent,
+) {
+  set_time_limit(120s)
+  drawing = Drawing(setup, [])
+  var gesture = Gesture { brush: Brush { tool, thickness: :bold }, side }
+  for point in wander(setup, corners, between(1.0, 12.0, pace)) {
+    gesture.move_to(point, drawing, 0.3)
+  }
+
+  finished = trace(drawing.camera, gesture.stroke() else panic("there's no stroke"))
+  draft = gesture.draft
+  shapes = (draft.settled() + draft.tip()).flat_map(pair => pair.shapes) + [draft.inside()]
+
+  // Round ends and corners are polygons, so the two may differ by a hair at the ink's very edge.
+  for probe in List.filled_by(
+    150,
+    i => Point(F64(i % 10) * 10.0 - 44.9, F64(i / 10) * -7.0 - 1.1),
+  ) {
+    around = [probe] + geometry.ellipse(probe, Point(0.2, 0.2), steps: 8)
+    is_drafted = is_inked(shapes, probe)
+    expect around.any(near => is_inked(finished.shapes, near) == is_drafted)
+  }
+
+  if tool == :patch {
+    (inside, wanted) = (draft.inside(), finished.shapes[finished.shapes.size - 1])
+    for probe in List.filled_by(
+      150,
+      i => Point(F64(i % 15) * 13.0 - 90.1, F64(i / 15) * 17.0 - 40.1),
+    ) {
+      if model.shown_at(setup, probe) is none { continue }
+      expect geometry.covers(inside.polygon(:paper), probe)
+        == geometry.covers(wanted.polygon(:paper), probe)
+    }
+  }
+}
+
+test "a move only adds to what's settled, and leaves a short tip" (
+  side: Side,
+  is_patch: Bool,
+  corners: Corners,
+  pace: Percent,
+) {
+  set_time_limit(120s)
+  drawing = Drawing(Setup {}, [])
+  var gesture = Gesture { brush: Brush { tool: if is_patch { :patch } else { :pen } }, side }
+  for point in wander(Setup {}, corners, between(1.0, 12.0, pace)) {
+    settled = gesture.draft.settled()
+    gesture.move_to(point, drawing, 0.3)
+    expect gesture.draft.settled().starts_with(settled)
+    expect gesture.draft.tip().sum(pair => pair.stroke.path.size) <= 66
+  }
+}
