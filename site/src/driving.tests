@@ -1,11 +1,13 @@
 // Steps and questions that the page's tests share. Points are in a view's own coordinates.
+import json
 import test_tabs { BrowserTab, TestColor, css, open_tab }
 import ./paint/scene { Scene }
 import ./rules/camera { Camera }
 import ./rules/geometry { Point }
 import ./rules/model
 import ./rules/setup { Setup }
-import ./rules/stroke { Ink, Side }
+import ./rules/stroke { Ink, Side, Stroke }
+import ./state/saved { Saved }
 
 pub fn pixel_of(tab: BrowserTab, side: Side, point: Point, setup: Setup = Setup {}) -> Point {
   camera = Camera(setup)
@@ -52,6 +54,16 @@ pub fn begin_drag(tab: BrowserTab, side: Side, points: [Point], setup: Setup = S
 pub fn drag(tab: BrowserTab, side: Side, points: [Point], setup: Setup = Setup {}) {
   begin_drag(tab, side, points, setup)
   tab.pointer_up()
+}
+
+pub fn write_message(tab: BrowserTab, message: Str) {
+  tab.click("A secret message…")
+  tab.type("Your message", message)
+  tab.press("enter")
+}
+
+pub fn saved_strokes(tab: BrowserTab) -> List<Stroke> {
+  json.decode<Saved>(tab.stored(:unsent, "picture") else "").strokes
 }
 
 // Whether both views say that they have this many strokes.

@@ -1,15 +1,13 @@
-import json
 import test_tabs { BrowserTab, css, open_tab }
 import ../driving {
-  begin_drag, drag, has_strokes, hex, landing, open_blank_page, pixel_of, views_showing,
+  begin_drag, drag, has_strokes, hex, landing, open_blank_page, pixel_of, saved_strokes, views_showing,
 }
 import ../paint/flags { alarm }
 import ../rules/camera { Camera }
 import ../rules/geometry { Point }
 import ../rules/gesture { Tool }
 import ../rules/setup { Setup }
-import ../rules/stroke { Ink, Side, Stroke }
-import ../state/saved { Saved }
+import ../rules/stroke { Ink, Side }
 
 with test_tabs
 
@@ -119,10 +117,6 @@ test "a stroke can be drawn with only a keyboard" {
   tab.focus("Step back")
   for key in ["tab", "enter", "right", "down", "enter"] { tab.press(key) }
   expect has_strokes(tab, 1)
-}
-
-fn saved_strokes(tab: BrowserTab) -> List<Stroke> {
-  json.decode<Saved>(tab.stored(:unsent, "picture") else "").strokes
 }
 
 test "the keys do what the mouse does, with every tool and in both views" {

@@ -1,5 +1,7 @@
-import test_tabs { css }
-import ../driving { drag, has_strokes, open_blank_page }
+import test_tabs { BrowserTab, css }
+import ../driving {
+  drag, has_strokes, landing, open_blank_page, saved_strokes, views_showing, write_message,
+}
 import ../rules/geometry { Point }
 
 with test_tabs
@@ -34,4 +36,36 @@ test "a canceled message leaves the picture alone" {
   tab.type("Your message", "hi")
   tab.click("Cancel")
   expect has_strokes(tab, 0)
+}
+
+const bring_back = "Bring back my picture"
+const left = Point(-20.0, -50.0)
+const middle = Point(0.0, -30.0)
+const right = Point(20.0, -50.0)
+
+// Two strokes go on the can, and one on the paper.
+fn draw_three(tab: BrowserTab) -> List<Stroke> {
+  tab.click("Bold")
+  drag(tab, :mirror, [left])
+  drag(tab, :mirror, [middle, Point(0.0, -70.0)])
+  drag(tab, :paper, [landing(right)])
+  saved_strokes(tab)
+}
+
+test "a drawing can be brought back after samples, a message and reloads, as one step of Undo" {
+  tab = open_blank_page()
+  drawn = draw_three(tab)
+  tab.click("Whale")
+  tab.reload()
+  tab.click("Rocket")
+  write_message(tab, "HI")
+  tab.reload()
+  tab.click("Clear")
+  tab.click(bring_back)
+  expect saved_strokes(tab) == drawn and drawn.map(it => it.side) == [:mirror, :mirror, :paper]
+  expect [left, middle, right].all(point => views_showing(tab, :black, point) == 2)
+  tab.click("Undo")
+  expect has_strokes(tab, 0)
+  tab.click("Redo")
+  expect has_strokes(tab, 3) and saved_strokes(tab) == drawn
 }
