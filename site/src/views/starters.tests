@@ -69,3 +69,23 @@ test "a drawing can be brought back after samples, a message and reloads, as one
   tab.click("Redo")
   expect has_strokes(tab, 3) and saved_strokes(tab) == drawn
 }
+
+type Mishap = clear | sample | message | reload
+
+fn suffer(tab: BrowserTab, mishap: Mishap) {
+  match mishap {
+    :clear => if not tab.is_disabled("Clear") { tab.click("Clear") }
+    :sample => tab.click("Cake")
+    :message => write_message(tab, "HI")
+    :reload => tab.reload()
+  }
+}
+
+test "no run of Clear, samples, messages and reloads loses the last picture that was drawn" {
+  set_time_limit(120s)
+  tab = open_blank_page()
+  drawn = draw_three(tab)
+  for mishap in [each(Mishap.all), :reload, each(Mishap.all), :sample] { suffer(tab, mishap) }
+  tab.click(bring_back)
+  expect has_strokes(tab, 3) and saved_strokes(tab) == drawn
+}
