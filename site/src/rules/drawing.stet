@@ -7,20 +7,28 @@ import ./stroke { Side, Stroke }
 import ./tracing { Pair, is_outlined, trace }
 
 // A stroke and its partner are one item of one list, so neither can come or go without the other.
-pub type Drawing { pub readonly camera: Camera, pub readonly pairs: List<Frozen<Pair>> }
+pub type Drawing {
+  pub readonly camera: Camera,
+  pub readonly pairs: List<Frozen<Pair>>,
+  // This says that it's just as starting over left it, with nothing drawn on it or erased from it.
+  pub is_ready_made: Bool,
+}
   // Each partner is the one that's traced from its stroke, for the measurements as they are now.
   claim every pair in @pairs { identical(pair.value, trace(@camera, pair.stroke)) }
   claim every pair in @pairs { pair.is_flagged() or is_on_sheet(@camera, pair.value) }
   claim every pair in @pairs { pair.is_flagged() or is_outlined(@camera, pair.value) }
 
-pub fn Drawing.new(setup: Setup, strokes: [Stroke]) -> Drawing {
-  claim identical(result.camera, Camera(setup))
+pub fn Drawing.new(setup: Setup, strokes: [Stroke], is_ready_made: Bool = false) -> Drawing {
+  claim identical(result.camera, Camera(setup)) and result.is_ready_made == is_ready_made
   claim result.pairs.size == strokes.size
   claim every i in 0..strokes.size { identical(result.pairs[i].stroke, strokes[i]) }
 
   camera = Camera(setup)
-  Drawing { camera, pairs: strokes.map(stroke => Frozen.of(trace(camera, stroke))) }
+  Drawing { camera, pairs: strokes.map(stroke => Frozen.of(trace(camera, stroke))), is_ready_made }
 }
+
+// Whether it's someone's own picture, and not just a sample or a message.
+pub fn Drawing.is_own(self) -> Bool { not @pairs.is_empty() and not @is_ready_made }
 
 pub fn Drawing.strokes(self) -> List<Stroke> {
   claim result.size == @pairs.size
@@ -42,6 +50,7 @@ pub fn Drawing.add(edit self, stroke: Stroke) -> Bool {
   pair = trace(@camera, stroke)
   if pair.is_wholly_unseen { return false }
   @pairs.push(Frozen.of(pair))
+  @is_ready_made = false
   true
 }
 
@@ -59,7 +68,7 @@ pub fn Drawing.without(self, positions: [Int]) -> Drawing {
     if not positions.has(i) { pairs.push(pair) }
   }
 
-  Drawing { camera: @camera, pairs }
+  Drawing { camera: @camera, pairs, is_ready_made: @is_ready_made and pairs.size == @pairs.size }
 }
 
 // The pairs that aren't at any of these positions, in their order.

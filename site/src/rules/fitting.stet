@@ -109,7 +109,7 @@ fn moved(stroke: Stroke, scale: F64, shift: Point) -> Stroke {
   Stroke(:mirror, points, stroke.ink, (stroke.width * scale).clamp(0.5, 20.0), stroke.is_filled)
 }
 
-fn all_in_mirror(camera: Camera, strokes: [Stroke]) -> List<Stroke> {
+pub fn all_in_mirror(camera: Camera, strokes: [Stroke]) -> List<Stroke> {
   claim if strokes.all(stroke => stroke.side == :mirror) { identical(result, strokes) }
   claim result.size >= strokes.count(stroke => is_reflected(camera, stroke))
   claim every stroke in strokes {

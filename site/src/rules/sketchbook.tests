@@ -12,16 +12,26 @@ type Step =
   | erase_second
   | clear
   | start_over
+  | fit
+  | bring_back
+  | hear_own_save
   | measure(Bool)
   | undo
   | redo
 
+// A version is "touched" once it has been drawn on, erased from or brought back.
+data Version { strokes: List<Stroke> = [], is_touched: Bool = false }
+
+fn Version.is_own(self) -> Bool { @is_touched and not @strokes.is_empty() }
+
+fn blank_book() -> Sketchbook { Sketchbook(Setup {}, [], is_ready_made: true, aside: []) }
+
 test "any steps leave what a plain list of versions does" (steps: List<Step>) {
-  var book = Sketchbook(Setup {}, [])
-  var setup = Setup {}, versions: List<List<Stroke>> = [[]], current = 0
+  var book = blank_book()
+  var setup = Setup {}, versions: List<Version> = [Version {}], current = 0, aside = List<Stroke>()
   for step in steps[..min(steps.size, 20)] {
-    var next = copy versions[current]
-    before = copy next
+    before = copy versions[current]
+    var next = copy before.strokes, is_touched = before.is_touched
     match step {
       :draw_on_can => if book.add(on_can) { next.push(on_can) } else { panic("it was refused") }
       :draw_on_paper => if book.add(on_paper) {
@@ -39,13 +49,22 @@ test "any steps leave what a plain list of versions does" (steps: List<Step>) {
         if next.size > 1 { _ = next.remove(1) }
       }
       :clear => {
-        book.replace_strokes([])
+        book.start_over([])
         next.clear()
       }
       :start_over => {
-        book.replace_strokes([on_paper, on_can])
+        book.start_over([on_paper, on_can])
         next = [on_paper, on_can]
       }
+      :fit => {
+        next.reverse()
+        book.refit(next)
+      }
+      :bring_back => {
+        book.bring_back()
+        if not aside.is_empty() { next = aside }
+      }
+      :hear_own_save => book.take_up(setup, next, not is_touched, aside)
       :measure(is_tall) => {
         setup.eye_height = if is_tall { 600.0 } else { 300.0 }
         book.measure(setup)
@@ -60,20 +79,32 @@ test "any steps leave what a plain list of versions does" (steps: List<Step>) {
       }
     }
 
-    if next != before {
-      current += 1
-      versions.truncate(current)
-      versions.push(next)
+    is_replaced = step is :clear | :start_over or (step == :bring_back and not aside.is_empty())
+    if is_replaced {
+      is_touched = step == :bring_back
+      if before.is_own() { aside = before.strokes }
+    } else if next.size != before.strokes.size {
+      is_touched = true
     }
 
-    expect book.drawing == Drawing(setup, versions[current])
+    if next != before.strokes {
+      current += 1
+      versions.truncate(current)
+      versions.push(Version { strokes: next, is_touched })
+    } else if is_replaced {
+      versions[current].is_touched = is_touched
+    }
+
+    now = versions[current]
+    expect book.drawing == Drawing(setup, now.strokes, is_ready_made: not now.is_touched)
+    expect book.drawing.is_own() == now.is_own() and book.aside == aside
     expect book.can_undo() == (current > 0) and book.can_redo() == (current < versions.size - 1)
   }
 }
 
 test "undo goes back 200 steps, and redo comes all the way forward again" {
   dots = List.filled_by(203, i => Stroke(:mirror, [Point(F64(i) / 10.0, -30.0)]))
-  var book = Sketchbook(Setup {}, [])
+  var book = blank_book()
   for dot in dots { expect book.add(dot) }
   for _ in dots { book.undo() }
   expect book.drawing.strokes() == dots[..3]

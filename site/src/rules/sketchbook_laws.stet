@@ -1,7 +1,12 @@
 // What undo and redo leave, whatever a sketchbook has been through before.
 part of sketchbook
 
-pub type Change = add(Stroke) | erase(List<Int>) | replace_strokes(List<Stroke>)
+pub type Change =
+  | add(Stroke)
+  | erase(List<Int>)
+  | refit(List<Stroke>)
+  | start_over(List<Stroke>)
+  | bring_back
 
 pub proof fn undo_removes_a_stroke_and_its_partner(book: Sketchbook, stroke: Stroke) {
   claim identical(added_and_undone(book, stroke), book.drawing)
@@ -19,7 +24,14 @@ pub proof fn undo_takes_back_any_change(book: Sketchbook, change: Change, setup:
   }
 
   // A change that does nothing uses up no undo, and loses no redo.
-  claim if not is_a_step { identical(next, book) }
+  claim if not is_a_step {
+    identical(next.history, book.history)
+      and identical(next.drawing.camera, book.drawing.camera)
+      and identical(next.drawing.pairs, book.drawing.pairs)
+  }
+
+  // Only starting over and bringing back can still change whose it is, or what's set aside.
+  claim if not is_a_step and change is not :start_over(_) | :bring_back { identical(next, book) }
 }
 
 pub proof fn redo_takes_back_an_undo(book: Sketchbook, setup: Setup) {
@@ -55,7 +67,9 @@ fn changed(take book: Sketchbook, change: Change) -> Sketchbook {
   match change {
     :add(stroke) => _ = book.add(stroke)
     :erase(positions) => book.erase(positions)
-    :replace_strokes(strokes) => book.replace_strokes(strokes)
+    :refit(strokes) => book.refit(strokes)
+    :start_over(strokes) => book.start_over(strokes)
+    :bring_back => book.bring_back()
   }
 
   book

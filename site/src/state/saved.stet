@@ -2,7 +2,31 @@
 import json { Json }
 import ../rules/measures { Unit }
 import ../rules/setup { Setup }
+import ../rules/sketchbook { Sketchbook }
 import ../rules/stroke { Stroke }
 
-pub data Saved { setup: Setup = Setup {}, unit: Unit = :centimeters, strokes: List<Stroke> }
+part saved_laws
+
+// What's set aside is saved in one piece with the picture, so no crash can come between the two.
+pub data Saved {
+  setup: Setup = Setup {},
+  unit: Unit = :centimeters,
+  strokes: List<Stroke>,
+  // A save from before there was this field counts as someone's own picture.
+  is_ready_made: Bool = false,
+  aside: List<Stroke> = [],
+}
+
 pub Saved is Json
+
+pub fn Saved.of(book: Sketchbook, unit: Unit) -> Saved {
+  Saved {
+    setup: book.setup(),
+    unit,
+    strokes: book.drawing.strokes(),
+    is_ready_made: book.drawing.is_ready_made,
+    aside: copy book.aside,
+  }
+}
+
+pub fn Saved.opened(self) -> Sketchbook { Sketchbook(@setup, @strokes, @is_ready_made, @aside) }

@@ -20,7 +20,7 @@ pub data Pointer { id: Int, side: Side, at: Point, pixel: F64 }
 live earlier = storage.slot("picture", first_visit())
 live kept = storage.slot("picture", @earlier.value, area: :unsent, on.outside_change: load())
 
-pub var book = Sketchbook(@kept.value.setup, @kept.value.strokes)
+pub var book = @kept.value.opened()
 pub var unit = @kept.value.unit
 pub var brush = Brush {}
 pub var gesture: Gesture? = none
@@ -29,6 +29,7 @@ pub var pointer: Pointer? = none
 pub live camera = @book.drawing.camera
 pub live measured = @book.setup()
 pub live flags = @book.drawing.flags()
+pub live aside = @book.aside
 pub live is_blank = @book.drawing.pairs.is_empty()
 
 live erased: List<Int> = @gesture?.erased else []
@@ -39,16 +40,17 @@ pub live shown = @book.drawing.without(@erased)
 // This shows the stroke that's under way, if there is one.
 pub live draft = @gesture?.draft else Draft()
 
-fn first_visit() -> Saved { Saved { strokes: enlarged(Setup {}, Sample.cat.strokes()) } }
-
-fn save() {
-  @kept.set(Saved { setup: @measured, unit: @unit, strokes: @book.drawing.strokes() })
+fn first_visit() -> Saved {
+  Saved { strokes: enlarged(Setup {}, Sample.cat.strokes()), is_ready_made: true }
 }
+
+fn save() { @kept.set(Saved.of(@book, @unit)) }
 
 fn load() {
   @gesture = none
-  @book.take_up(@kept.value.setup, @kept.value.strokes)
-  @unit = @kept.value.unit
+  saved = @kept.value
+  @book.take_up(saved.setup, saved.strokes, saved.is_ready_made, saved.aside)
+  @unit = saved.unit
 }
 
 // Every change goes through here. It ends any gesture, whose strokes may no longer be there.
@@ -64,11 +66,11 @@ pub fn undo() {
 
 pub fn redo() { change(it => it.redo()) }
 
-pub fn clear() { change(it => it.replace_strokes([])) }
+pub fn clear() { change(it => it.start_over([])) }
 
-pub fn start_with(artwork: [Stroke]) {
-  change(it => it.replace_strokes(enlarged(it.setup(), artwork)))
-}
+pub fn start_with(artwork: [Stroke]) { change(it => it.start_over(enlarged(it.setup(), artwork))) }
+
+pub fn bring_back() { change(it => it.bring_back()) }
 
 // The nearer a picture comes to the can's edges, the further its smear wraps around.
 fn enlarged(setup: Setup, artwork: [Stroke]) -> List<Stroke> {
@@ -82,7 +84,7 @@ pub fn fit() {
     return
   }
 
-  change(it => it.replace_strokes(drawing.strokes()))
+  change(it => it.refit(drawing.strokes()))
   if leaves_some_out(@measured, strokes) {
     toasts.show("What was under or behind the can has been left out. Undo brings it back.")
   }

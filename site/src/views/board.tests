@@ -1,6 +1,7 @@
 import test_tabs { BrowserTab, css, open_tab }
 import ../driving {
-  begin_drag, drag, has_strokes, hex, landing, open_blank_page, pixel_of, saved_strokes, views_showing,
+  begin_drag, drag, has_strokes, hex, landing, open_blank_page, pixel_of, saved_strokes,
+  views_showing,
 }
 import ../paint/flags { alarm }
 import ../rules/camera { Camera }

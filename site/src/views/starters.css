@@ -4,5 +4,8 @@
 svg { stroke-linecap: round; stroke-linejoin: round; }
 .starters svg { width: 2rem; height: 2rem; }
 
+/* A drawing may be all in black, so it keeps its paper in dark mode. */
+.bring-back svg { border-radius: 6px; background: white; }
+
 .proof { border: 1px solid var(--border); border-radius: 10px; background: white; }
 .proof svg { display: block; width: 12rem; margin: auto; }

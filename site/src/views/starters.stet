@@ -3,8 +3,13 @@ import icons { Icon }
 import widgets/dialog
 import ../art/lettering
 import ../art/samples { Sample }
+import ../rules/fitting { all_in_mirror }
+import ../rules/geometry { Point, Rect }
 import ../rules/stroke { Stroke }
 import ../state/studio
+
+// Every sample and message is inside this part of the mirror.
+const usual_frame = Rect { left: -45.0, top: -93.0, right: 45.0, bottom: -3.0 }
 
 pub view Starters() {
   var is_writing = false
@@ -18,15 +23,44 @@ pub view Starters() {
       </button>
     }
     <button on.click={@is_writing = true}><Icon name={icons.mail}/>"A secret message…"</button>
+    if not studio.aside.is_empty() { <BringBack/> }
   </div>
   if @is_writing { <MessageDialog on.close={@is_writing = false}/> }
 }
 
-view Thumbnail(strokes: [Stroke]) {
-  <svg viewBox="-45 -93 90 90" aria-hidden="true">
+view BringBack() {
+  var camera = studio.camera
+  live strokes = all_in_mirror(@camera, studio.aside)
+
+  // Reflecting a long scribble at each step of a slider would hold the slider up.
+  task catch_up {
+    restart on studio.camera
+
+    await sleep(300ms)
+    @camera = studio.camera
+  }
+
+  <button class="bring-back" on.click={studio.bring_back()}>
+    <Thumbnail strokes={@strokes} frame={frame_around(@strokes)}/>
+    "Bring back my picture"
+  </button>
+}
+
+fn frame_around(strokes: [Stroke]) -> Rect {
+  box = Rect.around(strokes.flat_map(stroke => stroke.line())) else return usual_frame
+  box.grown(10.0)
+}
+
+// A polyline needs two points even to be a dot, so the first is given twice.
+fn points_of(stroke: Stroke) -> Text {
+  (stroke.path[..min(stroke.path.size, 1)] + stroke.path).map(((x, y)) => "{x},{y}").join(" ")
+}
+
+view Thumbnail(strokes: [Stroke], frame: Rect = usual_frame) {
+  <svg viewBox="{frame.left} {frame.top} {frame.width()} {frame.height()}" aria-hidden="true">
     for i, stroke in strokes key i {
       <polyline
-        points={stroke.path.map(((x, y)) => "{x},{y}").join(" ")}
+        points={points_of(stroke)}
         stroke={stroke.ink.color}
         stroke-width={stroke.width}
         fill={if stroke.is_filled { stroke.ink.color } else { "none" }}

@@ -1,8 +1,10 @@
-import test_tabs { BrowserTab, css }
+import test_tabs { BrowserTab, TabStorageArea, css, open_tab, wait }
 import ../driving {
   drag, has_strokes, landing, open_blank_page, saved_strokes, views_showing, write_message,
 }
-import ../rules/geometry { Point }
+import ../rules/model
+import ../rules/setup { Setup }
+import ../rules/stroke { Ink }
 
 with test_tabs
 
@@ -85,7 +87,133 @@ test "no run of Clear, samples, messages and reloads loses the last picture that
   set_time_limit(120s)
   tab = open_blank_page()
   drawn = draw_three(tab)
-  for mishap in [each(Mishap.all), :reload, each(Mishap.all), :sample] { suffer(tab, mishap) }
+  first = each(Mishap.all)
+  for second in Mishap.all {
+    for mishap in [first, :reload, second, :sample] { suffer(tab, mishap) }
+    tab.click(bring_back)
+    expect has_strokes(tab, 3) and saved_strokes(tab) == drawn
+  }
+}
+
+test "samples and messages aren't set aside, even once they're remeasured and fitted" {
+  tab = open_tab("/")
+  expect not tab.is_visible(bring_back)
+  tab.click("Whale")
+  write_message(tab, "HI")
+  tab.type("Can width", "8")
+  tab.press("enter")
+  tab.type("Eye height slider", "150")
+  tab.click("Fit to the paper")
+  tab.reload()
+  tab.click("Clear")
+  tab.reload()
+  expect not tab.is_visible(bring_back)
+  drag(tab, :mirror, [Point(0.0, -5.0)], Setup { can_width: 80.0, eye_height: 150.0 })
+  tab.click("Clear")
+  expect tab.is_visible(bring_back)
+}
+
+test "two drawings change places" {
+  tab = open_blank_page()
+  drag(tab, :mirror, [middle])
+  tab.click("Clear")
+  for point in [left, right] { drag(tab, :mirror, [point]) }
   tab.click(bring_back)
-  expect has_strokes(tab, 3) and saved_strokes(tab) == drawn
+  expect has_strokes(tab, 1)
+  tab.click(bring_back)
+  expect has_strokes(tab, 2)
+  tab.reload()
+  tab.click(bring_back)
+  expect has_strokes(tab, 1)
+}
+
+test "drawing on a sample makes it one's own, unless that's undone" {
+  tab = open_blank_page()
+  drag(tab, :mirror, [middle])
+  tab.click("Cat")
+  drag(tab, :mirror, [left])
+  tab.click("Undo")
+  tab.click("Whale")
+  tab.click(bring_back)
+  expect has_strokes(tab, 1)
+  tab.click("Cat")
+  drag(tab, :mirror, [left])
+  tab.reload()
+  tab.click("Whale")
+  tab.click(bring_back)
+  expect has_strokes(tab, 28)
+}
+
+test "erasing from a sample makes it one's own, but an eraser that misses doesn't" {
+  tab = open_tab("/")
+  tab.click("Eraser")
+  drag(tab, :mirror, [Point(-58.0, 10.0)])
+  tab.click("Cat")
+  expect not tab.is_visible(bring_back)
+  drag(tab, :mirror, [left])
+  tab.click("Whale")
+  tab.click(bring_back)
+  expect has_strokes(tab, 26)
+}
+
+test "another tab brings a drawing back where it was drawn, for the measurements as they are" {
+  first = open_blank_page()
+  first.click("Bold")
+  drag(first, :paper, [Point(20.0, 70.0), Point(60.0, 70.0)])
+  drawn = saved_strokes(first)
+  first.click("Cake")
+  first.type("Eye height slider", "500")
+  second = open_tab("/")
+  second.click(bring_back)
+  setup = Setup { eye_height: 500.0 }
+  reflection = model.shown_at(setup, Point(40.0, 70.0)) else panic("that's out of sight")
+  expect saved_strokes(second) == drawn and second.value("Eye height") == "50"
+  expect [first, second].all(tab => views_showing(tab, :black, reflection, setup) == 2)
+}
+
+test "a tab that's already open hears what another sets aside" {
+  (first, second) = (open_blank_page(), open_tab("/"))
+  drag(first, :mirror, [middle])
+  first.click("Whale")
+  second.click("Rocket")
+  second.click(bring_back)
+  expect has_strokes(first, 1) and has_strokes(second, 1)
+}
+
+test "a picture that an earlier version saved counts as one's own" {
+  tab = open_tab("/")
+  dot = `{"side":"mirror","path":[[-20,-50]],"ink":"pink","width":6}`
+  tab.store(
+    each(TabStorageArea.local, TabStorageArea.unsent),
+    "picture",
+    `{"strokes":[` + dot + "]}",
+  )
+  tab.reload()
+  tab.click("Whale")
+  tab.click(bring_back)
+  expect has_strokes(tab, 1) and views_showing(tab, :pink, left) == 2
+}
+
+test "the button shows the drawing as it looks in the can, whichever view it was drawn in" {
+  tab = open_blank_page()
+  tab.click("Pink")
+  drag(tab, :mirror, [left])
+  tab.click("Green")
+  drag(tab, :paper, [Point(0.0, 90.0)])
+  tab.click("Clear")
+  expect tab.count(css(".bring-back polyline")) == 2
+  for eye_height in [350.0, 500.0] {
+    tab.type("Eye height slider", eye_height.to_fixed(0))
+    wait(1s)
+    reflection = model.shown_at(Setup { eye_height }, Point(0.0, 90.0)) else panic("it's unseen")
+    expect small_dot(tab, :pink).distance(left) < 1.0
+    expect small_dot(tab, :green).distance(reflection) < 1.0
+  }
+}
+
+fn small_dot(tab: BrowserTab, ink: Ink) -> Point {
+  points = tab.attribute(css(".bring-back [stroke='{ink.color}']"), "points") else ""
+  [x, y, _, _, ..] = points.replace(",", " ").split(' ').list().filter_map(word => word.to_float())
+    else panic("there's no dot")
+  Point(x, y)
 }

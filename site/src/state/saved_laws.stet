@@ -1,0 +1,34 @@
+// What's left of a drawing after any run of Clear, samples, messages and reloads.
+part of saved
+
+// Starting over is Clear, a sample or a message.
+pub type Mishap = start_over(List<Stroke>) | reload
+
+// The drawing is either still there, or it's what "Bring back my picture" gives.
+pub proof fn no_run_loses_a_drawing(book: Sketchbook, run: [Mishap]) {
+  claim if book.drawing.is_own() { is_within_reach(after(book, run), book.drawing.strokes()) }
+}
+
+spec fn is_within_reach(book: Sketchbook, strokes: [Stroke]) -> Bool {
+  if book.drawing.is_own() {
+    identical(book.drawing.strokes(), strokes)
+  } else {
+    identical(book.aside, strokes)
+  }
+}
+
+fn after(start: Sketchbook, run: [Mishap]) -> Sketchbook {
+  claim if start.drawing.is_own() { is_within_reach(result, start.drawing.strokes()) }
+
+  var book = start
+  for mishap in run {
+    invariant if start.drawing.is_own() { is_within_reach(book, start.drawing.strokes()) }
+
+    match mishap {
+      :start_over(strokes) => book.start_over(strokes)
+      :reload => book = Saved.of(book, :centimeters).opened()
+    }
+  }
+
+  book
+}
