@@ -63,6 +63,24 @@ test "a damaged save gives way to the cat" {
   expect has_strokes(tab, Sample.cat.strokes().size)
 }
 
+const fresh_start = "Your saved picture couldn't be opened, so this is a fresh start."
+
+test "a save that's cut off is owned up to, until there's a new one" {
+  cat = Sample.cat.strokes().size
+  tab = open_tab("/")
+  expect not tab.is_visible(fresh_start)
+  drag(tab, :mirror, [left])
+  whole = tab.stored(:unsent, "picture") else ""
+  half = whole[..whole.size / 2]
+  tab.store(:unsent, "picture", half)
+  tab.reload()
+  expect has_strokes(tab, cat) and tab.is_visible(fresh_start)
+  drag(tab, :mirror, [left])
+  tab.reload()
+  expect has_strokes(tab, cat + 1) and not tab.is_visible(fresh_start)
+  expect tab.stored(:unsent, "picture.unread") == half
+}
+
 test "drawing goes on when the browser's storage is full" {
   tab = open_blank_page()
   tab.set_storage_full(true)
