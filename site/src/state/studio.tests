@@ -1,4 +1,5 @@
-import test_tabs { TabStorageArea, open_blank_tab, open_tab }
+import json
+import test_tabs { BrowserTab, TabStorageArea, open_blank_tab, open_tab }
 import ../driving { begin_drag, drag, has_strokes, landing, open_blank_page, views_showing }
 
 with test_tabs
@@ -79,6 +80,30 @@ test "a save that's cut off is owned up to, until there's a new one" {
   tab.reload()
   expect has_strokes(tab, cat + 1) and not tab.is_visible(fresh_start)
   expect tab.stored(:unsent, "picture.unread") == half
+}
+
+type Condition = missing | sound | damaged
+
+fn store_dots(tab: BrowserTab, area: TabStorageArea, condition: Condition, count: Size) {
+  text = json.encode(Saved { strokes: List.filled(count, Stroke(:mirror, [left])) })
+  if condition == :sound { tab.store(area, "picture", text) }
+  if condition == :damaged { tab.store(area, "picture", text.replace("mirror", "window")) }
+}
+
+test "the newest save is opened, or else the cat shows, with a word just if a save was lost" {
+  set_time_limit(120s)
+  (older, latest) = (each(Condition.all), each(Condition.all))
+  tab = open_tab("/")
+  store_dots(tab, :local, older, 1)
+  store_dots(tab, :unsent, latest, 2)
+  (newest, dots) = if latest == :missing { (older, 1) } else { (latest, 2) }
+
+  // A tab that's already open hears of the latest save, and one that's reloaded finds it.
+  for is_reloaded in [false, true] {
+    if is_reloaded { tab.reload() } else if latest == :missing { continue }
+    expect has_strokes(tab, if newest == :sound { dots } else { Sample.cat.strokes().size })
+    expect tab.is_visible(fresh_start) == (newest == :damaged)
+  }
 }
 
 test "drawing goes on when the browser's storage is full" {
