@@ -20,8 +20,11 @@ pub data Pointer { id: Int, side: Side, at: Point, pixel: F64 }
 live earlier = storage.slot("picture", first_visit())
 live kept = storage.slot("picture", @earlier.value, area: :unsent, on.outside_change: load())
 
-pub var book = @kept.value.opened()
-pub var unit = @kept.value.unit
+live is_damaged = @kept.is_unreadable or (@kept.found is none and @earlier.is_unreadable)
+live stored = if @is_damaged { first_visit() } else { @kept.value }
+
+pub var book = @stored.opened()
+pub var unit = @stored.unit
 pub var brush = Brush {}
 pub var gesture: Gesture? = none
 pub var pointer: Pointer? = none
@@ -44,13 +47,20 @@ fn first_visit() -> Saved {
   Saved { strokes: enlarged(Setup {}, Sample.cat.strokes()), is_ready_made: true }
 }
 
+// The message stays until it's dismissed, or until there's a save that can be read.
+task own_up_to_damage {
+  run while @is_damaged
+
+  message = "Your saved picture couldn't be opened, so this is a fresh start."
+  _ = await toasts.show_with_button(message, "OK", kind: :warning, duration: 0s)
+}
+
 fn save() { @kept.set(Saved.of(@book, @unit)) }
 
 fn load() {
   @gesture = none
-  saved = @kept.value
-  @book.take_up(saved.setup, saved.strokes, saved.is_ready_made, saved.aside)
-  @unit = saved.unit
+  @book.take_up(@stored.setup, @stored.strokes, @stored.is_ready_made, @stored.aside)
+  @unit = @stored.unit
 }
 
 // Every change goes through here. It ends any gesture, whose strokes may no longer be there.
