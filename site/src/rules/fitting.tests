@@ -1,3 +1,4 @@
+import ./gesture { Thickness }
 import ./model { Corners, around_can }
 
 test "a picture from both views keeps its shape as it's fitted" {
@@ -109,4 +110,46 @@ test "any stroke from the paper is fitted as it looked in the can" (
     if is_near(reflection, point) or is_at_foot(setup, point) { continue }
     expect lines.any(line => geometry.covers(line, point)) == geometry.covers(stroke.line(), paper)
   }
+}
+
+fn bounds_of(strokes: [Stroke]) -> Rect {
+  Rect.around(strokes.flat_map(stroke => stroke.line())) else panic("there's no picture")
+}
+
+fn fitted_bounds(setup: Setup, strokes: [Stroke]) -> Rect {
+  bounds_of(fitted(setup, strokes)?.strokes() else panic("it didn't fit"))
+}
+
+// An outline that's centered, with its bottom 20 above the can's foot.
+fn box(width: F64, height: F64, pen: Thickness) -> Stroke {
+  corners =
+    Rect { left: -width / 2.0, top: -20.0 - height, right: width / 2.0, bottom: -20.0 }.corners()
+  Stroke(:mirror, corners + [corners[0]], width: pen.width)
+}
+
+test "a square that's too large is fitted to at least 80% of the 90 that would land" {
+  square = [box(100.0, 100.0, :fine)]
+  expect not Drawing(Setup {}, square).flags().is_clear()
+  expect 72.0 <= fitted_bounds(Setup {}, square).width() <= 91.0
+}
+
+test "a tall picture that a tall, narrow can has room for is hardly shrunk" {
+  setup = Setup { can_width: 30.0, can_height: 250.0, eye_distance: 200.0, paper: :a3 }
+  tower = [box(10.0, 390.0, :fine)]
+  expect Drawing(setup, [moved(tower[0], 1.0, Point(0.0, 18.0))]).flags().is_clear()
+  expect fitted_bounds(setup, [box(10.0, 400.0, :fine)]).height() >= 0.8 * 390.0
+}
+
+// A scribble has most of the points, and a stray dot far above it has one.
+fn scribble_and_dot() -> List<Stroke> {
+  zigzag =
+    List.filled_by(120, i => Point(if i % 2 == 0 { -15.0 } else { 15.0 }, -5.0 - F64(i) / 9.0))
+  [Stroke(:mirror, zigzag), Stroke(:mirror, [Point(0.0, -125.0)]), Stroke(:mirror, zigzag)]
+}
+
+test "a stray dot above a scribble doesn't shrink it more than it has to" {
+  expect Drawing(Setup {}, scribble_and_dot().map(it => moved(it, 0.88, Point(0.0, 1.0))))
+    .flags()
+    .is_clear()
+  expect fitted_bounds(Setup {}, scribble_and_dot()).height() >= 0.8 * 0.88 * 120.0
 }
