@@ -1,5 +1,6 @@
 import ./gesture { Thickness }
-import ./model { Corners, around_can }
+import ./model { Corners, Percent, around_can, between }
+import ./setup { Paper }
 
 test "a picture from both views keeps its shape as it's fitted" {
   camera = Camera(Setup {})
@@ -152,4 +153,76 @@ test "a stray dot above a scribble doesn't shrink it more than it has to" {
     .flags()
     .is_clear()
   expect fitted_bounds(Setup {}, scribble_and_dot()).height() >= 0.8 * 0.88 * 120.0
+}
+
+fn lands(setup: Setup, point: Point) -> Bool {
+  clearly_seen_at(setup, point) is some(paper) and setup.ink_area().has(paper)
+}
+
+// Whether a picture of this size lands at any height when it's centered, going by the model.
+fn has_room(setup: Setup, strokes: [Stroke], scale: F64) -> Bool {
+  bounds = bounds_of(strokes)
+  foot = Point(bounds.center().x, bounds.bottom)
+  var ink = List<Point>()
+  for stroke in strokes {
+    // A hair is added, so that this never finds room where a true trace wouldn't.
+    reach = Point(1.0, 1.0) * (max(stroke.width * scale, 0.5) / 2.0 + 0.05)
+    for point in geometry.subdivided(stroke.line().map(point => (point - foot) * scale), 2.0) {
+      ink.extend(geometry.ellipse(point, reach, steps: 12))
+    }
+  }
+
+  // A point that didn't land at one height seldom does at the next, so it's tried first.
+  var suspect = ink[0]
+  for step in 0..600 {
+    lift = Point(0.0, 1.0 - 1.011.pow(F64(step)))
+    if not lands(setup, suspect + lift) { continue }
+    suspect = ink.first_where(point => not lands(setup, point + lift)) else return true
+  }
+
+  false
+}
+
+// A curved picture might land at one size and not at a smaller, so this tries the larger ones too.
+fn is_fitted_too_small(setup: Setup, strokes: [Stroke]) -> Bool {
+  (before, after) = (bounds_of(strokes), fitted_bounds(setup, strokes))
+  var scale = (after.width() + after.height()) / (before.width() + before.height()) / 0.8
+  while scale < 1.0 {
+    if has_room(setup, strokes, scale) { return true }
+    scale *= 1.1
+  }
+
+  false
+}
+
+test "on any can, a fit is at least 80% of the largest size that lands" (
+  setup: Setup,
+  corners: Corners,
+  tallness: Percent,
+  pen: Thickness,
+) {
+  set_time_limit(120s)
+  height = 5.0 * 1.05.pow(F64(tallness))
+  points = corners.map(((x, y)) => Point(between(-70.0, 70.0, x), between(0.0, -height, y)))
+  expect not is_fitted_too_small(setup, [
+    Stroke(:mirror, [Point(0.5, 3.0)] + points, width: pen.width),
+  ])
+}
+
+test "so it is on the most extreme cans, for pictures that are tall, flat, thick or lopsided" {
+  set_time_limit(120s)
+  setup = Setup {
+    can_width: each(30.0, 120.0),
+    can_height: each(50.0, 250.0),
+    eye_height: each(150.0, 800.0),
+    eye_distance: each(200.0, 800.0),
+    paper: each(Paper.a4, Paper.a3),
+  }
+
+  vee = Stroke(:mirror, [Point(-50.0, -100.0), Point(0.0, 0.0), Point(50.0, -100.0)], width: 6.0)
+  for stroke in [box(80.0, 400.0, :fine), box(100.0, 10.0, :bold), box(8.0, 8.0, :bold), vee] {
+    expect not is_fitted_too_small(setup, [stroke])
+  }
+
+  expect not is_fitted_too_small(setup, scribble_and_dot())
 }
