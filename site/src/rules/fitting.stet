@@ -6,6 +6,7 @@ import ./optics { Place }
 import ./setup { Setup }
 import ./sight { Spot, spots_along }
 import ./stroke { Stroke }
+import ./zones
 
 // A picture is never flipped, nor shrunk to nothing.
 const smallest = 0.005
@@ -49,16 +50,22 @@ pub fn fitted(setup: Setup, strokes: [Stroke], largest: Scale = 1.0) -> Drawing?
   picture = all_in_mirror(camera, strokes)
   points = picture.flat_map(stroke => geometry.subdivided(stroke.line(), 5.0))
   middle = (try Rect.around(points)).center()
+  centers = centers_on(camera)
   var scale: F64 = largest
 
-  // A quick search by a few of the points proposes each size, and a full trace decides.
+  // A quick search by a few of the points proposes each place, and a full trace decides.
   while scale >= smallest {
     invariant scale <= largest
 
     probes = points.chunks(points.size / 400 + 1).map(chunk => (chunk[0] - middle) * scale)
-    if room_for(camera, probes) is some(center) {
+    var roomy = with_room_for(camera, probes, centers)
+    while not roomy.is_empty() {
+      center = roomy.remove(best_of(roomy))
       drawing = Drawing(setup, picture.map(stroke => moved(stroke, scale, center - middle * scale)))
       if drawing.flags().is_clear() { return drawing }
+
+      // The probes missed some ink, which may still land from another place.
+      roomy = with_room_for(camera, lost_ink(drawing).map(point => point - center), roomy)
     }
 
     scale *= 0.95
@@ -95,11 +102,28 @@ spec fn is_reflected(camera: Camera, stroke: Stroke) -> Bool {
     or any spot in spots_along(camera.setup, stroke.line()) { spot.place is not none }
 }
 
-// Where to put the picture's middle, so that it has room both above and below.
-fn room_for(camera: Camera, probes: [Point]) -> Point? {
-  centers = List.filled_by(80, i => Point(0.0, -2.0 * F64(i)))
-  roomy = centers.filter(center => probes.all(probe => camera.cast(center + probe).fate == :lands))
-  roomy.get(roomy.size / 2)
+// The places to try for a picture's middle, from the can's foot to the top of what can be printed.
+// They're closer together where the front of the can has little room.
+fn centers_on(camera: Camera) -> List<Point> {
+  setup = camera.setup
+  front = optics.bounce(setup, optics.facing(0.0))
+  reach = min(front.top_reach(setup), setup.ink_area().bottom - setup.radius())
+  step = min(-camera.sees(front.place(setup, reach)).y / 40.0, 2.0)
+  top = zones.usable(camera).mirror.map(point => -point.y).max() else return []
+  List.filled_by((top / step).ceil().to_int_clamped(), i => Point(0.0, -step * F64(i)))
+}
+
+// The middle one leaves room both above and below. A picture only goes far up the can if it must.
+fn best_of(centers: [Point]) -> Size { centers.count(center => center.y > -160.0) / 2 }
+
+fn with_room_for(camera: Camera, probes: [Point], centers: [Point]) -> List<Point> {
+  centers.filter(center => probes.all(probe => camera.cast(center + probe).fate == :lands))
+}
+
+// The corners in the mirror that don't land on the paper.
+fn lost_ink(drawing: Drawing) -> List<Point> {
+  corners = drawing.pairs.flat_map(pair => pair.shapes.flat_map(shape => shape.corners))
+  corners.filter(ray => ray.fate != :lands).map(ray => ray.mirror)
 }
 
 fn moved(stroke: Stroke, scale: F64, shift: Point) -> Stroke {

@@ -200,13 +200,13 @@ test "on any can, a fit is at least 80% of the largest size that lands" (
   corners: Corners,
   tallness: Percent,
   pen: Thickness,
+  is_filled: Bool,
 ) {
   set_time_limit(120s)
   height = 5.0 * 1.05.pow(F64(tallness))
   points = corners.map(((x, y)) => Point(between(-70.0, 70.0, x), between(0.0, -height, y)))
-  expect not is_fitted_too_small(setup, [
-    Stroke(:mirror, [Point(0.5, 3.0)] + points, width: pen.width),
-  ])
+  stroke = Stroke(:mirror, [Point(0.5, 3.0)] + points, width: pen.width, is_filled: is_filled)
+  expect not is_fitted_too_small(setup, [stroke])
 }
 
 test "so it is on the most extreme cans, for pictures that are tall, flat, thick or lopsided" {

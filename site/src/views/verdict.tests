@@ -75,3 +75,13 @@ test "Fit says that it left something out just when something had no reflection"
   expect tab.is_visible(left_out)
     == points.any(point => model.reflected_at(Setup {}, point) is none)
 }
+
+test "Fit keeps a square that's too large at 80% or more of the 90 that would land" with test_tabs {
+  corners = geometry.Rect { left: -50.0, top: -120.0, right: 50.0, bottom: -20.0 }.corners()
+  square = Stroke(:mirror, corners + [corners[0]], width: 1.2)
+  tab = open_tab("/")
+  tab.store(:unsent, "picture", json.encode(Saved { strokes: [square] }))
+  tab.click("Fit to the paper")
+  fit = driving.saved_strokes(tab)[0].line()
+  expect tab.is_visible(all_clear) and 72.0 <= fit[0].distance(fit[1]) <= 91.0
+}
