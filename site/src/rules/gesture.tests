@@ -1,6 +1,8 @@
 import math { tau }
+import ./camera { Camera }
 import ./model { Corners, Percent, around_can, between }
 import ./setup { Setup }
+import ./tracing { trace }
 
 const bend = [Point(0.0, -50.0), Point(20.0, -50.0), Point(6.0, -42.0)]
 
@@ -99,5 +101,29 @@ test "where the can shows nothing, only the line that was drawn there can be era
     is_by_dashes = side == drawn_on and dashes.any(dash => dash.distance(point) < 0.5)
     around = geometry.ellipse(point, Point(0.5, 0.5), steps: 200)
     expect is_by_dashes or around.any(near => is_shown(setup, side, near))
+  }
+}
+
+fn scribbled(moves: [Point]) -> Stroke {
+  drawing = Drawing(Setup {}, [])
+  var gesture = Gesture { brush: Brush { thickness: :fine }, side: :paper }
+  for point in moves { gesture.move_to(point, drawing, 0.5) }
+  gesture.stroke() else panic("there's no stroke")
+}
+
+test "each end of a long scribble is drawn and printed as it would be by itself, at any speed" {
+  set_time_limit(120s)
+  pace = each(0.03, 0.4)
+  moves = List.filled_by(1500, i => Point(70.0 * (F64(i) * pace).sin(), 45.0 + F64(i) / 20.0))
+  camera = Camera(Setup {})
+  long = scribbled(moves)
+  corners =
+    Set.of(trace(camera, long).shapes[0].polygon(:paper).map(at => (at.x.bits(), at.y.bits())))
+  for short in [scribbled(moves[..40]), scribbled(moves[1460..])] {
+    // The two differ only where the short one starts and stops.
+    inner = short.path[4..short.path.size - 4]
+    expect any i in 0..long.path.size { long.path[i..].starts_with(inner) }
+    edge = trace(camera, short).shapes[0].polygon(:paper)
+    expect edge.count(at => corners.has((at.x.bits(), at.y.bits()))) > edge.size * 2 / 3
   }
 }
