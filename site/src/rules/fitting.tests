@@ -1,5 +1,5 @@
 import ./gesture { Thickness }
-import ./model { Corners, Percent, around_can, between }
+import ./model { Corners, Percent, around_can, between, clearly_seen_at, lands }
 import ./setup { Paper }
 
 test "a picture from both views keeps its shape as it's fitted" {
@@ -72,11 +72,6 @@ fn fitted_and_put_back(setup: Setup, stroke: Stroke) -> List<List<Point>> {
 
 fn is_near(points: [Point], target: Point) -> Bool {
   points.any(point => point.distance(target) < leeway)
-}
-
-fn clearly_seen_at(setup: Setup, point: Point) -> Point? {
-  paper = try model.seen_at(setup, point)
-  model.shown_at(setup, paper).map(_ => paper)
 }
 
 // The foot curves up at the sides, so there it's beside a point and not below it.
@@ -153,10 +148,6 @@ test "a stray dot above a scribble doesn't shrink it more than it has to" {
     .flags()
     .is_clear()
   expect fitted_bounds(Setup {}, scribble_and_dot()).height() >= 0.8 * 0.88 * 120.0
-}
-
-fn lands(setup: Setup, point: Point) -> Bool {
-  clearly_seen_at(setup, point) is some(paper) and setup.ink_area().has(paper)
 }
 
 // Whether a picture of this size lands at any height when it's centered, going by the model.

@@ -75,6 +75,15 @@ pub fn reflected_at(
   picture_of(setup, vec3(hit.x, hit.y, height))
 }
 
+pub fn clearly_seen_at(setup: Setup, point: Point) -> Point? {
+  paper = try seen_at(setup, point)
+  shown_at(setup, paper).map(_ => paper)
+}
+
+pub fn lands(setup: Setup, point: Point) -> Bool {
+  clearly_seen_at(setup, point) is some(paper) and setup.ink_area().has(paper)
+}
+
 test "the model's two directions agree" (setup: Setup, x: Percent, y: Percent) {
   paper = Point(between(-140.1, 140.0, x), between(-60.1, 140.0, y))
   picture = shown_at(setup, paper) else return

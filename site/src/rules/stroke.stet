@@ -21,7 +21,7 @@ pub table Ink | label: Str | color: Literal {
 pub type Width = F64 where 0.5 <= it <= 20.0
 
 // This is well beyond the edge of either view.
-const farthest = 3000.0
+pub const farthest = 3000.0
 pub type Coordinate = F64 where -farthest <= it <= farthest
 
 pub data Stroke {

@@ -1,10 +1,11 @@
-// Finds a stroke's partner in the other view.
+// Finds a stroke's or a photo's partner in the other view.
 //
 // A line is always thickened in the mirror, and it's the edge of that mark that's traced to the
 // paper. So it looks even in the can, however much it has to swell on the sheet.
 import ./camera { Camera, Ray }
 import ./geometry { Point }
 import ./outline { outline }
+import ./photo { Photo }
 import ./sight { Spot, spots_along }
 import ./stroke { Side, Stroke }
 import ./zones
@@ -78,6 +79,40 @@ pub fn trace(camera: Camera, stroke: Stroke) -> Pair {
     miss: misses.get(misses.size / 4),
     is_partly_unseen: sketch.has_gaps or rays.any(ray => ray.fate == :unseen),
     is_wholly_unseen: rays.all(ray => ray.fate == :unseen),
+  }
+}
+
+// A photo together with its partner. `miss` and `unseen` are rays that are lost in each of those
+// ways, if any are, and are where its flags go.
+pub data PhotoPair { photo: Photo, shape: Shape, miss: Ray?, unseen: Ray? }
+
+pub fn PhotoPair.is_flagged(self) -> Bool { @miss is not none or @unseen is not none }
+
+// Only its edge is traced, since what lands has no holes. So a transparent part counts as any other.
+pub fn trace_photo(camera: Camera, photo: Photo) -> PhotoPair {
+  claim identical(result.photo, photo)
+  claim result.is_flagged() or lands_whole(camera, photo)
+
+  // A flag for missing the paper points at a ray that does miss it.
+  claim if result.miss is some(ray) { not camera.setup.ink_area().has(ray.paper) }
+
+  edge = photo.edge()
+  shape = cast_polygon(camera, geometry.subdivided(edge, photo_step))
+
+  // It can cover the far edge of what's seen, though its own edge is nowhere near.
+  rays = shape.corners + zones.far_edge(camera).filter(ray => geometry.covers(edge, ray.mirror))
+  misses = rays.filter(ray => ray.fate == :misses_paper)
+  unseen = rays.filter(ray => ray.fate == :unseen)
+  PhotoPair { photo, shape, miss: misses.get(misses.size / 2), unseen: unseen.get(unseen.size / 4) }
+}
+
+const photo_step = 1.0
+
+// At each step round a photo's edge, the ray is in sight and lands where ink is printed.
+pub spec fn lands_whole(camera: Camera, photo: Photo) -> Bool {
+  opaque
+  every point in geometry.subdivided(photo.edge(), photo_step) {
+    camera.cast(point).fate == :lands and camera.setup.ink_area().has(camera.cast(point).paper)
   }
 }
 
