@@ -1,15 +1,22 @@
 // A whole picture, in both views.
 import ./camera { Camera }
 import ./geometry { Point }
+import ./photo { Photo }
 import ./setup { Setup }
 import ./sight { Spot }
 import ./stroke { Side, Stroke }
-import ./tracing { Pair, is_outlined, trace }
+import ./tracing { Pair, PhotoPair, is_outlined, lands_whole, trace, trace_photo }
+
+// All that a person has put in a drawing. The photo is under the strokes.
+pub data Picture { strokes: List<Stroke> = [], photo: Photo? = none }
+
+pub fn Picture.is_blank(self) -> Bool { @strokes.is_empty() and @photo is none }
 
 // A stroke and its partner are one item of one list, so neither can come or go without the other.
 pub type Drawing {
   pub readonly camera: Camera,
   pub readonly pairs: List<Frozen<Pair>>,
+  pub readonly photo_pair: Frozen<PhotoPair>?,
   // This says that it's just as starting over left it, with nothing drawn on it or erased from it.
   pub is_ready_made: Bool,
 }
@@ -17,18 +24,47 @@ pub type Drawing {
   claim every pair in @pairs { identical(pair.value, trace(@camera, pair.stroke)) }
   claim every pair in @pairs { pair.is_flagged() or is_on_sheet(@camera, pair.value) }
   claim every pair in @pairs { pair.is_flagged() or is_outlined(@camera, pair.value) }
+  claim if @photo_pair is some(pair) { identical(pair.value, trace_photo(@camera, pair.photo)) }
+  claim if @photo_pair is some(pair) { pair.is_flagged() or lands_whole(@camera, pair.photo) }
 
-pub fn Drawing.new(setup: Setup, strokes: [Stroke], is_ready_made: Bool = false) -> Drawing {
+pub fn Drawing.new(
+  setup: Setup,
+  strokes: [Stroke],
+  is_ready_made: Bool = false,
+  photo: Photo? = none,
+) -> Drawing {
+  claim identical(result.photo(), photo)
   claim identical(result.camera, Camera(setup)) and result.is_ready_made == is_ready_made
   claim result.pairs.size == strokes.size
   claim every i in 0..strokes.size { identical(result.pairs[i].stroke, strokes[i]) }
 
   camera = Camera(setup)
-  Drawing { camera, pairs: strokes.map(stroke => Frozen.of(trace(camera, stroke))), is_ready_made }
+  pairs = strokes.map(stroke => Frozen.of(trace(camera, stroke)))
+  Drawing { camera, pairs, photo_pair: traced(camera, photo), is_ready_made }
 }
 
+fn traced(camera: Camera, photo: Photo?) -> Frozen<PhotoPair>? {
+  Frozen.of(trace_photo(camera, try photo))
+}
+
+pub fn Drawing.is_blank(self) -> Bool { @pairs.is_empty() and @photo_pair is none }
+
 // Whether it's someone's own picture, and not just a sample or a message.
-pub fn Drawing.is_own(self) -> Bool { not @pairs.is_empty() and not @is_ready_made }
+pub fn Drawing.is_own(self) -> Bool {
+  @photo_pair is not none or (not @pairs.is_empty() and not @is_ready_made)
+}
+
+pub fn Drawing.picture(self) -> Picture { Picture { strokes: @strokes(), photo: @photo() } }
+
+pub fn Drawing.photo(self) -> Photo? { (try @photo_pair).photo }
+
+// The strokes stay put, and aren't traced again.
+pub fn Drawing.with_photo(self, photo: Photo?) -> Drawing {
+  claim identical(result.photo(), photo) and result.is_ready_made == @is_ready_made
+  claim identical(result.camera, @camera) and identical(result.pairs, @pairs)
+
+  Drawing { ..self, photo_pair: traced(@camera, photo) }
+}
 
 pub fn Drawing.strokes(self) -> List<Stroke> {
   claim result.size == @pairs.size
@@ -40,7 +76,7 @@ pub fn Drawing.strokes(self) -> List<Stroke> {
 // Returns false for a stroke that would have no partner, since the can shows none of it.
 pub fn Drawing.add(edit self, stroke: Stroke) -> Bool {
   claim result == not trace(@camera, stroke).is_wholly_unseen
-  claim identical(@camera, old @camera)
+  claim identical(@camera, old @camera) and identical(@photo_pair, old @photo_pair)
   claim if result {
     identical(@pairs, old @pairs + [Frozen.of(trace(@camera, stroke))])
   }
@@ -55,7 +91,7 @@ pub fn Drawing.add(edit self, stroke: Stroke) -> Bool {
 }
 
 pub fn Drawing.without(self, positions: [Int]) -> Drawing {
-  claim identical(result.camera, @camera)
+  claim identical(result.camera, @camera) and identical(result.photo_pair, @photo_pair)
   claim identical(result.pairs, spared(@pairs, positions))
 
   // No stroke is lost that the eraser didn't touch.
@@ -68,7 +104,7 @@ pub fn Drawing.without(self, positions: [Int]) -> Drawing {
     if not positions.has(i) { pairs.push(pair) }
   }
 
-  Drawing { camera: @camera, pairs, is_ready_made: @is_ready_made and pairs.size == @pairs.size }
+  Drawing { ..self, pairs, is_ready_made: @is_ready_made and pairs.size == @pairs.size }
 }
 
 // The pairs that aren't at any of these positions, in their order.
@@ -116,10 +152,18 @@ fn points_near(chain: [Point], target: Point, slack: F64, is_closed: Bool = fals
   near
 }
 
-// How many strokes have a part that misses the paper, and how many a part that the can can't show.
-pub data Flags { missing: Size, unseen: Size }
+// How many strokes have a part that misses the paper, and how many a part that the can can't show,
+// and whether the photo has each.
+pub data Flags {
+  missing: Size,
+  unseen: Size,
+  is_photo_missing: Bool = false,
+  is_photo_unseen: Bool = false,
+}
 
-pub fn Flags.is_clear(self) -> Bool { @missing == 0 and @unseen == 0 }
+pub fn Flags.is_clear(self) -> Bool {
+  @missing == 0 and @unseen == 0 and not @is_photo_missing and not @is_photo_unseen
+}
 
 pub fn Drawing.flags(self) -> Flags {
   // Nobody is told that all is well while any ink lies off the printed part of the sheet.
@@ -132,9 +176,14 @@ pub fn Drawing.flags(self) -> Flags {
     every pair in @pairs { is_outlined(@camera, pair.value) }
   }
 
+  // Nor while any of the photo's edge is out of sight or off the printed part of the sheet.
+  claim if result.is_clear() and @photo() is some(photo) { lands_whole(@camera, photo) }
+
   Flags {
     missing: @pairs.count(pair => pair.miss is not none),
     unseen: @pairs.count(pair => pair.is_partly_unseen),
+    is_photo_missing: @photo_pair is some(pair) and pair.miss is not none,
+    is_photo_unseen: @photo_pair is some(pair) and pair.unseen is not none,
   }
 }
 

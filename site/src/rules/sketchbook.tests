@@ -1,4 +1,5 @@
 import ./geometry { Point }
+import ./photo { usual_card }
 
 const on_can = Stroke(:mirror, [Point(-20.0, -30.0), Point(20.0, -30.0)])
 const on_paper = Stroke(:paper, [Point(0.0, 50.0), Point(0.0, 100.0)])
@@ -10,6 +11,9 @@ type Step =
   | draw_under_can
   | erase_first
   | erase_second
+  | add_photo(Bool)
+  | move_photo
+  | remove_photo
   | clear
   | start_over
   | fit
@@ -19,19 +23,23 @@ type Step =
   | undo
   | redo
 
-// A version is "touched" once it has been drawn on, erased from or brought back.
-data Version { strokes: List<Stroke> = [], is_touched: Bool = false }
+// A version is "touched" once it has been drawn on, erased from, given a photo or brought back.
+data Version { strokes: List<Stroke> = [], photo: Photo? = none, is_touched: Bool = false }
 
-fn Version.is_own(self) -> Bool { @is_touched and not @strokes.is_empty() }
+fn Version.is_own(self) -> Bool {
+  @photo is not none or (@is_touched and not @strokes.is_empty())
+}
 
-fn blank_book() -> Sketchbook { Sketchbook(Setup {}, [], is_ready_made: true, aside: []) }
+fn blank_book() -> Sketchbook {
+  Sketchbook(Setup {}, Picture {}, is_ready_made: true, aside: Picture {})
+}
 
 test "any steps leave what a plain list of versions does" (steps: List<Step>) {
   var book = blank_book()
-  var setup = Setup {}, versions: List<Version> = [Version {}], current = 0, aside = List<Stroke>()
+  var setup = Setup {}, versions: List<Version> = [Version {}], current = 0, aside = Picture {}
   for step in steps[..min(steps.size, 20)] {
     before = copy versions[current]
-    var next = copy before.strokes, is_touched = before.is_touched
+    var next = copy before.strokes, photo = copy before.photo, is_touched = before.is_touched
     match step {
       :draw_on_can => if book.add(on_can) { next.push(on_can) } else { panic("it was refused") }
       :draw_on_paper => if book.add(on_paper) {
@@ -48,23 +56,44 @@ test "any steps leave what a plain list of versions does" (steps: List<Step>) {
         book.erase([1])
         if next.size > 1 { _ = next.remove(1) }
       }
+      :add_photo(is_small) => {
+        added = usual_card.moved(if is_small { 0.5 } else { 1.0 }, geometry.origin)
+        book.add_photo(added)
+        photo = added
+        if not before.is_own() { next.clear() }
+        is_touched = true
+      }
+      :move_photo => {
+        photo = photo.map(it => it.moved(1.0, Point(1.0, 0.0)))
+        book.change_photo(photo)
+      }
+      :remove_photo => {
+        book.change_photo(none)
+        photo = none
+      }
       :clear => {
         book.start_over([])
         next.clear()
+        photo = none
       }
       :start_over => {
         book.start_over([on_paper, on_can])
         next = [on_paper, on_can]
+        photo = none
       }
       :fit => {
         next.reverse()
-        book.refit(next)
+        photo = photo.map(it => it.moved(0.9, geometry.origin))
+        book.refit(Picture { strokes: next, photo })
       }
       :bring_back => {
         book.bring_back()
-        if not aside.is_empty() { next = aside }
+        if aside != Picture {} {
+          next = aside.strokes
+          photo = aside.photo
+        }
       }
-      :hear_own_save => book.take_up(setup, next, not is_touched, aside)
+      :hear_own_save => book.take_up(setup, Picture { strokes: next, photo }, not is_touched, aside)
       :measure(is_tall) => {
         setup.eye_height = if is_tall { 600.0 } else { 300.0 }
         book.measure(setup)
@@ -79,24 +108,27 @@ test "any steps leave what a plain list of versions does" (steps: List<Step>) {
       }
     }
 
-    is_replaced = step is :clear | :start_over or (step == :bring_back and not aside.is_empty())
+    is_replaced = step is :clear | :start_over or (step == :bring_back and aside != Picture {})
     if is_replaced {
       is_touched = step == :bring_back
-      if before.is_own() { aside = before.strokes }
+      if before.is_own() {
+        aside = Picture { strokes: before.strokes, photo: before.photo }
+      }
     } else if next.size != before.strokes.size {
       is_touched = true
     }
 
-    if next != before.strokes {
+    if next != before.strokes or photo != before.photo {
       current += 1
       versions.truncate(current)
-      versions.push(Version { strokes: next, is_touched })
+      versions.push(Version { strokes: next, photo, is_touched })
     } else if is_replaced {
       versions[current].is_touched = is_touched
     }
 
     now = versions[current]
-    expect book.drawing == Drawing(setup, now.strokes, is_ready_made: not now.is_touched)
+    expect book.drawing
+      == Drawing(setup, now.strokes, is_ready_made: not now.is_touched, photo: now.photo)
     expect book.drawing.is_own() == now.is_own() and book.aside == aside
     expect book.can_undo() == (current > 0) and book.can_redo() == (current < versions.size - 1)
   }

@@ -4,7 +4,9 @@ part of sketchbook
 pub type Change =
   | add(Stroke)
   | erase(List<Int>)
-  | refit(List<Stroke>)
+  | add_photo(Photo)
+  | change_photo(Photo?)
+  | refit(Picture)
   | start_over(List<Stroke>)
   | bring_back
 
@@ -14,13 +16,13 @@ pub proof fn undo_removes_a_stroke_and_its_partner(book: Sketchbook, stroke: Str
 
 pub proof fn undo_takes_back_any_change(book: Sketchbook, change: Change, setup: Setup) {
   spec next = changed(book, change)
-  spec is_a_step = next.drawing.strokes() != book.drawing.strokes()
+  spec is_a_step = next.drawing.picture() != book.drawing.picture()
   claim if is_a_step { next.can_undo() and not next.can_redo() }
   claim if is_a_step { identical(undone(next).drawing, book.drawing) }
 
-  // A measurement that's entered in between isn't a step, and costs no stroke.
+  // A measurement that's entered in between isn't a step, and costs no stroke or photo.
   claim if is_a_step {
-    identical(undone(measured(next, setup)).drawing.strokes(), book.drawing.strokes())
+    identical(undone(measured(next, setup)).drawing.picture(), book.drawing.picture())
   }
 
   // A change that does nothing uses up no undo, and loses no redo.
@@ -28,6 +30,7 @@ pub proof fn undo_takes_back_any_change(book: Sketchbook, change: Change, setup:
     identical(next.history, book.history)
       and identical(next.drawing.camera, book.drawing.camera)
       and identical(next.drawing.pairs, book.drawing.pairs)
+      and identical(next.drawing.photo_pair, book.drawing.photo_pair)
   }
 
   // Only starting over and bringing back can still change whose it is, or what's set aside.
@@ -41,7 +44,7 @@ pub proof fn redo_takes_back_an_undo(book: Sketchbook, setup: Setup) {
   }
 
   claim if book.can_undo() {
-    identical(redone(measured(next, setup)).drawing.strokes(), book.drawing.strokes())
+    identical(redone(measured(next, setup)).drawing.picture(), book.drawing.picture())
   }
 
   claim if not book.can_undo() { identical(next, book) }
@@ -67,7 +70,9 @@ fn changed(take book: Sketchbook, change: Change) -> Sketchbook {
   match change {
     :add(stroke) => _ = book.add(stroke)
     :erase(positions) => book.erase(positions)
-    :refit(strokes) => book.refit(strokes)
+    :add_photo(photo) => book.add_photo(photo)
+    :change_photo(photo) => book.change_photo(photo)
+    :refit(picture) => book.refit(picture)
     :start_over(strokes) => book.start_over(strokes)
     :bring_back => book.bring_back()
   }

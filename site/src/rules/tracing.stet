@@ -88,7 +88,8 @@ pub data PhotoPair { photo: Photo, shape: Shape, miss: Ray?, unseen: Ray? }
 
 pub fn PhotoPair.is_flagged(self) -> Bool { @miss is not none or @unseen is not none }
 
-// Only its edge is traced, since what lands has no holes. So a transparent part counts as any other.
+// Only its edge is traced, since what lands has no holes. So a transparent part counts as any
+// other.
 pub fn trace_photo(camera: Camera, photo: Photo) -> PhotoPair {
   claim identical(result.photo, photo)
   claim result.is_flagged() or lands_whole(camera, photo)

@@ -1,6 +1,8 @@
 // What's kept in the browser between visits.
 import json { Json }
+import ../rules/drawing { Picture }
 import ../rules/measures { Unit }
+import ../rules/photo { Photo }
 import ../rules/setup { Setup }
 import ../rules/sketchbook { Sketchbook }
 import ../rules/stroke { Stroke }
@@ -15,6 +17,8 @@ pub data Saved {
   // A save from before there was this field counts as someone's own picture.
   is_ready_made: Bool = false,
   aside: List<Stroke> = [],
+  photo: Photo? = none,
+  aside_photo: Photo? = none,
 }
 
 pub Saved is Json
@@ -25,8 +29,16 @@ pub fn Saved.of(book: Sketchbook, unit: Unit) -> Saved {
     unit,
     strokes: book.drawing.strokes(),
     is_ready_made: book.drawing.is_ready_made,
-    aside: copy book.aside,
+    aside: copy book.aside.strokes,
+    photo: book.drawing.photo(),
+    aside_photo: copy book.aside.photo,
   }
 }
 
-pub fn Saved.opened(self) -> Sketchbook { Sketchbook(@setup, @strokes, @is_ready_made, @aside) }
+pub fn Saved.picture(self) -> Picture { Picture { strokes: @strokes, photo: @photo } }
+
+pub fn Saved.set_aside(self) -> Picture { Picture { strokes: @aside, photo: @aside_photo } }
+
+pub fn Saved.opened(self) -> Sketchbook {
+  Sketchbook(@setup, @picture(), @is_ready_made, @set_aside())
+}

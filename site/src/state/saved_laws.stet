@@ -6,23 +6,28 @@ pub type Mishap = start_over(List<Stroke>) | reload
 
 // The drawing is either still there, or it's what "Bring back my picture" gives.
 pub proof fn no_run_loses_a_drawing(book: Sketchbook, run: [Mishap]) {
-  claim if book.drawing.is_own() { is_within_reach(after(book, run), book.drawing.strokes()) }
+  claim if book.drawing.is_own() { is_within_reach(after(book, run), book.drawing.picture()) }
+
+  // That goes for any picture with a photo, even one with no strokes.
+  claim if book.drawing.photo() is not none {
+    is_within_reach(after(book, run), book.drawing.picture())
+  }
 }
 
-spec fn is_within_reach(book: Sketchbook, strokes: [Stroke]) -> Bool {
+spec fn is_within_reach(book: Sketchbook, picture: Picture) -> Bool {
   if book.drawing.is_own() {
-    identical(book.drawing.strokes(), strokes)
+    identical(book.drawing.picture(), picture)
   } else {
-    identical(book.aside, strokes)
+    identical(book.aside, picture)
   }
 }
 
 fn after(start: Sketchbook, run: [Mishap]) -> Sketchbook {
-  claim if start.drawing.is_own() { is_within_reach(result, start.drawing.strokes()) }
+  claim if start.drawing.is_own() { is_within_reach(result, start.drawing.picture()) }
 
   var book = start
   for mishap in run {
-    invariant if start.drawing.is_own() { is_within_reach(book, start.drawing.strokes()) }
+    invariant if start.drawing.is_own() { is_within_reach(book, start.drawing.picture()) }
 
     match mishap {
       :start_over(strokes) => book.start_over(strokes)

@@ -33,7 +33,7 @@ pub live camera = @book.drawing.camera
 pub live measured = @book.setup()
 pub live flags = @book.drawing.flags()
 pub live aside = @book.aside
-pub live is_blank = @book.drawing.pairs.is_empty()
+pub live is_blank = @book.drawing.is_blank()
 
 live erased: List<Int> = @gesture?.erased else []
 
@@ -59,7 +59,7 @@ fn save() { @kept.set(Saved.of(@book, @unit)) }
 
 fn load() {
   @gesture = none
-  @book.take_up(@stored.setup, @stored.strokes, @stored.is_ready_made, @stored.aside)
+  @book.take_up(@stored.setup, @stored.picture(), @stored.is_ready_made, @stored.set_aside())
   @unit = @stored.unit
 }
 
@@ -94,7 +94,7 @@ pub fn fit() {
     return
   }
 
-  change(it => it.refit(drawing.strokes()))
+  change(it => it.refit(drawing.picture()))
   if leaves_some_out(@measured, strokes) {
     toasts.show("What was under or behind the can has been left out. Undo brings it back.")
   }

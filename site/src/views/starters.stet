@@ -23,14 +23,14 @@ pub view Starters() {
       </button>
     }
     <button on.click={@is_writing = true}><Icon name={icons.mail}/>"A secret message…"</button>
-    if not studio.aside.is_empty() { <BringBack/> }
+    if not studio.aside.is_blank() { <BringBack/> }
   </div>
   if @is_writing { <MessageDialog on.close={@is_writing = false}/> }
 }
 
 view BringBack() {
   var camera = studio.camera
-  live strokes = all_in_mirror(@camera, studio.aside)
+  live strokes = all_in_mirror(@camera, studio.aside.strokes)
 
   // Reflecting a long scribble at each step of a slider would hold the slider up.
   task catch_up {
