@@ -3,9 +3,11 @@ import ./camera { Camera }
 import ./drawing { Drawing }
 import ./geometry { Point, Rect }
 import ./optics { Place }
+import ./photo { Image, Photo }
 import ./setup { Setup }
 import ./sight { Spot, spots_along }
 import ./stroke { Stroke }
+import ./trim { Trim }
 import ./zones
 
 // A picture is never flipped, nor shrunk to nothing.
@@ -13,9 +15,14 @@ const smallest = 0.005
 pub type Scale = F64 where smallest <= it <= 2.0
 
 // Returns none if it finds no place for the picture, at `largest` times its size or less.
-pub fn fitted(setup: Setup, strokes: [Stroke], largest: Scale = 1.0) -> Drawing? {
+pub fn fitted(
+  setup: Setup,
+  strokes: [Stroke],
+  largest: Scale = 1.0,
+  photo: Photo? = none,
+) -> Drawing? {
   claim if result is some(drawing) { drawing.flags().is_clear() and drawing.camera.setup == setup }
-  claim if result is some(drawing) { not drawing.pairs.is_empty() }
+  claim if result is some(drawing) { not drawing.is_blank() }
 
   // It's the whole picture as it looks in the can, in its order, with one scale and one shift.
   claim if result is some(drawing) {
@@ -23,6 +30,7 @@ pub fn fitted(setup: Setup, strokes: [Stroke], largest: Scale = 1.0) -> Drawing?
       any shift: Point {
         smallest <= scale <= largest
           and is_moved(drawing, all_in_mirror(Camera(setup), strokes), scale, shift)
+          and identical(drawing.photo(), moved_photo(photo, scale, shift))
       }
     }
   }
@@ -48,7 +56,8 @@ pub fn fitted(setup: Setup, strokes: [Stroke], largest: Scale = 1.0) -> Drawing?
 
   camera = Camera(setup)
   picture = all_in_mirror(camera, strokes)
-  points = picture.flat_map(stroke => geometry.subdivided(stroke.line(), 5.0))
+  lines = picture.map(stroke => stroke.line()) + [photo?.edge() else []]
+  points = lines.flat_map(line => geometry.subdivided(line, 5.0))
   middle = (try Rect.around(points)).center()
   centers = centers_on(camera)
   var scale: F64 = largest
@@ -61,7 +70,12 @@ pub fn fitted(setup: Setup, strokes: [Stroke], largest: Scale = 1.0) -> Drawing?
     var roomy = with_room_for(camera, probes, centers)
     while not roomy.is_empty() {
       center = roomy.remove(best_of(roomy))
-      drawing = Drawing(setup, picture.map(stroke => moved(stroke, scale, center - middle * scale)))
+      shift = center - middle * scale
+      drawing = Drawing(
+        setup,
+        picture.map(stroke => moved(stroke, scale, shift)),
+        photo: moved_photo(photo, scale, shift),
+      )
       if drawing.flags().is_clear() { return drawing }
 
       // The probes missed some ink, which may still land from another place.
@@ -72,6 +86,17 @@ pub fn fitted(setup: Setup, strokes: [Stroke], largest: Scale = 1.0) -> Drawing?
   }
 
   none
+}
+
+// Where a new photo starts. It's fitted from the largest size that the can could possibly show.
+pub fn placed(setup: Setup, image: Image, trim: Trim) -> Photo {
+  claim identical(result.image, image) and identical(result.trim, trim)
+
+  room = Rect.around(zones.usable(Camera(setup)).mirror) else panic("the can shows nothing")
+  shape = Photo(image, trim, room.center(), 1.0).box()
+  length = min(room.width() / shape.width(), room.height() / shape.height())
+  largest = Photo(image, trim, room.center(), length)
+  fitted(setup, [], photo: largest)?.photo() else largest
 }
 
 // Whether any of the picture is under or behind the can, where a fit can't take it along.
@@ -123,6 +148,7 @@ fn with_room_for(camera: Camera, probes: [Point], centers: [Point]) -> List<Poin
 // The corners in the mirror that don't land on the paper.
 fn lost_ink(drawing: Drawing) -> List<Point> {
   corners = drawing.pairs.flat_map(pair => pair.shapes.flat_map(shape => shape.corners))
+    + (drawing.photo_pair?.shape.corners else [])
   corners.filter(ray => ray.fate != :lands).map(ray => ray.mirror)
 }
 
@@ -131,6 +157,10 @@ fn moved(stroke: Stroke, scale: F64, shift: Point) -> Stroke {
 
   points = stroke.line().map(point => point * scale + shift)
   Stroke(:mirror, points, stroke.ink, (stroke.width * scale).clamp(0.5, 20.0), stroke.is_filled)
+}
+
+fn moved_photo(photo: Photo?, scale: F64, shift: Point) -> Photo? {
+  (try photo).moved(scale, shift)
 }
 
 pub fn all_in_mirror(camera: Camera, strokes: [Stroke]) -> List<Stroke> {

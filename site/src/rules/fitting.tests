@@ -1,5 +1,6 @@
 import ./gesture { Thickness }
 import ./model { Corners, Percent, around_can, between, clearly_seen_at, lands }
+import ./photo { card, points_over, usual_card }
 import ./setup { Paper }
 
 test "a picture from both views keeps its shape as it's fitted" {
@@ -151,10 +152,11 @@ test "a stray dot above a scribble doesn't shrink it more than it has to" {
 }
 
 // Whether a picture of this size lands at any height when it's centered, going by the model.
-fn has_room(setup: Setup, strokes: [Stroke], scale: F64) -> Bool {
-  bounds = bounds_of(strokes)
+fn has_room(setup: Setup, strokes: [Stroke], scale: F64, photo: Photo? = none) -> Bool {
+  edge = photo?.edge() else []
+  bounds = Rect.around(strokes.flat_map(it => it.line()) + edge) else panic("there's no picture")
   foot = Point(bounds.center().x, bounds.bottom)
-  var ink = List<Point>()
+  var ink = geometry.subdivided(edge.map(point => (point - foot) * scale), 0.5)
   for stroke in strokes {
     // A hair is added, so that this never finds room where a true trace wouldn't.
     reach = Point(1.0, 1.0) * (max(stroke.width * scale, 0.5) / 2.0 + 0.05)
@@ -163,6 +165,10 @@ fn has_room(setup: Setup, strokes: [Stroke], scale: F64) -> Bool {
     }
   }
 
+  lands_at_some_height(setup, ink)
+}
+
+fn lands_at_some_height(setup: Setup, ink: [Point]) -> Bool {
   // A point that didn't land at one height seldom does at the next, so it's tried first.
   var suspect = ink[0]
   for step in 0..600 {
@@ -216,4 +222,61 @@ test "so it is on the most extreme cans, for pictures that are tall, flat, thick
   }
 
   expect not is_fitted_too_small(setup, scribble_and_dot())
+}
+
+test "on the usual can, a new photo starts centered and as wide as the ticket asks" {
+  for (width, height, least) in [(200, 200, 73.0), (4000, 3000, 78.0), (3000, 4000, 60.0)] {
+    photo = placed(Setup {}, Image { id: "", width, height }, Trim {})
+    expect photo.x.abs() < 1e-9 and least <= photo.box().width() <= least / 0.79
+    expect Drawing(Setup {}, [], photo: photo).flags().is_clear()
+  }
+}
+
+fn expect_well_placed(setup: Setup, image: Image, trim: Trim) {
+  photo = placed(setup, image, trim)
+  expect photo.x.abs() < 1e-9 and Drawing(setup, [], photo: photo).flags().is_clear()
+  expect points_over(photo, reach: 0.999).all(point => lands(setup, point))
+  expect [1.25, 1.4, 1.7, 2.5].all(scale => not has_room(setup, [], scale, photo))
+}
+
+test "on any can, a new photo lands, at 80% or more of the largest size that would" (
+  setup: Setup,
+  tallness: Percent,
+  is_oval: Bool,
+) {
+  set_time_limit(120s)
+  height = (20.0 * 1.05.pow(F64(tallness))).to_int_clamped(1)
+  expect_well_placed(setup, Image { id: "", width: 200, height }, Trim { is_oval })
+}
+
+test "so it does on the most extreme cans, even if it's a sliver" {
+  set_time_limit(120s)
+  setup = Setup {
+    can_width: each(30.0, 120.0),
+    can_height: each(50.0, 250.0),
+    eye_height: each(150.0, 800.0),
+    eye_distance: each(200.0, 800.0),
+    paper: each(Paper.a4, Paper.a3),
+  }
+
+  for (width, height) in [(1, 1), (1, 9000), (9000, 1)] {
+    expect_well_placed(setup, Image { id: "", width, height }, Trim {})
+  }
+}
+
+test "on any can, a photo and its strokes are fitted as one, to 80% or more of what would land" (
+  setup: Setup,
+  x: Percent,
+  y: Percent,
+) {
+  set_time_limit(120s)
+  tip = Point(between(-90.0, 90.0, x), between(30.0, -250.0, y))
+  line = Stroke(:mirror, [usual_card.center(), tip])
+  drawing = fitted(setup, [line], photo: usual_card) else panic("it didn't fit")
+  photo = drawing.photo() else panic("the photo has gone")
+  [from, to] = drawing.strokes()[0].line() else panic("the line has changed")
+  scale = photo.length / usual_card.length
+  expect photo.image == card and from.distance(photo.center()) < 0.01
+  expect to.distance(photo.center() + (tip - usual_card.center()) * scale) < 0.01
+  expect scale >= 0.8 or not has_room(setup, [line], scale / 0.8, usual_card)
 }

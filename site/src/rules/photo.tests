@@ -55,7 +55,7 @@ pub fn points_over(photo: Photo, reach: F64 = 1.0) -> List<Point> {
   })
 }
 
-test "on any can, a photo is flagged just when some of it would be lost" (
+test "on any can, a photo is flagged just when some of it would be lost, or within 0.05 mm of it" (
   setup: Setup,
   x: Percent,
   y: Percent,
@@ -68,8 +68,16 @@ test "on any can, a photo is flagged just when some of it would be lost" (
   photo = Photo(image, Trim { is_oval }, center, between(5.0, 100.0, size))
   if trace_photo(Camera(setup), photo).is_flagged() {
     just_outside = geometry.subdivided(Photo { ..photo, length: photo.length + 0.1 }.edge(), 0.1)
-    expect not just_outside.all(point => model.lands(setup, point))
+    safe = setup.ink_area().grown(-0.05)
+    expect not just_outside.all(it => model.clearly_seen_at(setup, it) is some(at) and safe.has(at))
   } else {
     expect points_over(photo, reach: 0.999).all(point => model.lands(setup, point))
   }
+}
+
+test "a photo is flagged if it only slips off the paper between two of its edge's steps" {
+  setup = Setup { can_width: 120.0, can_height: 250.0, eye_height: 800.0, eye_distance: 200.0 }
+  sliver = Photo(Image { id: "", width: 9000, height: 1 }, Trim {}, Point(0.0, -50.275), 118.002)
+  expect not model.lands(setup, Point(0.0, sliver.box().top))
+  expect trace_photo(Camera(setup), sliver).miss is not none
 }

@@ -94,15 +94,18 @@ pub fn trace_photo(camera: Camera, photo: Photo) -> PhotoPair {
   claim identical(result.photo, photo)
   claim result.is_flagged() or lands_whole(camera, photo)
 
-  // A flag for missing the paper points at a ray that does miss it.
-  claim if result.miss is some(ray) { not camera.setup.ink_area().has(ray.paper) }
+  // A flag for missing the paper points at a ray that misses it, or all but.
+  claim if result.miss is some(ray) { not camera.setup.ink_area().grown(-tolerance).has(ray.paper) }
 
   edge = photo.edge()
   shape = cast_polygon(camera, geometry.subdivided(edge, photo_step))
 
   // It can cover the far edge of what's seen, though its own edge is nowhere near.
   rays = shape.corners + zones.far_edge(camera).filter(ray => geometry.covers(edge, ray.mirror))
-  misses = rays.filter(ray => ray.fate == :misses_paper)
+
+  // Between two rays, the true edge may bulge by the tolerance.
+  safe = camera.setup.ink_area().grown(-tolerance)
+  misses = rays.filter(ray => ray.fate != :unseen and not safe.has(ray.paper))
   unseen = rays.filter(ray => ray.fate == :unseen)
   PhotoPair { photo, shape, miss: misses.get(misses.size / 2), unseen: unseen.get(unseen.size / 4) }
 }

@@ -89,7 +89,7 @@ fn enlarged(setup: Setup, artwork: [Stroke]) -> List<Stroke> {
 
 pub fn fit() {
   strokes = @book.drawing.strokes()
-  drawing = fitted(@measured, strokes) else {
+  drawing = fitted(@measured, strokes, photo: @book.drawing.photo()) else {
     toasts.show("None of this picture can be moved into the can's sight.")
     return
   }
