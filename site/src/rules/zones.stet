@@ -26,7 +26,8 @@ pub fn far_edge(camera: Camera) -> List<Ray> {
   fan(camera).map(ray => camera.cast(camera.sees(ray.place(setup, ray.top_reach(setup) - 0.01))))
 }
 
-fn fan(camera: Camera) -> List<Bounce> {
+// Rays from one side of what can be made out to the other.
+pub fn fan(camera: Camera) -> List<Bounce> {
   widest = optics.widest_angle(camera.setup)
   List.filled_by(fan_size + 1, i => {
     optics.bounce(camera.setup, optics.facing(widest * (2.0 * F64(i) / F64(fan_size) - 1.0)))
