@@ -8,6 +8,7 @@ import ./views/boards { Boards }
 import ./views/help { HelpDialog }
 import ./views/keys { Shortcut }
 import ./views/measuring { Measuring }
+import ./views/photo_buttons { PhotoButtons }
 import ./views/printing { PrintDialog, Printout }
 import ./views/starters { Starters }
 import ./views/toolbar { Toolbar }
@@ -56,6 +57,7 @@ view Masthead() {
         "Draw on the can or the paper. Print the smear, and a shiny can turns it back into your picture."
       </p>
     </hgroup>
+    <PhotoButtons/>
     <button class="ghost" on.click={@is_reading_help = true}>"How it works"</button>
     <button class="primary" on.click={@is_about_to_print = true}>
       <Icon name={icons.printer}/>"Print…"

@@ -18,7 +18,7 @@ pub fn paint_shape(pen: Pen, scene: Scene, shape: Shape, ink: Ink) {
 
 // The usable zone is a fan of rays, which cuts across the sheet's corners. That's too small to see
 // in the can, but on paper it would drop ink that wasn't flagged.
-fn inside_usable(pen: Pen, scene: Scene, paint: fn()) {
+pub fn inside_usable(pen: Pen, scene: Scene, paint: fn()) {
   match scene.side {
     :mirror => pen.inside(scene.usable, paint)
     :paper =>

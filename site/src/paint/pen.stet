@@ -2,6 +2,7 @@
 // a guide line or a label is as easy to see at any scale.
 import browser
 import ../rules/geometry { Point, Rect }
+import ../rules/smearing { Grid }
 
 pub type Pen {
   pub readonly context: CanvasRenderingContext2D,
@@ -22,6 +23,13 @@ pub fn Pen.new(canvas: HTMLCanvasElement, frame: Rect, width: F64, density: F64)
   context.translate(-frame.left, -frame.top)
   context.line_join = :round
   Pen { context, frame, pixel: frame.width() / width }
+}
+
+// A canvas that isn't on the page, and whose dots are quick to read and write.
+pub fn scratch_canvas() -> HTMLCanvasElement {
+  canvas = document.create_element("canvas").as<HTMLCanvasElement>() else panic("it's a canvas")
+  _ = canvas.get_context("2d", will_read_frequently: true)
+  canvas
 }
 
 fn Pen.follow(self, points: [Point]) {
@@ -118,4 +126,34 @@ pub fn Pen.outside(self, polygon: [Point], paint: fn()) {
   @context.clip(CanvasFillRule.evenodd)
   paint()
   @context.restore()
+}
+
+// The block of the canvas's own dots that covers an area, as far as that's on the canvas.
+pub fn Pen.grid_over(self, area: Rect) -> Grid? {
+  part = try area.overlap(@frame)
+  wide = @frame.width() / F64(@context.canvas.width)
+  tall = @frame.height() / F64(@context.canvas.height)
+  left = @frame.left + ((part.left - @frame.left) / wide).floor() * wide
+  top = @frame.top + ((part.top - @frame.top) / tall).floor() * tall
+  across = ((part.right - left) / wide).ceil().to_int_clamped(1)
+  down = ((part.bottom - top) / tall).ceil().to_int_clamped(1)
+  frame = Rect { left, top, right: left + F64(across) * wide, bottom: top + F64(down) * tall }
+  Grid { frame, across, down }
+}
+
+// All that's been painted.
+pub fn Pen.dots(self) -> (Grid, List<u8>) {
+  grid = Grid { frame: @frame, across: @context.canvas.width, down: @context.canvas.height }
+  (grid, @context.get_image_data(0, 0, grid.across, grid.down).data.list())
+}
+
+// They go by way of another canvas, so that they're clipped and blended as any other paint is.
+pub fn Pen.put_dots(self, grid: Grid, colors: [u8]) {
+  canvas = scratch_canvas()
+  canvas.width = grid.across
+  canvas.height = grid.down
+  context = canvas.get_context("2d") else panic("a new canvas has a 2D context")
+  context.put_image_data(ImageData(Uint8ClampedArray(colors), grid.across, grid.down), 0, 0)
+  area = grid.frame
+  @context.draw_image(canvas, area.left, area.top, area.width(), area.height())
 }

@@ -7,10 +7,11 @@ import ./flags
 import ./ink
 import ./marks
 import ./pen { Pen }
+import ./photos { OpenPhoto }
 import ./scene { Scene }
 import ./tabletop
 
-pub fn paint_picture(pen: Pen, scene: Scene, pairs: [Frozen<Pair>], unit: Unit) {
+pub fn paint_picture(pen: Pen, scene: Scene, photo: OpenPhoto?, pairs: [Frozen<Pair>], unit: Unit) {
   tabletop.paint_table(pen, scene)
   match scene.side {
     :paper => {
@@ -18,11 +19,13 @@ pub fn paint_picture(pen: Pen, scene: Scene, pairs: [Frozen<Pair>], unit: Unit) 
       marks.paint_marks(pen, scene.camera.setup, unit)
     }
     :mirror => {
+      if photo is some(open) { photos.paint_smear_in_perspective(pen, scene, open) }
       ink.paint_smear_in_perspective(pen, scene, pairs)
       can.paint_can(pen, scene)
     }
   }
 
+  if photo is some(open) { photos.paint_photo(pen, scene, open) }
   paint_strokes(pen, scene, pairs)
   flags.paint_badges(pen, scene, pairs)
 }
@@ -42,8 +45,15 @@ pub fn paint_unsettled(pen: Pen, scene: Scene, draft: Draft) {
   ink.paint_shape(pen, scene, inside, last.stroke.ink)
 }
 
-pub fn paint_printout(pen: Pen, scene: Scene, pairs: [Frozen<Pair>], unit: Unit) {
+pub fn paint_printout(
+  pen: Pen,
+  scene: Scene,
+  photo: OpenPhoto?,
+  pairs: [Frozen<Pair>],
+  unit: Unit,
+) {
   pen.fill(scene.frame.corners(), "white")
+  if photo is some(open) { photos.paint_photo(pen, scene, open) }
   ink.paint_ink(pen, scene, pairs)
   marks.paint_marks(pen, scene.camera.setup, unit)
 }

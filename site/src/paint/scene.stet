@@ -82,5 +82,7 @@ pub fn Scene.shows(self, place: Place) -> Point {
 // toward it, since it might be behind the viewer.
 pub fn Scene.on_sheet(self, points: [Point]) -> List<Point> {
   near = @camera.setup.sheet().grown(5.0)
-  points.map(point => @shows(Place { over: near.nearest(point) }))
+  points.map(point => @on_table(near.nearest(point)))
 }
+
+pub fn Scene.on_table(self, point: Point) -> Point { @shows(Place { over: point }) }

@@ -64,6 +64,12 @@ pub fn Rect.grown(self, gap: F64) -> Rect {
   Rect { left: @left - gap, top: @top - gap, right: @right + gap, bottom: @bottom + gap }
 }
 
+pub fn Rect.overlap(self, other: Rect) -> Rect? {
+  (left, right) = (max(@left, other.left), min(@right, other.right))
+  (top, bottom) = (max(@top, other.top), min(@bottom, other.bottom))
+  if left < right and top < bottom { Rect { left, top, right, bottom } } else { none }
+}
+
 pub fn Rect.corners(self) -> List<Point> {
   [Point(@left, @top), Point(@right, @top), Point(@right, @bottom), Point(@left, @bottom)]
 }

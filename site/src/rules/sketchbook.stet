@@ -34,6 +34,11 @@ pub fn Sketchbook.new(
 
 pub fn Sketchbook.setup(self) -> Setup { @drawing.camera.setup }
 
+// The ids of the photos that are in use, in the drawing or in what's set aside.
+pub fn Sketchbook.images(self) -> List<Text> {
+  [@drawing.photo(), @aside.photo].filter_map(photo => photo?.image.id)
+}
+
 pub fn Sketchbook.can_undo(self) -> Bool { @history.can_undo() }
 
 pub fn Sketchbook.can_redo(self) -> Bool { @history.can_redo() }

@@ -1,15 +1,20 @@
 // The picture that's being worked on, and the stroke that's under way.
+import browser
 import storage
 import widgets/toasts
 import ../art/samples { Sample }
+import ../paint/photos { OpenPhoto }
 import ../rules/draft { Draft }
-import ../rules/fitting { fitted, leaves_some_out }
+import ../rules/drawing { Drawing }
+import ../rules/fitting { fitted, leaves_some_out, placed }
 import ../rules/geometry { Point }
 import ../rules/gesture { Brush, Gesture }
 import ../rules/measures { Unit }
 import ../rules/setup { Setup }
 import ../rules/sketchbook { Sketchbook }
 import ../rules/stroke { Side, Stroke }
+import ../rules/trim { Trim }
+import ./album
 import ./saved { Saved }
 
 // A mouse, a pen or a finger, over one of the views. `pixel` is a screen pixel's size there.
@@ -34,11 +39,21 @@ pub live measured = @book.setup()
 pub live flags = @book.drawing.flags()
 pub live aside = @book.aside
 pub live is_blank = @book.drawing.is_blank()
+pub live photo = @book.drawing.photo()
+live images = @book.images()
 
 live erased: List<Int> = @gesture?.erased else []
 
 // Strokes vanish as the eraser passes, but aren't removed until it's lifted.
 pub live shown = @book.drawing.without(@erased)
+
+// This is none until the photo's file has been read.
+pub live shown_photo = opened(@shown, album.bitmaps)
+
+fn opened(drawing: Drawing, bitmaps: Map<Text, ImageBitmap>) -> OpenPhoto? {
+  pair = try drawing.photo_pair
+  OpenPhoto { pair, bitmap: try bitmaps.get(pair.photo.image.id) }
+}
 
 // This shows the stroke that's under way, if there is one.
 pub live draft = @gesture?.draft else Draft()
@@ -53,6 +68,12 @@ task own_up_to_damage {
 
   message = "Your saved picture couldn't be opened, so this is a fresh start."
   _ = await toasts.show_with_button(message, "OK", kind: :warning, duration: 0s)
+}
+
+task open_photos {
+  restart on @images
+
+  await album.open(@images)
 }
 
 fn save() { @kept.set(Saved.of(@book, @unit)) }
@@ -86,6 +107,19 @@ pub fn bring_back() { change(it => it.bring_back()) }
 fn enlarged(setup: Setup, artwork: [Stroke]) -> List<Stroke> {
   fitted(setup, artwork, largest: 1.2)?.strokes() else artwork
 }
+
+pub action add_photo(file: File) {
+  queue if running
+
+  image = await album.take_in(file) else {
+    toasts.show("That file couldn't be opened as a photo.", kind: :warning)
+    return
+  }
+
+  change(it => it.add_photo(placed(it.setup(), image, Trim {})))
+}
+
+pub fn remove_photo() { change(it => it.change_photo(none)) }
 
 pub fn fit() {
   strokes = @book.drawing.strokes()

@@ -29,6 +29,8 @@ pub view Board(scene: Scene, label: Str) {
   var layer: Layer? = none
   live settled = studio.draft.settled()
 
+  live title = if studio.shown_photo is none { "{label}" } else { "{label}, showing a photo" }
+
   // This is where the keys are pointing, as shares of the board's width and height.
   var aim = Point(0.5, 0.5)
   live keyboard = Pointer {
@@ -70,11 +72,11 @@ pub view Board(scene: Scene, label: Str) {
   }
 
   task show_picture {
-    restart on @width, scene, studio.shown, studio.unit
+    restart on @width, scene, studio.shown, studio.shown_photo, studio.unit
 
     await next_draw()
     pen = pen_for(scene.side.name, scene, @width) else return
-    paint_picture(pen, scene, studio.shown.pairs, studio.unit)
+    paint_picture(pen, scene, studio.shown_photo, studio.shown.pairs, studio.unit)
   }
 
   task show_settled {
@@ -134,7 +136,7 @@ pub view Board(scene: Scene, label: Str) {
     <canvas
       id={scene.side.name}
       role="img"
-      aria-label="{label}, with {studio.shown.pairs.size.with_noun("stroke", "strokes")}"
+      aria-label="{@title}, with {studio.shown.pairs.size.with_noun("stroke", "strokes")}"
     ></canvas>
     <canvas id="settled-{scene.side.name}" class="overlay" aria-hidden="true"></canvas>
     <canvas id="overlay-{scene.side.name}" class="overlay" aria-hidden="true"></canvas>

@@ -1,5 +1,6 @@
 // The two views, side by side.
 import icons { Icon }
+import uploads
 import ../paint/scene { Scene }
 import ../state/studio
 import ./board { Board }
@@ -14,7 +15,10 @@ pub view Boards() {
 
   live on_paper = Scene.from_above(studio.camera)
 
-  <div class="boards">
+  <uploads.DropZone
+    class="boards"
+    on.files={if value.first() is some(file) { studio.add_photo(file) }}
+  >
     <figure>
       <figcaption>
         <h2>"In the can"</h2>
@@ -37,5 +41,5 @@ pub view Boards() {
       </figcaption>
       <Board scene={@on_paper} label="The sheet of paper"/>
     </figure>
-  </div>
+  </uploads.DropZone>
 }

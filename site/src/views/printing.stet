@@ -28,7 +28,8 @@ fn paint(canvas: HTMLCanvasElement, area: Rect) {
   }
 
   pen = Pen(canvas, frame, width, dots_per_pixel) else return
-  paint_printout(pen, Scene(:paper, studio.camera, frame), studio.book.drawing.pairs, studio.unit)
+  scene = Scene(:paper, studio.camera, frame)
+  paint_printout(pen, scene, studio.shown_photo, studio.book.drawing.pairs, studio.unit)
 }
 
 // This is all that a printer gets, however printing was started.
@@ -70,7 +71,7 @@ pub view PrintDialog(on.close) {
 
 view Preview() {
   task show_sheet {
-    restart on studio.book.drawing, studio.unit
+    restart on studio.book.drawing, studio.shown_photo, studio.unit
 
     await next_draw()
     canvas = document.element("canvas#preview").as<HTMLCanvasElement>() else return

@@ -1,0 +1,50 @@
+// The photos' pixels. They're too large for the save, so each is a file that the save names.
+import browser
+import page
+import ../rules/photo { Image }
+
+// This is how many pixels long a photo's copy can be. It leaves enough for a close trim.
+const longest_copy = 2400.0
+
+const folder = "photo/"
+
+// The photos that are in use, ready to paint.
+pub var bitmaps = Map<Text, ImageBitmap>()
+
+// Stores a copy of a file that someone chose. Returns none if it can't be read as a photo.
+pub fn take_in(file: File) -> Image? {
+  original = await window.create_image_bitmap(file) catch _ { return none }
+  image = Image { id: page.uuid(), width: original.width, height: original.height }
+  canvas = shrunk(original)
+  original.close()
+
+  // A JPEG is much the smaller, but can't be transparent.
+  is_jpeg = await Files.read_bytes(Files.slice(file, 0, 2)) is some([0xff, 0xd8])
+  format = if is_jpeg { "image/jpeg" } else { "image/png" }
+  blob = await canvas.convert_to_blob(type: format, quality: 0.95) catch _ { return none }
+  _ = await Storage.set_file(folder + image.id, File([blob], "photo", type: format))
+  image
+}
+
+// A bitmap already stands as its camera recorded it, so its copy needs no such mark.
+fn shrunk(bitmap: ImageBitmap) -> OffscreenCanvas {
+  scale = min(longest_copy / F64(max(bitmap.width, bitmap.height)), 1.0)
+  (width, height) = (F64(bitmap.width) * scale, F64(bitmap.height) * scale)
+  canvas = OffscreenCanvas(max(width.round(), 1.0), max(height.round(), 1.0))
+  context =
+    canvas.get_context("2d", will_read_frequently: true) else panic("a new canvas has a 2D context")
+  context.image_smoothing_quality = :high
+  context.draw_image(bitmap, 0, 0, canvas.width, canvas.height)
+  canvas
+}
+
+// Gets these photos ready to paint, and lets go of the others' bitmaps.
+pub fn open(ids: [Text]) {
+  @bitmaps.retain((id, _) => ids.has(id))
+  for id in ids {
+    if @bitmaps.has(id) { continue }
+    :found(file) = await Storage.get_file(folder + id) else continue
+    bitmap = await window.create_image_bitmap(file) catch _ { continue }
+    @bitmaps[id] = bitmap
+  }
+}

@@ -1,0 +1,1 @@
+.photo-buttons { display: flex; flex-wrap: wrap; justify-content: end; gap: 0.5rem; }
