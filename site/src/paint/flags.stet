@@ -1,10 +1,11 @@
-// Marks the parts of strokes that won't appear in the can.
+// Marks the parts of strokes and photos that won't appear in the can.
 import ../rules/geometry { Point }
-import ../rules/tracing { Pair, Shape }
+import ../rules/tracing { Pair, PhotoPair, Shape }
 import ./pen { Pen }
 import ./scene { Scene }
 
 pub const alarm = "#ff2d1a"
+const faint_alarm = "rgb(255 45 26 / 0.35)"
 const badge_radius = 9.0
 
 pub fn paint_lost_parts(pen: Pen, scene: Scene, pairs: [Frozen<Pair>]) {
@@ -30,12 +31,32 @@ fn paint_in_alarm(pen: Pen, scene: Scene, pair: Pair) {
   if pair.stroke.side == scene.side { pen.line(pair.stroke.line(), alarm, 2.5, dash: 4.0) }
 }
 
+// A photo is flagged in both views even where it's out of sight, by where it would have landed.
+pub fn paint_lost_photo(pen: Pen, scene: Scene, pair: PhotoPair) {
+  if not pair.is_flagged() { return }
+  polygon = pair.shape.polygon(scene.side)
+  pen.outside(scene.usable, () => {
+    pen.fill(polygon, faint_alarm)
+    pen.line(polygon, alarm, 2.5, dash: 4.0)
+  })
+
+  paint_lost_part(pen, scene, pair.shape)
+}
+
+pub fn paint_photo_badges(pen: Pen, scene: Scene, pair: PhotoPair) {
+  rays = [pair.miss, pair.unseen].filter_map(ray => ray)
+  paint_badges_at(pen, scene, Shape { corners: rays }.polygon(scene.side))
+}
+
 // Color alone is easy to miss, so each flagged stroke gets a badge, unless there's one close by.
 pub fn paint_badges(pen: Pen, scene: Scene, pairs: [Frozen<Pair>]) {
+  paint_badges_at(pen, scene, pairs.filter_map(pair => trouble_spot(scene, pair.value)))
+}
+
+fn paint_badges_at(pen: Pen, scene: Scene, spots: [Point]) {
   room = scene.frame.grown(-1.5 * badge_radius * pen.pixel)
   var placed = List<Point>()
-  for pair in pairs {
-    spot = trouble_spot(scene, pair.value) else continue
+  for spot in spots {
     at = room.nearest(spot - Point(0.0, 1.8 * badge_radius * pen.pixel))
     if placed.any(other => other.distance(at) < 6.0 * badge_radius * pen.pixel) { continue }
     placed.push(at)

@@ -25,9 +25,14 @@ pub fn paint_picture(pen: Pen, scene: Scene, photo: OpenPhoto?, pairs: [Frozen<P
     }
   }
 
-  if photo is some(open) { photos.paint_photo(pen, scene, open) }
+  if photo is some(open) {
+    flags.paint_lost_photo(pen, scene, open.pair.value)
+    photos.paint_photo(pen, scene, open)
+  }
+
   paint_strokes(pen, scene, pairs)
   flags.paint_badges(pen, scene, pairs)
+  if photo is some(open) { flags.paint_photo_badges(pen, scene, open.pair.value) }
 }
 
 pub fn paint_strokes(pen: Pen, scene: Scene, pairs: [Frozen<Pair>]) {

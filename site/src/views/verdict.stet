@@ -29,6 +29,8 @@ fn wording(flags: Flags, is_blank: Bool) -> Text {
   }
 
   var sentences = List<Text>()
+  if flags.is_photo_missing { sentences.push("The photo runs off the printable paper.") }
+  if flags.is_photo_unseen { sentences.push("The photo goes out of the can's sight.") }
   if flags.missing > 0 {
     sentences.push(
       "{flags.missing.with_noun("stroke runs", "strokes run")} off the printable paper."

@@ -1,12 +1,15 @@
 import json
-import test_tabs { css, open_tab }
+import test_tabs { BrowserTab, css, open_tab }
 import ../driving { color_in, drag, open_blank_page }
 import ../paint/flags { alarm }
-import ../rules/geometry { Point }
+import ../rules/geometry { Point, Rect }
 import ../rules/model
 import ../rules/setup { Setup }
-import ../rules/stroke { Ink, Stroke }
+import ../rules/stroke { Ink, Side, Stroke }
 import ../state/saved { Saved }
+import ../test_photos {
+  blue, card_colors, colors_over, open_with_card, printed, red, white, yellow,
+}
 
 const all_clear = "The whole picture lands on the paper and shows in the can."
 
@@ -84,4 +87,76 @@ test "Fit keeps a square that's too large at 80% or more of the 90 that would la
   tab.click("Fit to the paper")
   fit = driving.saved_strokes(tab)[0].line()
   expect tab.is_visible(all_clear) and 72.0 <= fit[0].distance(fit[1]) <= 91.0
+}
+
+const photo_misses = "The photo runs off the printable paper. The flagged parts won't print."
+const photo_unseen = "The photo goes out of the can's sight. The flagged parts won't print."
+const raised = Rect { left: -30.0, top: -120.0, right: 30.0, bottom: -60.0 }
+
+fn expect_flagged(tab: BrowserTab, words: Str) {
+  expect tab.texts(css(".verdict p")) == [words]
+  tab.click("Print…")
+  expect tab.texts(css("dialog .verdict p")) == [words]
+  expect tab.texts(css("dialog .primary")) == ["Print without the flagged parts"]
+  tab.click("Back to drawing")
+}
+
+test "the part of a photo that misses the paper is flagged, and the rest prints" with test_tabs {
+  tab = open_with_card(raised)
+  expect_flagged(tab, photo_misses)
+  expect driving.landing(Point(0.0, -120.0)).y.is_near(142.7, 0.1)
+  expect [-105.0, -116.0].map(y => color_in(tab, :mirror, Point(-1.5, y))) == [red, alarm]
+  expect [133.0, 138.0].map(y => color_in(tab, :paper, Point(-12.0, y))) == [red, alarm]
+  tab.set_printing(true)
+  expect printed(tab, Point(-3.0, 135.7)) == red and printed(tab, Point(-3.0, 136.15)) == white
+}
+
+test "a photo's clear parts are flagged too" with test_tabs {
+  tab = open_tab("/")
+  test_photos.add_photo(tab, test_photos.png(10, 10, (_, _) => 0))
+  tab.type("Eye height slider", "200")
+  expect tab.has_text(css(".verdict"), "The photo runs off the printable paper.")
+  expect color_in(tab, :paper, Point(-12.0, 138.0), Setup { eye_height: 200.0 }) == alarm
+}
+
+fn is_reddened(tab: BrowserTab, side: Side, point: Point, setup: Setup) -> Bool {
+  pixel = driving.pixel_of(tab, side, point, setup)
+  color = tab.color_at(css("#{side.name}"), pixel.x, pixel.y)
+  color.r > color.g + 30 and color.b > 30
+}
+
+test "the part of a photo that a short can can't show is flagged in both views" with test_tabs {
+  tab = open_with_card()
+  tab.type("Can height slider", "50")
+  short = Setup { can_height: 50.0 }
+  expect_flagged(tab, photo_unseen)
+  expect is_reddened(tab, :mirror, Point(15.0, -70.0), short)
+  expect not is_reddened(tab, :mirror, Point(40.0, -70.0), short)
+  expect is_reddened(tab, :paper, Point(36.8, 78.2), short)
+  expect not is_reddened(tab, :paper, Point(0.0, 120.0), short)
+  tab.set_printing(true)
+  expect [-23.9, 23.9].map(x => printed(tab, Point(x, 54.8))) == [blue, yellow]
+  expect printed(tab, Point(-36.8, 78.2)) == white
+}
+
+test "Fit keeps a dot where it was drawn on the photo" with test_tabs {
+  tab = open_with_card()
+  tab.click("Bold")
+  drag(tab, :mirror, [Point(0.0, -50.0)])
+  drag(tab, :mirror, [Point(0.0, -50.0), Point(0.0, -130.0)])
+  expect_flagged(tab, "1 stroke runs off the printable paper. The flagged parts won't print.")
+  tab.click("Fit to the paper")
+  box = test_photos.saved_photo(tab).box()
+  expect tab.is_visible(all_clear) and 48.0 <= box.width() < 60.0
+  expect box.height().is_near(box.width(), 1e-9) and colors_over(tab, box) == card_colors
+  expect driving.saved_strokes(tab)[0].line()[0].distance(box.center()) < 0.3
+  expect driving.views_showing(tab, :black, box.center() + Point(0.0, 1.0)) == 2
+  tab.click("Undo")
+  expect test_photos.saved_photo(tab).box() == test_photos.usual_place
+}
+
+test "Fit brings back a photo that has no strokes" with test_tabs {
+  tab = open_with_card(raised)
+  tab.click("Fit to the paper")
+  expect tab.is_visible(all_clear) and test_photos.saved_photo(tab).length == 60.0
 }
