@@ -2,7 +2,6 @@ import icons { Icon }
 import widgets/shortcuts
 import widgets/toasts
 import widgets/tooltips
-import ./rules/gesture { Brush }
 import ./state/studio
 import ./views/boards { Boards }
 import ./views/help { HelpDialog }
@@ -11,7 +10,7 @@ import ./views/measuring { Measuring }
 import ./views/photo_buttons { PhotoButtons }
 import ./views/printing { PrintDialog, Printout }
 import ./views/starters { Starters }
-import ./views/toolbar { Toolbar }
+import ./views/toolbar { Toolbar, pick_up }
 import ./views/verdict { Verdict }
 
 var is_about_to_print = false
@@ -25,7 +24,7 @@ fn obey(shortcut: Shortcut) {
     :cancel => studio.cancel()
     :print => @is_about_to_print = true
     :help => @is_reading_help = true
-    :tool(tool) => studio.choose(Brush { ..studio.brush, tool })
+    :tool(tool) => pick_up(tool)
   }
 }
 

@@ -35,6 +35,13 @@ pub fn paint_picture(pen: Pen, scene: Scene, photo: OpenPhoto?, pairs: [Frozen<P
   if photo is some(open) { flags.paint_photo_badges(pen, scene, open.pair.value) }
 }
 
+// All that `paint_picture` paints for its strokes, to lie over a photo that's being dragged.
+pub fn paint_over_photo(pen: Pen, scene: Scene, pairs: [Frozen<Pair>]) {
+  if scene.side == :mirror { ink.paint_smear_in_perspective(pen, scene, pairs) }
+  paint_strokes(pen, scene, pairs)
+  flags.paint_badges(pen, scene, pairs)
+}
+
 pub fn paint_strokes(pen: Pen, scene: Scene, pairs: [Frozen<Pair>]) {
   flags.paint_lost_parts(pen, scene, pairs)
   ink.paint_ink(pen, scene, pairs)

@@ -2,6 +2,8 @@
 import ./draft { Draft }
 import ./drawing { Drawing }
 import ./geometry { Point }
+import ./moving
+import ./photo { Photo }
 import ./stroke { Ink, Side, Stroke, Width }
 
 pub table Tool | label: Str | hint: Str {
@@ -10,6 +12,7 @@ pub table Tool | label: Str | hint: Str {
   circle       | "Circle"   | "Drag from the middle outward"
   patch        | "Patch"    | "Draw around an area to color it in"
   eraser       | "Eraser"   | "Remove a whole stroke from both views"
+  move         | "Move"     | "Drag the photo in the can, or resize it by its corners"
 }
 
 pub table Thickness | label: Str | width: Width {
@@ -27,15 +30,25 @@ pub data Gesture {
   // These are the positions of the strokes that the eraser has passed over.
   erased: List<Int> = [],
   draft: Draft = Draft(),
+  // This is where letting go now would leave the photo, if Move has hold of it.
+  photo: Photo? = none,
 }
 
 // `pixel` is the size of a screen pixel, in the coordinates of the gesture's side.
 pub fn Gesture.move_to(edit self, point: Point, drawing: Drawing, pixel: F64) {
+  if @brush.tool == :move { return @drag_photo(point, drawing, pixel) }
   previous = @points.last() else point
   if not @points.is_empty() and previous.distance(point) < 1.5 * pixel { return }
   if @brush.tool == :eraser { @rub([previous, point], drawing, 4.0 * pixel) }
   @points.push(point)
   if @stroke() is some(stroke) { @draft.follow(drawing.camera, stroke) }
+}
+
+fn Gesture.drag_photo(edit self, point: Point, drawing: Drawing, pixel: F64) {
+  if @points.is_empty() { @points.push(point) }
+  if @side == :mirror and drawing.photo() is some(photo) {
+    @photo = moving.dragged(photo, @points[0], point, pixel)
+  }
 }
 
 // A stroke that's been rubbed still shields those under it, so a shaky click removes just one
@@ -54,7 +67,7 @@ pub fn Gesture.stroke(self) -> Stroke? {
     :pen | :patch => smoothed(smoothed(@points))
     :line => [first, last]
     :circle => geometry.ellipse(first, Point(1.0, 1.0) * first.distance(last))
-    :eraser => return none
+    :eraser | :move => return none
   }
 
   Stroke(@side, points, @brush.ink, @brush.thickness.width, is_filled: @brush.tool == :patch)

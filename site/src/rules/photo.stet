@@ -46,7 +46,7 @@ pub fn Image.turned_size(self, trim: Trim) -> Point {
 pub fn Photo.box(self) -> Rect {
   (size, crop) = (@image.turned_size(@trim), @trim.crop)
   sides = Point(size.x * F64(crop.right - crop.left), size.y * F64(crop.bottom - crop.top))
-  half = sides * (@length / 2.0 / max(sides.x, sides.y))
+  half = sides / max(sides.x, sides.y) * (@length / 2.0)
   Rect { left: @x - half.x, top: @y - half.y, right: @x + half.x, bottom: @y + half.y }
 }
 

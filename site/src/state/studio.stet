@@ -10,6 +10,7 @@ import ../rules/fitting { fitted, leaves_some_out, placed }
 import ../rules/geometry { Point }
 import ../rules/gesture { Brush, Gesture }
 import ../rules/measures { Unit }
+import ../rules/moving
 import ../rules/setup { Setup }
 import ../rules/sketchbook { Sketchbook }
 import ../rules/stroke { Side, Stroke }
@@ -44,8 +45,19 @@ live images = @book.images()
 
 live erased: List<Int> = @gesture?.erased else []
 
-// Strokes vanish as the eraser passes, but aren't removed until it's lifted.
-pub live shown = @book.drawing.without(@erased)
+live held_photo = @gesture?.photo
+pub live is_holding_photo = @held_photo is not none
+
+// Strokes vanish as the eraser passes and the photo follows a drag, but neither change is made
+// until the gesture ends.
+pub live shown = if @is_holding_photo {
+  @book.drawing.with_photo(@held_photo)
+} else {
+  @book.drawing.without(@erased)
+}
+
+// A gesture keeps the tool that it began with.
+pub live tool = @gesture?.brush.tool else @brush.tool
 
 // This is none until the photo's file has been read.
 pub live shown_photo = opened(@shown, album.bitmaps)
@@ -82,12 +94,14 @@ fn load() {
   @gesture = none
   @book.take_up(@stored.setup, @stored.picture(), @stored.is_ready_made, @stored.set_aside())
   @unit = @stored.unit
+  choose(@brush)
 }
 
 // Every change goes through here. It ends any gesture, whose strokes may no longer be there.
 fn change(make_change: fn(edit Sketchbook)) {
   @gesture = none
   make_change(edit @book)
+  choose(@brush)
   save()
 }
 
@@ -141,7 +155,14 @@ pub fn use_unit(chosen: Unit) {
   save()
 }
 
-pub fn choose(chosen: Brush) { @brush = chosen }
+// With no photo to move, Move gives way to the pen.
+pub fn choose(chosen: Brush) {
+  @brush = if chosen.tool == :move and @photo is none {
+    Brush { ..chosen, tool: :pen }
+  } else {
+    chosen
+  }
+}
 
 // While one finger draws, any other is ignored.
 fn is_bystander(other: Pointer) -> Bool { @gesture is not none and @pointer?.id != other.id }
@@ -161,10 +182,24 @@ pub fn move(moved: Pointer) {
   }
 }
 
+// A key that's held down is one drag, which lasts until it's released.
+pub fn nudge_photo(keyboard: Pointer, shift: Point, scale: F64) {
+  if is_bystander(keyboard) { return }
+  current = @shown.photo() else return
+  @pointer = keyboard
+  @gesture = Gesture { brush: @brush, side: :mirror, photo: moving.nudged(current, shift, scale) }
+}
+
 pub fn release(released: Pointer) {
   if is_bystander(released) { return }
   finished = @gesture.take() else return
   match finished.stroke() {
+    none if finished.brush.tool == :move => {
+      if finished.photo is some(moved) { change(it => it.change_photo(moved)) }
+      if finished.side == :paper {
+        toasts.show("Move the photo in the can, and the paper follows.")
+      }
+    }
     none => change(it => it.erase(finished.erased))
     some(stroke) => change(it => if not it.add(stroke) { toasts.show(refusal(stroke.side)) })
   }

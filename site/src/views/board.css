@@ -8,6 +8,7 @@
   user-select: none;
 }
 
+.board.movable { cursor: move; }
 .board.mirror { aspect-ratio: 4 / 5; }
 .board.paper { aspect-ratio: 5 / 4; }
 

@@ -1,12 +1,13 @@
 // One of the two views, to look at and to draw on. It has three canvases, so that a move repaints
 // little: one for the picture, one for the settled part of the stroke that's under way, and one for
-// whatever follows the pointer.
+// whatever follows the pointer. While the photo is dragged, all the strokes count as settled.
 import browser
 import ../paint/light
 import ../paint/pen { Pen }
-import ../paint/picture { paint_picture, paint_strokes, paint_unsettled }
+import ../paint/photos
+import ../paint/picture { paint_over_photo, paint_picture, paint_strokes, paint_unsettled }
 import ../paint/scene { Scene }
-import ../rules/geometry { Point }
+import ../rules/geometry { Point, origin }
 import ../rules/tracing { Pair }
 import ../state/studio { Pointer }
 
@@ -21,13 +22,34 @@ table arrow(key: Str) -> Point? {
   else         => none
 }
 
+// On many keyboards, + is Shift and =.
+table enlargement(key: Str) -> F64? {
+  "+" or "=" => 1.05
+  "-" or "_" => 1.0 / 1.05
+  else       => none
+}
+
+fn pixels_per_step(event: KeyEvent) -> F64 {
+  if event.shift { 2.0 } else { 10.0 }
+}
+
 // A canvas, with what has been painted on it since it was wiped.
 data Layer { pen: Pen, scene: Scene, width: F64, pairs: List<Frozen<Pair>> = [] }
 
 pub view Board(scene: Scene, label: Str) {
   var width = 0.0
   var layer: Layer? = none
-  live settled = studio.draft.settled()
+  live settled = if studio.is_holding_photo {
+    studio.book.drawing.pairs
+  } else {
+    studio.draft.settled()
+  }
+
+  live movable = if studio.tool == :move and scene.side == :mirror {
+    studio.shown.photo()
+  } else {
+    none
+  }
 
   live title = if studio.shown_photo is none { "{label}" } else { "{label}, showing a photo" }
 
@@ -40,11 +62,29 @@ pub view Board(scene: Scene, label: Str) {
     pixel: scene.frame.width() / @width,
   }
 
+  fn obey(event: KeyEvent) {
+    is_plain = not (event.ctrl or event.alt or event.meta)
+    if studio.tool == :move {
+      if is_plain { nudge_photo(event) }
+    } else if event.key == "Enter" and not event.repeat {
+      press_or_release()
+    } else if is_plain {
+      steer(event)
+    }
+  }
+
+  fn nudge_photo(event: KeyEvent) {
+    (way, scale) = (arrow(event.key), enlargement(event.key))
+    if way is none and scale is none { return }
+    event.prevent_default()
+    shift = (way else origin) * (@keyboard.pixel * pixels_per_step(event))
+    studio.nudge_photo(@keyboard, shift, scale else 1.0)
+  }
+
   fn steer(event: KeyEvent) {
-    if event.ctrl or event.alt or event.meta { return }
     way = arrow(event.key) else return
     event.prevent_default()
-    step = way * (@keyboard.pixel * if event.shift { 2.0 } else { 10.0 })
+    step = way * (@keyboard.pixel * pixels_per_step(event))
     @aim = Point(
       (@aim.x + step.x / scene.frame.width()).clamp(0.0, 1.0),
       (@aim.y + step.y / scene.frame.height()).clamp(0.0, 1.0),
@@ -72,11 +112,12 @@ pub view Board(scene: Scene, label: Str) {
   }
 
   task show_picture {
-    restart on @width, scene, studio.shown, studio.shown_photo, studio.unit
+    restart on @width, scene, studio.shown, studio.shown_photo, studio.is_holding_photo, studio.unit
 
     await next_draw()
     pen = pen_for(scene.side.name, scene, @width) else return
-    paint_picture(pen, scene, studio.shown_photo, studio.shown.pairs, studio.unit)
+    pairs: [Frozen<Pair>] = if studio.is_holding_photo { [] } else { studio.shown.pairs }
+    paint_picture(pen, scene, studio.shown_photo, pairs, studio.unit)
   }
 
   task show_settled {
@@ -93,17 +134,25 @@ pub view Board(scene: Scene, label: Str) {
     }
 
     if edit @layer is some(layer) {
-      paint_strokes(layer.pen, scene, @settled[layer.pairs.size..])
+      fresh = @settled[layer.pairs.size..]
+      if studio.is_holding_photo {
+        paint_over_photo(layer.pen, scene, fresh)
+      } else {
+        paint_strokes(layer.pen, scene, fresh)
+      }
+
       layer.pairs = @settled
     }
   }
 
   task show_pointer {
-    restart on @width, scene, studio.draft, studio.pointer, studio.brush
+    restart on @width, scene, studio.draft, studio.pointer, studio.brush, @movable
 
     await next_draw()
     pen = pen_for("overlay-{scene.side.name}", scene, @width) else return
     paint_unsettled(pen, scene, studio.draft)
+    if @movable is some(photo) { photos.paint_handles(pen, photo) }
+    if studio.tool == :move { return }
     pointer = studio.pointer else return
     if pointer.id == keyboard_id and pointer.side == scene.side {
       light.paint_crosshair(pen, pointer.at)
@@ -114,16 +163,22 @@ pub view Board(scene: Scene, label: Str) {
   }
 
   <div
+    id="board-{scene.side.name}"
     class="board {scene.side.name}"
+    class.movable={@movable is not none}
     role="application"
     aria-label="Draw on the {if scene.side == :mirror { "can" } else { "paper" }}"
     aria-describedby="keys-{scene.side.name}"
     tabindex="0"
     on.mount={watch_width(element)}
-    on.keydown={
-      if event.key == "Enter" and not event.repeat { press_or_release() } else { steer(event) }
+    on.keydown={obey(event)}
+    on.keyup={
+      if studio.is_holding_photo {
+        studio.release(@keyboard)
+      } else if event.key == "Tab" {
+        studio.move(@keyboard)
+      }
     }
-    on.keyup={if event.key == "Tab" { studio.move(@keyboard) }}
     on.blur={put_keys_away()}
     on.pointerenter={if event.touch or event.pen { leave_field() }}
     on.pointerdown={if event.button == 0 { press(event) }}
@@ -141,7 +196,11 @@ pub view Board(scene: Scene, label: Str) {
     <canvas id="settled-{scene.side.name}" class="overlay" aria-hidden="true"></canvas>
     <canvas id="overlay-{scene.side.name}" class="overlay" aria-hidden="true"></canvas>
     <small id="keys-{scene.side.name}">
-      "Arrows move, finely with Shift. Enter starts and ends a stroke."
+      if studio.tool == :move {
+        "Arrows move the photo in the can, finely with Shift. + and - resize it."
+      } else {
+        "Arrows move, finely with Shift. Enter starts and ends a stroke."
+      }
     </small>
   </div>
 }

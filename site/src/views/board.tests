@@ -120,10 +120,10 @@ test "a stroke can be drawn with only a keyboard" {
   expect has_strokes(tab, 1)
 }
 
-test "the keys do what the mouse does, with every tool and in both views" {
+test "the keys do what the mouse does, with every drawing tool and in both views" {
   set_time_limit(120s)
   tab = open_tab("/")
-  tab.click(each(Tool.all).label)
+  tab.click(each(Tool.all.filter(tool => tool != :move)).label)
   board = css(".board.{each(Side.all).name}")
   box = tab.bounding_box(board)
   for i, (x, y) in [(0.0, 10.0), (10.0, 10.0), (10.0, 20.0), (0.0, 20.0), (0.0, 18.0)] {

@@ -10,6 +10,7 @@ pub const commands: List<Command<Shortcut>> = [
   Command { id: Shortcut.tool(:circle), label: "Circle", keys: "c" },
   Command { id: Shortcut.tool(:patch), label: "Patch", keys: "a" },
   Command { id: Shortcut.tool(:eraser), label: "Eraser", keys: "e" },
+  Command { id: Shortcut.tool(:move), label: "Move the photo", keys: "m" },
   Command { id: Shortcut.undo, label: "Undo", keys: "mod+z" },
   Command { id: Shortcut.redo, label: "Redo", keys: "mod+shift+z" },
   Command { id: Shortcut.cancel, label: "Drop the stroke you're drawing", keys: "escape" },

@@ -22,13 +22,13 @@
   border-radius: 10px;
 }
 
-.tool { width: 3.3rem; font-size: 0.72rem; }
+.tool { width: min(3.3rem, 13.5vw); font-size: 0.72rem; }
 .tool :global(svg) { width: 1.1rem; height: 1.1rem; }
 
 .thickness { width: 2.2rem; height: 2.2rem; }
 .thickness span { aspect-ratio: 1; border-radius: 50%; background: currentColor; }
 
-.tool:hover, .thickness:hover { background: var(--muted); }
+.tool:enabled:hover, .thickness:hover { background: var(--muted); }
 
 .tool[aria-pressed="true"], .thickness[aria-pressed="true"] {
   background: var(--primary);

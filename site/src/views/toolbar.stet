@@ -32,6 +32,13 @@ pub view Toolbar() {
   </div>
 }
 
+// Move hands the keys to the can's view, so that the arrows work at once.
+pub fn pick_up(tool: Tool) {
+  if tool == :move and studio.photo is none { return }
+  studio.choose(Brush { ..studio.brush, tool })
+  if tool == :move { Window.focus("board-mirror") }
+}
+
 view Tools() {
   <div class="group" role="group" aria-label="Tool">
     for tool in Tool.all {
@@ -39,7 +46,8 @@ view Tools() {
         class="plain tool"
         aria-pressed={studio.brush.tool == tool}
         data-tip={tool.hint}
-        on.click={studio.choose(Brush { ..studio.brush, tool })}
+        disabled={tool == :move and studio.photo is none}
+        on.click={pick_up(tool)}
       >
         match tool {
           :pen => <Icon name={icons.pencil}/>
@@ -47,6 +55,7 @@ view Tools() {
           :circle => <Icon name={icons.circle}/>
           :patch => <Icon name={icons.paintbrush}/>
           :eraser => <Icon name={icons.eraser}/>
+          :move => <Icon name={icons.move}/>
         }
         {tool.label}
       </button>
@@ -55,9 +64,9 @@ view Tools() {
 }
 
 view Inks() {
-  // Someone who picks a color means to draw with it, so that puts the eraser down.
+  // Someone who picks a color means to draw with it, so that puts the eraser or Move down.
   fn dip(ink: Ink) {
-    tool = if studio.brush.tool == :eraser { Tool.pen } else { studio.brush.tool }
+    tool = if studio.brush.tool is :eraser | :move { Tool.pen } else { studio.brush.tool }
     studio.choose(Brush { ..studio.brush, tool, ink })
   }
 
