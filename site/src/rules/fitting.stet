@@ -99,6 +99,19 @@ pub fn placed(setup: Setup, image: Image, trim: Trim) -> Photo {
   fitted(setup, [], photo: largest)?.photo() else largest
 }
 
+// A new rectangle or turn is placed afresh. Changing only to or from an oval moves nothing.
+pub fn trimmed(setup: Setup, photo: Photo, trim: Trim) -> Photo {
+  claim identical(result.image, photo.image) and identical(result.trim, trim)
+  claim if trim.crop == photo.trim.crop and trim.turns == photo.trim.turns {
+    identical(result, Photo { ..photo, trim })
+  } else {
+    identical(result, placed(setup, photo.image, trim))
+  }
+
+  is_same_part = Trim { ..trim, is_oval: photo.trim.is_oval } == photo.trim
+  if is_same_part { Photo { ..photo, trim } } else { placed(setup, photo.image, trim) }
+}
+
 // Whether any of the picture is under or behind the can, where a fit can't take it along.
 pub fn leaves_some_out(setup: Setup, strokes: [Stroke]) -> Bool {
   claim result or every stroke in strokes {

@@ -6,7 +6,7 @@ import ../art/samples { Sample }
 import ../paint/photos { OpenPhoto }
 import ../rules/draft { Draft }
 import ../rules/drawing { Drawing }
-import ../rules/fitting { fitted, leaves_some_out, placed }
+import ../rules/fitting { fitted, leaves_some_out, placed, trimmed }
 import ../rules/geometry { Point }
 import ../rules/gesture { Brush, Gesture }
 import ../rules/measures { Unit }
@@ -131,6 +131,11 @@ pub action add_photo(file: File) {
   }
 
   change(it => it.add_photo(placed(it.setup(), image, Trim {})))
+}
+
+pub fn trim_photo(trim: Trim) {
+  current = @photo else return
+  change(it => it.change_photo(trimmed(it.setup(), current, trim)))
 }
 
 pub fn remove_photo() { change(it => it.change_photo(none)) }

@@ -10,17 +10,10 @@ import ../paint/scene { Scene }
 import ../rules/geometry { Point, origin }
 import ../rules/tracing { Pair }
 import ../state/studio { Pointer }
+import ./keys { arrow }
 
 // The keys steer a pointer of their own, whose id no mouse or finger has.
 const keyboard_id = -1
-
-table arrow(key: Str) -> Point? {
-  "ArrowLeft"  => Point(-1.0, 0.0)
-  "ArrowRight" => Point(1.0, 0.0)
-  "ArrowUp"    => Point(0.0, -1.0)
-  "ArrowDown"  => Point(0.0, 1.0)
-  else         => none
-}
 
 // On many keyboards, + is Shift and =.
 table enlargement(key: Str) -> F64? {

@@ -1,5 +1,6 @@
 // The keyboard's shortcuts.
 import widgets/shortcuts { Command }
+import ../rules/geometry { Point }
 import ../rules/gesture { Tool }
 
 pub type Shortcut = undo | redo | cancel | print | help | tool(Tool)
@@ -17,3 +18,11 @@ pub const commands: List<Command<Shortcut>> = [
   Command { id: Shortcut.print, label: "Print", keys: "mod+p" },
   Command { id: Shortcut.help, label: "How it works", keys: "?" },
 ]
+
+pub table arrow(key: Str) -> Point? {
+  "ArrowLeft"  => Point(-1.0, 0.0)
+  "ArrowRight" => Point(1.0, 0.0)
+  "ArrowUp"    => Point(0.0, -1.0)
+  "ArrowDown"  => Point(0.0, 1.0)
+  else         => none
+}

@@ -28,7 +28,7 @@
 .thickness { width: 2.2rem; height: 2.2rem; }
 .thickness span { aspect-ratio: 1; border-radius: 50%; background: currentColor; }
 
-.tool:enabled:hover, .thickness:hover { background: var(--muted); }
+.tool:where(:enabled):hover, .thickness:hover { background: var(--muted); }
 
 .tool[aria-pressed="true"], .thickness[aria-pressed="true"] {
   background: var(--primary);

@@ -1,1 +1,0 @@
-.photo-buttons { display: flex; flex-wrap: wrap; justify-content: end; gap: 0.5rem; }

@@ -1,0 +1,140 @@
+import test_tabs { BrowserTab, css, open_tab }
+import ../driving { color_in, hex, landing }
+import ../rules/geometry { Rect }
+import ../test_photos {
+  add_photo, all_clear, blue, card, card_colors, colors_over, green, open_with_card, printed, red,
+  saved_photo, usual_place, white, yellow,
+}
+
+with test_tabs
+
+const stage = css(".stage")
+
+// Points here are shares of the flat photo's width and height.
+fn on_stage(tab: BrowserTab, point: Point) -> Point {
+  box = tab.bounding_box(stage)
+  Point(point.x * box.width, point.y * box.height)
+}
+
+fn drag_on_stage(tab: BrowserTab, from: Point, to: Point, by_finger: Bool = false) {
+  (start, end) = (on_stage(tab, from), on_stage(tab, to))
+  if by_finger {
+    tab.finger_down(stage, start.x, start.y)
+    tab.finger_move(stage, end.x, end.y)
+    tab.finger_up()
+  } else {
+    tab.point_at(stage, start.x, start.y)
+    tab.pointer_down()
+    tab.point_at(stage, end.x, end.y)
+    tab.pointer_up()
+  }
+}
+
+fn flat_colors(tab: BrowserTab) -> List<Text> {
+  [Point(0.25, 0.25), Point(0.75, 0.25), Point(0.25, 0.75), Point(0.75, 0.75)].map(point => {
+    at = on_stage(tab, point)
+    hex(tab.color_at(css("#flat"), at.x, at.y))
+  })
+}
+
+fn is_centered_and_clear(tab: BrowserTab) -> Bool {
+  saved_photo(tab).x.abs() < 0.01 and tab.is_visible(all_clear)
+}
+
+test "an oval keeps its place, and a new rectangle or turn is placed afresh, each as one step" {
+  set_time_limit(120s)
+  large = Rect { left: -45.0, top: -95.0, right: 45.0, bottom: -5.0 }
+  tab = open_with_card(large)
+  expect tab.has_text(css(".verdict"), "The photo goes out of the can's sight.")
+  tab.click("Trim…")
+  tab.click("Oval")
+  tab.click("Done")
+  expect saved_photo(tab).box() == large and tab.is_visible(all_clear)
+  tab.set_printing(true)
+  diagonal = Point(-1.0, -1.0) / 2.0.sqrt()
+  expect [44.5, 45.5].map(out => printed(tab, landing(large.center() + diagonal * out)))
+    == [red, white]
+  tab.set_printing(false)
+
+  tab.click("Trim…")
+  tab.click("Rectangle")
+  for _ in 0..25 { tab.press_in("Bottom right corner", "left") }
+  tab.click("Done")
+  half = saved_photo(tab).box()
+  expect colors_over(tab, half) == [red, red, blue, blue] and is_centered_and_clear(tab)
+  expect half.height().is_near(2.0 * half.width(), 1e-9) and half.height() > 85.0
+  expect color_in(tab, :paper, landing(Point(half.right + 3.0, half.center().y))) == white
+
+  tab.click("Trim…")
+  expect flat_colors(tab) == card_colors
+  tab.click("Whole photo")
+  tab.click("Turn right")
+  expect flat_colors(tab) == [blue, red, yellow, green]
+  tab.click("Done")
+  expect colors_over(tab, saved_photo(tab).box()) == [blue, red, yellow, green]
+  expect is_centered_and_clear(tab)
+  for box in [half, large, large] {
+    tab.click("Undo")
+    expect saved_photo(tab).box() == box
+  }
+
+  expect tab.is_disabled("Undo")
+}
+
+test "a part is chosen by mouse or by finger, and stays chosen through a turn" {
+  set_time_limit(120s)
+  by_finger = each(false, true)
+  tab = open_tab("/")
+  add_photo(tab, card(120, 60))
+  tab.click("Trim…")
+
+  // This draws a rectangle in the red quarter, carries it to the green, and pulls it down over
+  // yellow.
+  drag_on_stage(tab, Point(0.4, 0.4), Point(0.2, 0.1), by_finger: by_finger)
+  drag_on_stage(tab, Point(0.3, 0.25), Point(0.8, 0.25), by_finger: by_finger)
+  drag_on_stage(tab, Point(0.9, 0.4), Point(1.02, 0.9), by_finger: by_finger)
+  tab.click("Turn left")
+  tab.click("Done")
+  box = saved_photo(tab).box()
+  expect colors_over(tab, box) == [green, yellow, green, yellow] and is_centered_and_clear(tab)
+  expect (box.width() / box.height()).is_near(48.0 / 36.0, 0.03)
+}
+
+test "the keys move the chosen part, as well as its corners" {
+  tab = open_with_card()
+  tab.click("Trim…")
+  for key in ["right", "right", "down", "shift+down"] { tab.press_in("Top left corner", key) }
+  tab.press("shift+tab")
+  tab.press("left")
+  expect tab.name_of(css(".inside")) == "The chosen part, 2% to 98% across and 2.2% to 100% down"
+}
+
+test "Cancel changes nothing, and nor does a trim that ends as it began" {
+  tab = open_with_card()
+  tab.click("Trim…")
+  for button in ["Oval", "Turn right", "Cancel", "Trim…"] { tab.click(button) }
+  expect flat_colors(tab) == card_colors
+  drag_on_stage(tab, Point(0.5, 0.5), Point(0.5, 0.5))
+  for _ in 0..4 { tab.click("Turn right") }
+  tab.click("Done")
+  expect tab.is_disabled("Undo") and colors_over(tab, usual_place) == card_colors
+}
+
+test "the dialog goes for good when another tab takes the photo away" {
+  (first, second) = (open_with_card(), open_tab("/"))
+  first.click("Trim…")
+  second.click("Remove photo")
+  expect first.count(css("dialog")) == 0
+  second.click("Undo")
+  test_photos.wait_for_photo(first)
+  expect first.count(css("dialog")) == 0
+}
+
+test "the page and the dialog fit a phone, with a photo" {
+  tab = open_with_card()
+  tab.resize(360, 740, pixel_ratio: 3.0)
+  expect not tab.overflows_horizontally(css("html"))
+  tab.click("Trim…")
+  done = tab.bounding_box("Done")
+  expect not tab.overflows_horizontally(css("dialog")) and done.y + done.height < 740.0
+}
