@@ -11,6 +11,17 @@ const folder = "photo/"
 // The photos that are in use, ready to paint.
 pub var bitmaps = Map<Text, ImageBitmap>()
 
+pub var unreadable = Set<Text>()
+
+// This tab's own copies, which it can store again.
+var files = Map<Text, File>()
+
+// These are the copies that aren't in the browser's storage, and those that it had no room for.
+var unstored = Set<Text>()
+pub var refused = Set<Text>()
+
+pub fn are_stored(ids: [Text]) -> Bool { not ids.any(id => @unstored.has(id)) }
+
 // Stores a copy of a file that someone chose. Returns none if it can't be read as a photo.
 pub fn take_in(file: File) -> Image? {
   original = await window.create_image_bitmap(file) catch _ { return none }
@@ -22,8 +33,24 @@ pub fn take_in(file: File) -> Image? {
   is_jpeg = await Files.read_bytes(Files.slice(file, 0, 2)) is some([0xff, 0xd8])
   format = if is_jpeg { "image/jpeg" } else { "image/png" }
   blob = await canvas.convert_to_blob(type: format, quality: 0.95) catch _ { return none }
-  _ = await Storage.set_file(folder + image.id, File([blob], "photo", type: format))
+  @files[image.id] = File([blob], "photo", type: format)
+  @unstored.add(image.id)
+  await store([image.id])
   image
+}
+
+// Stores any of these that aren't stored, if there's room.
+pub fn store(ids: [Text]) {
+  for id in ids {
+    if not @unstored.has(id) { continue }
+    file = @files.get(id) else continue
+    if await Storage.set_file(folder + id, file) {
+      _ = @unstored.swap_remove(id)
+      _ = @refused.swap_remove(id)
+    } else {
+      @refused.add(id)
+    }
+  }
 }
 
 // A bitmap already stands as its camera recorded it, so its copy needs no such mark.
@@ -43,8 +70,25 @@ pub fn open(ids: [Text]) {
   @bitmaps.retain((id, _) => ids.has(id))
   for id in ids {
     if @bitmaps.has(id) { continue }
-    :found(file) = await Storage.get_file(folder + id) else continue
-    bitmap = await window.create_image_bitmap(file) catch _ { continue }
-    @bitmaps[id] = bitmap
+    match await bitmap_of(id) {
+      some(bitmap) => {
+        @bitmaps[id] = bitmap
+        _ = @unreadable.swap_remove(id)
+      }
+      none => @unreadable.add(id)
+    }
   }
+}
+
+fn bitmap_of(id: Str) -> ImageBitmap? {
+  file = @files.get(id) else try await stored_copy(id)
+  bitmap = await window.create_image_bitmap(file) catch _ { return none }
+  @files[id] = file
+  bitmap
+}
+
+// It's read into memory, since some browsers can't read a file once another tab has deleted it.
+fn stored_copy(id: Str) -> File? {
+  :found(file) = await Storage.get_file(folder + id) else return none
+  Files.from_bytes("photo", Files.content_type(file), try await Files.read_bytes(file))
 }

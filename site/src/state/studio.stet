@@ -62,6 +62,10 @@ pub live tool = @gesture?.brush.tool else @brush.tool
 // This is none until the photo's file has been read.
 pub live shown_photo = opened(@shown, album.bitmaps)
 
+pub live is_photo_unreadable = @photo is some(it) and album.unreadable.has(it.image.id)
+pub live is_photo_opening = @photo is not none and @shown_photo is none and not @is_photo_unreadable
+pub live is_flagged = not @flags.is_clear() or @is_photo_unreadable
+
 fn opened(drawing: Drawing, bitmaps: Map<Text, ImageBitmap>) -> OpenPhoto? {
   pair = try drawing.photo_pair
   OpenPhoto { pair, bitmap: try bitmaps.get(pair.photo.image.id) }
@@ -78,8 +82,7 @@ fn first_visit() -> Saved {
 task own_up_to_damage {
   run while @is_damaged
 
-  message = "Your saved picture couldn't be opened, so this is a fresh start."
-  _ = await toasts.show_with_button(message, "OK", kind: :warning, duration: 0s)
+  await warn("Your saved picture couldn't be opened, so this is a fresh start.")
 }
 
 task open_photos {
@@ -88,7 +91,31 @@ task open_photos {
   await album.open(@images)
 }
 
-fn save() { @kept.set(Saved.of(@book, @unit)) }
+task own_up_to_unreadable_photo {
+  run while @images.any(id => album.unreadable.has(id))
+
+  await warn("Your saved photo couldn't be opened. Any strokes are still here.")
+}
+
+task own_up_to_lack_of_room {
+  run while @images.any(id => album.refused.has(id))
+
+  await warn(
+    "There's no room in this browser, so this photo can't be kept. A reload will go back to your last saved picture."
+  )
+}
+
+fn warn(message: Str) {
+  _ = await toasts.show_with_button(message, "OK", kind: :warning, duration: 0s)
+}
+
+// A save never names a photo that isn't stored. If one can't be, the earlier save is left alone.
+action save() {
+  restart if running
+
+  if not album.are_stored(@images) { await album.store(@images) }
+  if album.are_stored(@images) { @kept.set(Saved.of(@book, @unit)) }
+}
 
 fn load() {
   @gesture = none

@@ -61,9 +61,9 @@ pub view PrintDialog(on.close) {
     </div>
     <footer>
       <button on.click={on.close()}>"Back to drawing"</button>
-      <button class="primary" on.click={Window.print()}>
+      <button class="primary" disabled={studio.is_photo_opening} on.click={Window.print()}>
         <Icon name={icons.printer}/>
-        if studio.flags.is_clear() { "Print" } else { "Print without the flagged parts" }
+        if studio.is_flagged { "Print without the flagged parts" } else { "Print" }
       </button>
     </footer>
   </dialog.Dialog>

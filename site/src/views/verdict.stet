@@ -4,15 +4,24 @@ import ../rules/drawing { Flags }
 import ../state/studio
 
 pub view Verdict() {
-  <div class="verdict" class.flagged={not studio.flags.is_clear()}>
-    if not studio.flags.is_clear() {
+  <div class="verdict" class.flagged={studio.is_flagged}>
+    if studio.is_flagged {
       <Icon name={icons.circle_alert}/>
     } else if studio.is_blank {
       <Icon name={icons.pencil}/>
     } else {
       <Icon name={icons.circle_check}/>
     }
-    <p role="status">{wording(studio.flags, studio.is_blank)}</p>
+    <p role="status">
+      if studio.is_photo_opening {
+        "Opening the photo…"
+      } else if studio.is_photo_unreadable {
+        "The photo couldn't be opened, so it won't print."
+        if not studio.flags.is_clear() { " {wording(studio.flags, studio.is_blank)}" }
+      } else {
+        {wording(studio.flags, studio.is_blank)}
+      }
+    </p>
     if not studio.flags.is_clear() {
       <button class="small" on.click={studio.fit()}>"Fit to the paper"</button>
     }
