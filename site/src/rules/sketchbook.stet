@@ -39,6 +39,16 @@ pub fn Sketchbook.images(self) -> List<Text> {
   [@drawing.photo(), @aside.photo].filter_map(photo => photo?.image.id)
 }
 
+// Those, and any that Undo or Redo could bring back.
+pub fn Sketchbook.images_within_reach(self) -> Set<Text> {
+  var ids = Set.of(@images()), history = copy @history, drawing = copy @drawing
+  while history.can_redo() { history.redo(edit drawing) }
+  loop {
+    if drawing.photo() is some(photo) { ids.add(photo.image.id) }
+    if not history.undo(edit drawing) { return ids }
+  }
+}
+
 pub fn Sketchbook.can_undo(self) -> Bool { @history.can_undo() }
 
 pub fn Sketchbook.can_redo(self) -> Bool { @history.can_redo() }

@@ -1,5 +1,5 @@
 import ./geometry { Point }
-import ./photo { usual_card }
+import ./photo { Image, usual_card }
 
 const on_can = Stroke(:mirror, [Point(-20.0, -30.0), Point(20.0, -30.0)])
 const on_paper = Stroke(:paper, [Point(0.0, 50.0), Point(0.0, 100.0)])
@@ -56,8 +56,12 @@ test "any steps leave what a plain list of versions does" (steps: List<Step>) {
         book.erase([1])
         if next.size > 1 { _ = next.remove(1) }
       }
-      :add_photo(is_small) => {
-        added = usual_card.moved(if is_small { 0.5 } else { 1.0 }, geometry.origin)
+      :add_photo(is_wide) => {
+        added = Photo {
+          ..usual_card,
+          image: Image { id: "{is_wide}", width: if is_wide { 2 } else { 1 }, height: 1 },
+        }
+
         book.add_photo(added)
         photo = added
         if not before.is_own() { next.clear() }
@@ -131,6 +135,8 @@ test "any steps leave what a plain list of versions does" (steps: List<Step>) {
       == Drawing(setup, now.strokes, is_ready_made: not now.is_touched, photo: now.photo)
     expect book.drawing.is_own() == now.is_own() and book.aside == aside
     expect book.can_undo() == (current > 0) and book.can_redo() == (current < versions.size - 1)
+    photos = versions.map(version => version.photo) + [aside.photo]
+    expect book.images_within_reach() == Set.of(photos.filter_map(it => it?.image.id))
   }
 }
 

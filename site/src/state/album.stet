@@ -6,14 +6,14 @@ import ../rules/photo { Image }
 // This is how many pixels long a photo's copy can be. It leaves enough for a close trim.
 const longest_copy = 2400.0
 
-const folder = "photo/"
+pub const folder = "photo/"
 
 // The photos that are in use, ready to paint.
 pub var bitmaps = Map<Text, ImageBitmap>()
 
 pub var unreadable = Set<Text>()
 
-// This tab's own copies, which it can store again.
+// This tab's own copies, which it can store again if another tab deletes one that Undo brings back.
 var files = Map<Text, File>()
 
 // These are the copies that aren't in the browser's storage, and those that it had no room for.
@@ -91,4 +91,22 @@ fn bitmap_of(id: Str) -> ImageBitmap? {
 fn stored_copy(id: Str) -> File? {
   :found(file) = await Storage.get_file(folder + id) else return none
   Files.from_bytes("photo", Files.content_type(file), try await Files.read_bytes(file))
+}
+
+// Finds out which photos are stored, since another tab may have changed that. Returns those,
+// and this tab's copies. Any that's being taken in has been stored or refused by then.
+pub fn take_stock() -> List<Text> {
+  copies = @files.keys()
+  found = await Storage.files(folder) else return copies
+  stored = found.map(((key, _)) => key.replace(folder, ""))
+  @unstored = Set.of(@files.keys().filter(id => not stored.has(id)))
+  stored + copies.filter(id => not stored.has(id))
+}
+
+// Nothing in this tab can bring these back.
+pub fn discard(ids: [Text]) {
+  for id in ids {
+    _ = @files.swap_remove(id)
+    _ = await Storage.set_file(folder + id, none)
+  }
 }

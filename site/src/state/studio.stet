@@ -86,10 +86,30 @@ task own_up_to_damage {
 }
 
 task open_photos {
-  restart on @images
+  restart on @images, @outside_changes
 
   await album.open(@images)
 }
+
+// This counts the times that another tab has stored or deleted a photo.
+var outside_changes = 0
+live other_tabs = storage.watch(album.folder, on.outside_change: @outside_changes += 1)
+
+// Makes the stored photos match the save, and deletes those that nothing can bring back.
+task tidy_photos {
+  restart on @images, @outside_changes, @book.can_redo()
+
+  ids = await album.take_stock()
+  await album.store(ids.filter(id => is_in_save(id)))
+
+  // A photo is stored before the save that names it, and after a crash that save comes back late.
+  await sleep(3s)
+  within_reach = @book.images_within_reach()
+  await album.discard(ids.filter(id => not within_reach.has(id) and not is_in_save(id)))
+}
+
+// This goes by the text that's really stored, even if that's damaged or this tab is ahead of it.
+fn is_in_save(id: Str) -> Bool { Storage.get(:unsent, "picture")?.contains(id) else false }
 
 task own_up_to_unreadable_photo {
   run while @images.any(id => album.unreadable.has(id))
