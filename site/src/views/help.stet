@@ -14,6 +14,9 @@ pub view HelpDialog(on.close) {
           "Lines swell and shrink on the paper so that they look even in the can. Shaded paper is out of the can's sight, and shaded metal reflects places that a printer can't reach. Whatever you draw there is flagged in red."
         </p>
         <p>
+          "A photo goes under whatever you draw. Trim it to a face, and place it with Move. It never leaves this device."
+        </p>
+        <p>
           "Anything smooth, shiny and straight-sided will do: a steel bottle, a flask, a piece of chrome pipe, or a can that's wrapped in mirror film. Measure it before you draw."
         </p>
       </div>

@@ -1,11 +1,16 @@
 // The pictures that someone can start from.
+import browser
 import icons { Icon }
 import widgets/dialog
 import ../art/lettering
 import ../art/samples { Sample }
+import ../paint/pen { Pen }
+import ../paint/photos
 import ../rules/fitting { all_in_mirror }
 import ../rules/geometry { Point, Rect }
+import ../rules/photo { Photo }
 import ../rules/stroke { Stroke }
+import ../state/album
 import ../state/studio
 
 // Every sample and message is inside this part of the mirror.
@@ -31,6 +36,7 @@ pub view Starters() {
 view BringBack() {
   var camera = studio.camera
   live strokes = all_in_mirror(@camera, studio.aside.strokes)
+  live frame = frame_around(@strokes, studio.aside.photo)
 
   // Reflecting a long scribble at each step of a slider would hold the slider up.
   task catch_up {
@@ -41,14 +47,34 @@ view BringBack() {
   }
 
   <button class="bring-back" on.click={studio.bring_back()}>
-    <Thumbnail strokes={@strokes} frame={frame_around(@strokes)}/>
+    <span class="layers">
+      if studio.aside.photo is some(photo) { <SmallPhoto photo={photo} frame={@frame}/> }
+      <Thumbnail strokes={@strokes} frame={@frame}/>
+    </span>
     "Bring back my picture"
   </button>
 }
 
-fn frame_around(strokes: [Stroke]) -> Rect {
-  box = Rect.around(strokes.flat_map(stroke => stroke.line())) else return usual_frame
-  box.grown(10.0)
+fn frame_around(strokes: [Stroke], photo: Photo?) -> Rect {
+  points = strokes.flat_map(stroke => stroke.line()) + (photo?.edge() else [])
+  (Rect.around(points) else return usual_frame).grown(10.0)
+}
+
+// This is how many pixels long the small photo is painted, which is enough for the finest screen.
+const small_length = 128.0
+
+view SmallPhoto(photo: Photo, frame: Rect) {
+  task show_photo {
+    restart on photo, frame, album.bitmaps
+
+    await next_draw()
+    canvas = document.element("canvas#small-photo").as<HTMLCanvasElement>() else return
+    width = small_length * min(frame.width() / frame.height(), 1.0)
+    pen = Pen(canvas, frame, width, 1.0) else return
+    if album.bitmaps.get(photo.image.id) is some(bitmap) { photos.paint_flat(pen, photo, bitmap) }
+  }
+
+  <canvas id="small-photo" aria-hidden="true"></canvas>
 }
 
 // A polyline needs two points even to be a dot, so the first is given twice.

@@ -5,6 +5,10 @@ import ../driving {
 import ../rules/model
 import ../rules/setup { Setup }
 import ../rules/stroke { Ink }
+import ../test_photos {
+  add_photo, card, card_colors, colors_over, plain_purple, purple, saved, saved_photo, shows_photo,
+  wait_for_photo,
+}
 
 with test_tabs
 
@@ -216,4 +220,58 @@ fn small_dot(tab: BrowserTab, ink: Ink) -> Point {
   [x, y, _, _, ..] = points.replace(",", " ").split(' ').list().filter_map(word => word.to_float())
     else panic("there's no dot")
   Point(x, y)
+}
+
+test "a trimmed and moved photo is set aside with its stroke, and changes places with another" {
+  set_time_limit(120s)
+  first = open_tab("/")
+  add_photo(first, card())
+  for button in ["Trim…", "Oval", "Done", "Move"] { first.click(button) }
+  drag(first, :mirror, [middle, middle + Point(2.0, 6.0)])
+  first.click("Pen")
+  drag(first, :paper, [Point(0.0, 80.0)])
+  oval = saved(first).picture()
+  first.click("Whale")
+  first.reload()
+  add_photo(first, plain_purple())
+  other = saved(first).picture()
+  expect oval.strokes.size == 1 and other.strokes.is_empty()
+
+  second = open_tab("/")
+  for (picture, colors) in [(oval, card_colors), (other, List.filled(4, Text(purple)))] {
+    second.click(bring_back)
+    expect saved(second).picture() == picture
+    for tab in [first, second] {
+      wait_for_photo(tab)
+      expect colors_over(tab, saved_photo(tab).box()) == colors
+    }
+  }
+}
+
+test "no run of Clear, samples, messages and reloads loses a photo that has no strokes" {
+  set_time_limit(120s)
+  tab = test_photos.open_with_card()
+  for mishap in Mishap.all {
+    for step in [mishap, :reload, :sample] { suffer(tab, step) }
+    wait(5s)
+    expect not shows_photo(tab)
+    tab.reload()
+    tab.click(bring_back)
+    wait_for_photo(tab)
+    expect has_strokes(tab, 0) and colors_over(tab, test_photos.usual_place) == card_colors
+  }
+}
+
+test "the button shows a photo in small, as it's trimmed" {
+  tab = open_tab("/")
+  add_photo(tab, card())
+  for button in ["Trim…", "Oval", "Turn right", "Done", "Clear"] { tab.click(button) }
+  tab.reload()
+  small = css("#small-photo")
+  size = tab.bounding_box(small).width
+  expect test_tabs.becomes_true(10s, () => tab.color_at(small, size / 2.0, size / 2.0).a > 0)
+  colors = [0.35, 0.65].map(x => driving.hex(tab.color_at(small, x * size, 0.35 * size)))
+  expect colors == [test_photos.blue, test_photos.red]
+  expect tab.color_at(small, 0.14 * size, 0.14 * size).a == 0
+  expect tab.bounding_box(small) == tab.bounding_box(css(".bring-back svg"))
 }
