@@ -35,7 +35,15 @@ pub fn paint_picture(pen: Pen, scene: Scene, photo: OpenPhoto?, pairs: [Frozen<P
   if photo is some(open) { flags.paint_photo_badges(pen, scene, open.pair.value) }
 }
 
-// All that `paint_picture` paints for its strokes, to lie over a photo that's being dragged.
+// All that `paint_picture` paints for its photo, while that's being dragged.
+pub fn paint_held_photo(pen: Pen, scene: Scene, open: OpenPhoto) {
+  if scene.side == :mirror { photos.paint_smear_in_perspective(pen, scene, open) }
+  flags.paint_lost_photo(pen, scene, open.pair.value)
+  photos.paint_photo(pen, scene, open)
+  flags.paint_photo_badges(pen, scene, open.pair.value)
+}
+
+// And all that it paints for its strokes, to lie over that.
 pub fn paint_over_photo(pen: Pen, scene: Scene, pairs: [Frozen<Pair>]) {
   if scene.side == :mirror { ink.paint_smear_in_perspective(pen, scene, pairs) }
   paint_strokes(pen, scene, pairs)

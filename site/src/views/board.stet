@@ -1,11 +1,14 @@
 // One of the two views, to look at and to draw on. It has three canvases, so that a move repaints
 // little: one for the picture, one for the settled part of the stroke that's under way, and one for
-// whatever follows the pointer. While the photo is dragged, all the strokes count as settled.
+// whatever follows the pointer. While the photo is dragged it has a canvas of its own, and all the
+// strokes count as settled.
 import browser
 import ../paint/light
 import ../paint/pen { Pen }
-import ../paint/photos
-import ../paint/picture { paint_over_photo, paint_picture, paint_strokes, paint_unsettled }
+import ../paint/photos { OpenPhoto }
+import ../paint/picture {
+  paint_held_photo, paint_over_photo, paint_picture, paint_strokes, paint_unsettled,
+}
 import ../paint/scene { Scene }
 import ../rules/geometry { Point, origin }
 import ../rules/tracing { Pair }
@@ -32,6 +35,12 @@ data Layer { pen: Pen, scene: Scene, width: F64, pairs: List<Frozen<Pair>> = [] 
 pub view Board(scene: Scene, label: Str) {
   var width = 0.0
   var layer: Layer? = none
+  live resting: (OpenPhoto?, List<Frozen<Pair>>) = if studio.is_holding_photo {
+    (none, [])
+  } else {
+    (studio.shown_photo, studio.shown.pairs)
+  }
+
   live settled = if studio.is_holding_photo {
     studio.book.drawing.pairs
   } else {
@@ -105,12 +114,22 @@ pub view Board(scene: Scene, label: Str) {
   }
 
   task show_picture {
-    restart on @width, scene, studio.shown, studio.shown_photo, studio.is_holding_photo, studio.unit
+    restart on @width, scene, @resting, studio.unit
 
     await next_draw()
     pen = pen_for(scene.side.name, scene, @width) else return
-    pairs: [Frozen<Pair>] = if studio.is_holding_photo { [] } else { studio.shown.pairs }
-    paint_picture(pen, scene, studio.shown_photo, pairs, studio.unit)
+    paint_picture(pen, scene, @resting.0, @resting.1, studio.unit)
+  }
+
+  // Smearing every dot of the screen would hold the drag up, so it's coarser until that's over.
+  task show_held_photo {
+    run while studio.is_holding_photo
+    restart on @width, scene, studio.shown_photo
+
+    await next_draw()
+    density = if scene.side == :mirror { 1.0 } else { 0.5 }
+    pen = pen_for("held-{scene.side.name}", scene, @width, density: density) else return
+    if studio.shown_photo is some(open) { paint_held_photo(pen, scene, open) }
   }
 
   task show_settled {
@@ -186,6 +205,9 @@ pub view Board(scene: Scene, label: Str) {
       role="img"
       aria-label="{@title}, with {studio.shown.pairs.size.with_noun("stroke", "strokes")}"
     ></canvas>
+    if studio.is_holding_photo {
+      <canvas id="held-{scene.side.name}" class="overlay" aria-hidden="true"></canvas>
+    }
     <canvas id="settled-{scene.side.name}" class="overlay" aria-hidden="true"></canvas>
     <canvas id="overlay-{scene.side.name}" class="overlay" aria-hidden="true"></canvas>
     <small id="keys-{scene.side.name}">
@@ -204,9 +226,9 @@ fn leave_field() {
   if document.active_element?.as<HTMLInputElement>() is some(field) { field.blur() }
 }
 
-fn pen_for(id: Str, scene: Scene, width: F64) -> Pen? {
+fn pen_for(id: Str, scene: Scene, width: F64, density: F64? = none) -> Pen? {
   canvas = try document.element("canvas#{id}").as<HTMLCanvasElement>()
-  Pen(canvas, scene.frame, width, window.device_pixel_ratio)
+  Pen(canvas, scene.frame, width, density else window.device_pixel_ratio)
 }
 
 // A drag that leaves the board goes on along its edge.

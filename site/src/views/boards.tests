@@ -1,6 +1,6 @@
 // Moving the photo, as both views show it.
 import test_tabs { BrowserTab, css, open_tab }
-import ../driving { begin_drag, color_in, drag, has_strokes, hex, pixel_of, saved_strokes }
+import ../driving { begin_drag, drag, has_strokes, hex, pixel_of, saved_strokes }
 import ../rules/geometry { Point, Rect }
 import ../rules/stroke { Ink, Side }
 import ../test_photos {
@@ -31,6 +31,15 @@ test "a drag is one step of Undo, and flags the photo if it goes too far" {
   expect colors_over(tab, usual_place) == card_colors
 }
 
+// The color of the topmost canvas that has paint at a point of the picture.
+fn color_in_drag(tab: BrowserTab, side: Side, picture: Point) -> Text {
+  pixel = pixel_of(tab, side, if side == :paper { driving.landing(picture) } else { picture })
+  colors = ["settled-", "held-", ""].map(
+    layer => tab.color_at(css("#{layer}{side.name}"), pixel.x, pixel.y)
+  )
+  hex(colors.first_where(color => color.a > 0) else panic("nothing is painted there"))
+}
+
 test "the paper follows in the middle of a drag, while the strokes stay put over the photo" {
   tab = open_with_card()
   tab.click("Bold")
@@ -40,14 +49,14 @@ test "the paper follows in the middle of a drag, while the strokes stay put over
   tab.click("Move")
   begin_drag(tab, :mirror, [Point(0.0, -40.0), Point(0.0, -60.0)])
   moved = Rect { ..usual_place, top: -100.0, bottom: -40.0 }
-  expect colors_over(tab, moved) == card_colors
-  expect color_in(tab, :paper, driving.landing(Point(10.0, -30.0))) == white
-  for (side, point) in [(Side.mirror, dot), (Side.paper, driving.landing(dot))] {
-    pixel = pixel_of(tab, side, point)
-    expect hex(tab.color_at(css("#settled-{side.name}"), pixel.x, pixel.y)) == Ink.black.color
+  for side in Side.all {
+    expect test_photos.quarters(moved).map(point => color_in_drag(tab, side, point)) == card_colors
+    expect color_in_drag(tab, side, dot) == Ink.black.color
   }
 
+  expect color_in_drag(tab, :paper, Point(10.0, -30.0)) == white
   tab.pointer_up()
+  expect colors_over(tab, moved) == card_colors
   expect saved_strokes(tab) == drawn and driving.views_showing(tab, :black, dot) == 2
 }
 
