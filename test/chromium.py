@@ -39,7 +39,9 @@ class Tab:
         return json.loads(message)
 
     def value_of(self, script):
-        reply = self.call("Runtime.evaluate", expression=script, returnByValue=True)
+        reply = self.call(
+            "Runtime.evaluate", expression=script, returnByValue=True, awaitPromise=True
+        )
         return reply.get("result", {}).get("value")
 
     def wait_for(self, script, complaint):
@@ -49,6 +51,13 @@ class Tab:
                 sys.exit(complaint)
             time.sleep(0.1)
         return value
+
+    def mouse(self, kind, point):
+        self.call("Input.dispatchMouseEvent", type=kind, x=point[0], y=point[1], button="left")
+
+    def resize(self, density=1):
+        screen = {"width": 1280, "height": 800, "deviceScaleFactor": density, "mobile": False}
+        self.call("Emulation.setDeviceMetricsOverride", **screen)
 
     def click(self, label):
         buttons = "[...document.querySelectorAll('button')]"

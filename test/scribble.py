@@ -35,10 +35,6 @@ def scribble(tab, side, hand, moves):
         yield box["x"] + box["width"] * across, box["y"] + box["height"] * down
 
 
-def mouse(tab, kind, point):
-    tab.call("Input.dispatchMouseEvent", type=kind, x=point[0], y=point[1], button="left")
-
-
 def hurry_through(tab, side, points):
     """A real move waits for a frame, so those that aren't timed are all made at once."""
     tab.value_of(f"""for (const [clientX, clientY] of {[list(point) for point in points]}) {{
@@ -50,15 +46,15 @@ def hurry_through(tab, side, points):
 def last_moves(tab, side, hand, moves):
     """Returns how many milliseconds a move usually takes, at the end of a scribble."""
     points = list(scribble(tab, side, hand, moves))
-    mouse(tab, "mousePressed", points[0])
+    tab.mouse("mousePressed", points[0])
     hurry_through(tab, side, points[1:-TIMED_MOVES])
     times = []
     for point in points[-TIMED_MOVES:]:
         start = time.monotonic()
-        mouse(tab, "mouseMoved", point)
+        tab.mouse("mouseMoved", point)
         times.append(1000 * (time.monotonic() - start))
 
-    mouse(tab, "mouseReleased", points[-1])
+    tab.mouse("mouseReleased", points[-1])
     tab.wait_for(f"{PICTURE}.endsWith('with 1 stroke')", "The scribble isn't one stroke.")
     saved = "Object.values(localStorage).find(text => text.includes('strokes'))"
     if tab.value_of(f"JSON.parse({saved}).strokes[0].path.length") < moves:
@@ -98,8 +94,7 @@ def main():
 
     with tempfile.TemporaryDirectory(ignore_cleanup_errors=True) as profile:
         with doomed_tab(profile, serve_site()) as tab:
-            screen = {"width": 1280, "height": 800, "deviceScaleFactor": 1, "mobile": False}
-            tab.call("Emulation.setDeviceMetricsOverride", **screen)
+            tab.resize()
             tab.click("Clear")
             if not all([keeps_up(tab, *case) for case in cases]):
                 sys.exit("A long scribble fell behind the hand.")

@@ -1,0 +1,84 @@
+#!/usr/bin/env python3
+"""Adds a camera's 48 megapixels under a long scribble, and checks that dragging them keeps up.
+
+A page test can't make so large a file, and its clock stands still while the page works.
+"""
+import statistics
+import tempfile
+import time
+
+from chromium import PICTURE, doomed_tab, serve_site
+from photos import (
+    BLUE, CARD, GREEN, RED, SAVE, TURNED, YELLOW, choose_card, drag, expect, on_can,
+    wait_for_quarters,
+)
+
+# A move of the photo may take this many times as long as one of the pen, which takes a frame.
+LEEWAY = 3.5
+
+
+def scribble(tab):
+    """Makes 1,500 moves at once, across the middle of the can."""
+    points = [on_can(tab, 0.3, 0.55), on_can(tab, 0.7, 0.57)]
+    tab.mouse("mousePressed", points[0])
+    tab.value_of(f"""for (let i = 0; i < 1500; i++) {{
+        const [[left, top], [right, bottom]] = {[list(point) for point in points]}
+        const clientX = left + (right - left) * Math.abs(i / 20 % 2 - 1)
+        const move = {{ clientX, clientY: top + (bottom - top) * i / 1500, pointerId: 1, bubbles: true }}
+        document.querySelector('#mirror').dispatchEvent(new PointerEvent('pointermove', move))
+    }}""")
+    tab.mouse("mouseReleased", points[1])
+
+
+def milliseconds_a_move(tab, tool):
+    """Drags from the middle of the can, and then drops the drag."""
+    tab.click(tool)
+    x, y = on_can(tab, 0.5, 0.5)
+    tab.mouse("mousePressed", (x, y))
+    times = []
+    for i in range(30):
+        start = time.monotonic()
+        tab.mouse("mouseMoved", (x + i % 5 * 4, y - 2 * i))
+        times.append(1000 * (time.monotonic() - start))
+
+    tab.call("Input.dispatchKeyEvent", type="keyDown", key="Escape")
+    tab.mouse("mouseReleased", (x, y))
+    return statistics.median(times)
+
+
+def check_dragging(tab, density):
+    """Another script may upset one timing."""
+    tab.resize(density)
+    for _ in range(5):
+        pen, photo = milliseconds_a_move(tab, "Pen"), milliseconds_a_move(tab, "Move")
+        if photo <= LEEWAY * pen:
+            return
+
+    expect(False, f"A move of the photo took {photo:.0f} ms, and one of the pen {pen:.0f}.")
+
+
+def main():
+    with tempfile.TemporaryDirectory(ignore_cleanup_errors=True) as profile:
+        with doomed_tab(profile, serve_site()) as tab:
+            tab.resize()
+            tab.click("Clear")
+            scribble(tab)
+            drag(tab, on_can(tab, 0.5, 0.6))
+            choose_card(tab, "jpeg", 8000, 6000, segment=TURNED)
+            upright = [BLUE, RED, YELLOW, GREEN]
+            wait_for_quarters(tab, upright, "The JPEG doesn't stand as its camera recorded it.")
+            jpeg = tab.value_of(f"{SAVE}.photo")
+            size = jpeg["image"]["width"], jpeg["image"]["height"]
+            expect(size == (6000, 8000) and jpeg["length"] >= 80, f"The JPEG is placed as {jpeg}.")
+            expect(tab.value_of(PICTURE).endswith("2 strokes"), "The strokes didn't stay.")
+            for density in [1, 2]:
+                check_dragging(tab, density)
+
+            choose_card(tab, "webp", 600, 600)
+            wait_for_quarters(tab, CARD, "The WebP didn't take the JPEG's place.")
+            tab.value_of("document.querySelector('[aria-label=Undo]').click()")
+            wait_for_quarters(tab, upright, "Undo didn't give the JPEG.")
+            expect(tab.value_of(f"{SAVE}.photo") == jpeg, "The JPEG isn't where it was.")
+
+
+main()

@@ -1,0 +1,61 @@
+"""Makes photos in the browser and adds them to the page, for the scripts beside this file."""
+import json
+import sys
+
+from chromium import PICTURE
+
+RED, GREEN, BLUE, YELLOW = (255, 0, 0), (0, 255, 0), (0, 0, 255), (255, 255, 0)
+CARD = [RED, GREEN, BLUE, YELLOW]
+SAVE = "JSON.parse(Object.values(localStorage).find(text => text.includes('strokes')) ?? '{}')"
+
+# An Exif segment whose one tag says that the picture is shown a quarter turn clockwise.
+TURNED = list(
+    b"\xff\xe1\x00\x22Exif\0\0MM\0\x2a\0\0\0\x08\0\x01\x01\x12\0\x03\0\0\0\x01\0\x06\0\0\0\0\0\0"
+)
+
+
+def choose_card(tab, kind, width, height, quarters=CARD, segment=()):
+    """A segment goes just after the two bytes that begin a JPEG."""
+    tab.wait_for(PICTURE, "The page didn't open.")
+    tab.value_of(f"""(async () => {{
+        const [w, h] = [{width / 2}, {height / 2}]
+        const canvas = new OffscreenCanvas(2 * w, 2 * h), pen = canvas.getContext('2d');
+        {json.dumps(quarters)}.forEach((color, i) => {{
+            pen.fillStyle = `rgb(${{color}})`
+            pen.fillRect(i % 2 * w, (i >> 1) * h, w, h)
+        }})
+        const blob = await canvas.convertToBlob({{ type: 'image/{kind}' }})
+        const parts = [blob.slice(0, 2), new Uint8Array({list(segment)}), blob.slice(2)]
+        const chosen = new DataTransfer(), input = document.querySelector('input[type=file]')
+        chosen.items.add(new File(parts, 'photo.{kind}', {{ type: blob.type }}))
+        input.files = chosen.files
+        input.dispatchEvent(new Event('change', {{ bubbles: true }}))
+    }})()""")
+
+
+def on_can(tab, across, down):
+    """Where a point of the can's view is in the window, given shares of its width and height."""
+    box = tab.value_of("document.querySelector('#mirror').getBoundingClientRect().toJSON()")
+    return box["x"] + box["width"] * across, box["y"] + box["height"] * down
+
+
+def drag(tab, *points):
+    tab.mouse("mousePressed", points[0])
+    for point in points[1:]:
+        tab.mouse("mouseMoved", point)
+    tab.mouse("mouseReleased", points[-1])
+
+
+def wait_for_quarters(tab, quarters, complaint):
+    """These four points of the can's view are in the quarters of any photo that starts upright."""
+    points = [(0.35, 0.42), (0.65, 0.42), (0.35, 0.7), (0.65, 0.7)]
+    tab.wait_for(f"""{json.dumps(points)}.every(([x, y], i) => {{
+        const can = document.querySelector('#mirror')
+        const dot = can?.getContext('2d').getImageData(x * can.width, y * can.height, 1, 1).data
+        return dot && {json.dumps(quarters)}[i].every((level, j) => Math.abs(level - dot[j]) < 12)
+    }})""", complaint)
+
+
+def expect(is_true, complaint):
+    if not is_true:
+        sys.exit(complaint)
