@@ -59,6 +59,11 @@ class Tab:
         screen = {"width": 1280, "height": 800, "deviceScaleFactor": density, "mobile": False}
         self.call("Emulation.setDeviceMetricsOverride", **screen)
 
+    def reload(self):
+        self.value_of("window.isStale = true")
+        self.call("Page.reload")
+        self.wait_for(f"!window.isStale && {PICTURE}", "The page didn't reload.")
+
     def click(self, label):
         buttons = "[...document.querySelectorAll('button')]"
         button = f"{buttons}.find(it => it.textContent == {json.dumps(label)})"

@@ -23,12 +23,6 @@ def make_oval_card(tab):
     return tab.value_of(f"{SAVE}.photo")
 
 
-def reload(tab):
-    tab.value_of("window.isStale = true")
-    tab.call("Page.reload")
-    tab.wait_for(f"!window.isStale && {PICTURE}", "The page didn't reload.")
-
-
 def main():
     address = serve_site()
     with tempfile.TemporaryDirectory(ignore_cleanup_errors=True) as profile:
@@ -36,7 +30,7 @@ def main():
             tab.resize()
             oval = make_oval_card(tab)
             tab.click("Whale")
-            reload(tab)
+            tab.reload()
             choose_card(tab, "png", 400, 400, PLAIN)
             wait_for_quarters(tab, PLAIN, "The second photo didn't show.")
 
@@ -65,7 +59,7 @@ def main():
             tab.wait_for(is_told, "The page didn't say that it had no room.")
             wait_for_quarters(tab, CARD, "The photo that can't be kept didn't show.")
             drag(tab, on_can(tab, 0.5, 0.6))
-            reload(tab)
+            tab.reload()
             wait_for_quarters(tab, PLAIN, "A full browser lost the earlier save.")
 
 

@@ -114,7 +114,7 @@ def shifted(box, x, y):
 
 
 def marks_in(pdf, height_in_points):
-    """The lines and filled shapes that are painted, in order. Lettering is left out."""
+    """The lines, filled shapes and images that are painted, in order. Lettering is left out."""
     streams = re.findall(rb"/FlateDecode[^>]*>> stream\n(.*?)\nendstream", pdf, re.S)
     contents = [zlib.decompress(stream).decode("latin-1") for stream in streams]
     [page] = [content for content in contents if " l\nS\n" in content]
@@ -148,6 +148,8 @@ def marks_in(pdf, height_in_points):
             case ["f" | "S" as operator]:
                 marks.append(Mark(operator == "f", box_around(path), window))
                 path = []
+            case [_, "Do"]:
+                marks.append(Mark(True, box_around([placed(0, 0), placed(1, 1)]), window))
     return marks
 
 
@@ -201,4 +203,5 @@ def main():
         sys.exit("\n".join(faults))
 
 
-main()
+if __name__ == "__main__":
+    main()
