@@ -1,9 +1,11 @@
 import test_tabs { BrowserTab, css, open_tab }
 import ../driving { drag, hex, landing, open_blank_page }
 import ../rules/geometry { Point }
+import ../rules/measures
 import ../rules/model
 import ../rules/setup { Paper, Setup }
 import ../rules/stroke { Ink }
+import ../test_photos { card_colors, quarters }
 
 with test_tabs
 
@@ -204,4 +206,31 @@ test "the Print button starts the browser's printing, for which the sheet is pai
   expect tab.attribute(css("#printout"), "width") is none
   tab.click("Print")
   expect tab.attribute(css("#printout"), "width") == "2094"
+}
+
+test "a photo is printed as the can's view has it, on the most unlike cans and papers" {
+  set_time_limit(120s)
+  setup = each(
+    Setup { can_width: 30.0, can_height: 250.0, eye_height: 150.0, paper: :letter },
+    Setup { can_width: 120.0, eye_height: 800.0, eye_distance: 200.0, paper: :tabloid },
+    Setup { can_width: 120.0, can_height: 50.0, eye_distance: 800.0, paper: :a3 },
+  )
+
+  tab = open_tab("/")
+  tab.type("Paper", setup.paper.label)
+  for measure in measures.Measure.all {
+    tab.type("{measure.label} slider", measure.length_in(setup).to_fixed(0))
+  }
+
+  test_photos.add_photo(tab, test_photos.card(120, 90))
+  box = test_photos.saved_photo(tab).box()
+  expect tab.is_visible(test_photos.all_clear)
+  expect test_photos.colors_over(tab, box, setup) == card_colors
+  tab.set_printing(true)
+
+  // These are just inside its corners, and then just beside its middle.
+  for size in [1.97, 0.06] {
+    points = quarters(box).map(point => box.center().mix(point, size))
+    expect points.map(point => printed_near_can(tab, setup, landing(point, setup))) == card_colors
+  }
 }
