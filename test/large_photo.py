@@ -1,7 +1,8 @@
 #!/usr/bin/env python3
 """Adds a camera's 48 megapixels under a long scribble, and checks that dragging them keeps up.
+It then adds a JPEG and a WebP with each of the marks that a camera can give.
 
-A page test can't make so large a file, and its clock stands still while the page works.
+A page test can't make such files, and its clock stands still while the page works.
 """
 import statistics
 import tempfile
@@ -9,7 +10,7 @@ import time
 
 from chromium import PICTURE, doomed_tab, serve_site
 from photos import (
-    BLUE, CARD, GREEN, RED, SAVE, TURNED, YELLOW, choose_card, drag, expect, on_can,
+    BLUE, CARD, GREEN, RED, SAVE, YELLOW, choose_card, drag, expect, on_can,
     wait_for_quarters,
 )
 
@@ -57,6 +58,19 @@ def check_dragging(tab, density):
     expect(False, f"A move of the photo took {photo:.0f} ms, and one of the pen {pen:.0f}.")
 
 
+def check_orientations(tab):
+    """Each of a camera's eight marks is given with the order that it puts the quarters in."""
+    for mark, order in enumerate("0123 1032 3210 2301 0213 2031 3120 1302".split(), 1):
+        for kind in ["jpeg", "webp"]:
+            before = tab.value_of(f"{SAVE}.photo.image.id")
+            choose_card(tab, kind, 440, 400, orientation=mark)
+            tab.wait_for(f"{SAVE}.photo.image.id != '{before}'", f"A {kind} didn't open.")
+            quarters = [CARD[int(quarter)] for quarter in order]
+            wait_for_quarters(tab, quarters, f"A {kind} that's marked {mark} isn't upright.")
+            width = tab.value_of(f"{SAVE}.photo.image.width")
+            expect(width == (440 if mark < 5 else 400), f"A {kind} that's marked {mark} is stretched.")
+
+
 def main():
     with tempfile.TemporaryDirectory(ignore_cleanup_errors=True) as profile:
         with doomed_tab(profile, serve_site()) as tab:
@@ -64,7 +78,7 @@ def main():
             tab.click("Clear")
             scribble(tab)
             drag(tab, on_can(tab, 0.5, 0.6))
-            choose_card(tab, "jpeg", 8000, 6000, segment=TURNED)
+            choose_card(tab, "jpeg", 8000, 6000, orientation=6)
             upright = [BLUE, RED, YELLOW, GREEN]
             wait_for_quarters(tab, upright, "The JPEG doesn't stand as its camera recorded it.")
             jpeg = tab.value_of(f"{SAVE}.photo")
@@ -79,6 +93,7 @@ def main():
             tab.value_of("document.querySelector('[aria-label=Undo]').click()")
             wait_for_quarters(tab, upright, "Undo didn't give the JPEG.")
             expect(tab.value_of(f"{SAVE}.photo") == jpeg, "The JPEG isn't where it was.")
+            check_orientations(tab)
 
 
 main()

@@ -1,5 +1,6 @@
 """Makes photos in the browser and adds them to the page, for the scripts beside this file."""
 import json
+import struct
 import sys
 
 from chromium import PICTURE
@@ -8,14 +9,17 @@ RED, GREEN, BLUE, YELLOW = (255, 0, 0), (0, 255, 0), (0, 0, 255), (255, 255, 0)
 CARD = [RED, GREEN, BLUE, YELLOW]
 SAVE = "JSON.parse(Object.values(localStorage).find(text => text.includes('strokes')) ?? '{}')"
 
-# An Exif segment whose one tag says that the picture is shown a quarter turn clockwise.
-TURNED = list(
-    b"\xff\xe1\x00\x22Exif\0\0MM\0\x2a\0\0\0\x08\0\x01\x01\x12\0\x03\0\0\0\x01\0\x06\0\0\0\0\0\0"
-)
+
+def exif_for(kind, orientation):
+    """A JPEG's segment or a WebP's chunk, whose one tag says which way up the camera was."""
+    tags = b"MM\0\x2a" + struct.pack(">IHHHIHHI", 8, 1, 0x112, 3, 1, orientation, 0, 0)
+    if kind == "webp":
+        return b"EXIF" + struct.pack("<I", len(tags)) + tags
+    return b"\xff\xe1" + struct.pack(">H", len(tags) + 8) + b"Exif\0\0" + tags
 
 
-def choose_card(tab, kind, width, height, quarters=CARD, segment=()):
-    """A segment goes just after the two bytes that begin a JPEG."""
+def choose_card(tab, kind, width, height, quarters=CARD, orientation=None):
+    exif = list(exif_for(kind, orientation)) if orientation else []
     tab.wait_for(PICTURE, "The page didn't open.")
     tab.value_of(f"""(async () => {{
         const [w, h] = [{width / 2}, {height / 2}]
@@ -25,7 +29,13 @@ def choose_card(tab, kind, width, height, quarters=CARD, segment=()):
             pen.fillRect(i % 2 * w, (i >> 1) * h, w, h)
         }})
         const blob = await canvas.convertToBlob({{ type: 'image/{kind}' }})
-        const parts = [blob.slice(0, 2), new Uint8Array({list(segment)}), blob.slice(2)]
+        const bytes = new Uint8Array(await blob.arrayBuffer()), exif = new Uint8Array({exif})
+        let parts = [bytes.slice(0, 2), exif, bytes.slice(2)]
+        if ('{kind}' == 'webp') {{
+            new DataView(bytes.buffer).setUint32(4, bytes.length + exif.length - 8, true)
+            if (exif.length) bytes[20] |= 8
+            parts = [bytes, exif]
+        }}
         const chosen = new DataTransfer(), input = document.querySelector('input[type=file]')
         chosen.items.add(new File(parts, 'photo.{kind}', {{ type: blob.type }}))
         input.files = chosen.files

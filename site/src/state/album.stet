@@ -1,6 +1,7 @@
 // The photos' pixels. They're too large for the save, so each is a file that the save names.
 import browser
 import page
+import ../rules/exif { Stance }
 import ../rules/photo { Image }
 
 // This is how many pixels long a photo's copy can be. It leaves enough for a close trim.
@@ -24,14 +25,26 @@ pub fn are_stored(ids: [Text]) -> Bool { not ids.any(id => @unstored.has(id)) }
 
 // Stores a copy of a file that someone chose. Returns none if it can't be read as a photo.
 pub fn take_in(file: File) -> Image? {
-  original = await window.create_image_bitmap(file) catch _ { return none }
-  image = Image { id: page.uuid(), width: original.width, height: original.height }
-  canvas = shrunk(original)
+  start = try await Files.read_bytes(Files.slice(file, 0, 4))
+  (source, stance) = if start.starts_with("RIFF") {
+    try await unmarked(file)
+  } else {
+    (file, Stance {})
+  }
+
+  original = await window.create_image_bitmap(source) catch _ { return none }
+  (width, height) = if stance.is_sideways() {
+    (original.height, original.width)
+  } else {
+    (original.width, original.height)
+  }
+
+  image = Image { id: page.uuid(), width, height }
+  canvas = upright_copy(original, stance, image)
   original.close()
 
   // A JPEG is much the smaller, but can't be transparent.
-  is_jpeg = await Files.read_bytes(Files.slice(file, 0, 2)) is some([0xff, 0xd8])
-  format = if is_jpeg { "image/jpeg" } else { "image/png" }
+  format = if start is [0xff, 0xd8, ..] { "image/jpeg" } else { "image/png" }
   blob = await canvas.convert_to_blob(type: format, quality: 0.95) catch _ { return none }
   @files[image.id] = File([blob], "photo", type: format)
   @unstored.add(image.id)
@@ -53,15 +66,22 @@ pub fn store(ids: [Text]) {
   }
 }
 
-// A bitmap already stands as its camera recorded it, so its copy needs no such mark.
-fn shrunk(bitmap: ImageBitmap) -> OffscreenCanvas {
-  scale = min(longest_copy / F64(max(bitmap.width, bitmap.height)), 1.0)
-  (width, height) = (F64(bitmap.width) * scale, F64(bitmap.height) * scale)
+fn unmarked(webp: File) -> (File, Stance)? {
+  var bytes = try await Files.read_bytes(webp)
+  stance = exif.take_stance(edit bytes) else return (webp, Stance {})
+  (Files.from_bytes("photo", "image/webp", bytes), stance)
+}
+
+fn upright_copy(bitmap: ImageBitmap, stance: Stance, image: Image) -> OffscreenCanvas {
+  scale = min(longest_copy / F64(max(image.width, image.height)), 1.0)
+  (width, height) = (F64(image.width) * scale, F64(image.height) * scale)
   canvas = OffscreenCanvas(max(width.round(), 1.0), max(height.round(), 1.0))
   context =
     canvas.get_context("2d", will_read_frequently: true) else panic("a new canvas has a 2D context")
   context.image_smoothing_quality = :high
-  context.draw_image(bitmap, 0, 0, canvas.width, canvas.height)
+  context.scale(canvas.width, canvas.height)
+  context.transform(stance.across.x, stance.across.y, stance.down.x, stance.down.y, 0.5, 0.5)
+  context.draw_image(bitmap, -0.5, -0.5, 1.0, 1.0)
   canvas
 }
 
