@@ -5,7 +5,7 @@ import ./model { Corners, Percent, around_can, between }
 import ./setup { Setup }
 import ./stroke { Side }
 
-type DrawingTool = Tool where it != :eraser
+type DrawingTool = Tool where it != :eraser and it != :move
 
 // A hand that wobbles as it goes round the corners, in steps of about `stride`.
 fn wander(setup: Setup, corners: Corners, stride: F64) -> List<Point> {
