@@ -1,5 +1,6 @@
 // A drawing with its history, and the picture that's set aside. Undo is about the drawing's
-// picture, and never takes back a measurement or changes what's set aside.
+// picture, and never takes back a measurement. It changes what's set aside only for a swap, which
+// is the bringing back of one of someone's own pictures in place of another.
 import extra/undo { History }
 import ./drawing { Drawing, Picture, spared }
 import ./photo { Photo }
@@ -11,11 +12,15 @@ part sketchbook_laws
 
 const max_steps = 200
 
+// `came_by_swap` is about the step that led to this drawing.
+data Snapshot { drawing: Drawing, came_by_swap: Bool }
+
 // `aside` is the last of someone's own pictures to have been replaced, and is blank if none has.
 pub type Sketchbook {
   pub readonly drawing: Drawing,
   pub readonly aside: Picture,
-  history: History<Drawing>,
+  came_by_swap: Bool,
+  history: History<Snapshot>,
 }
   claim @history.max_steps == max_steps
 
@@ -28,11 +33,16 @@ pub fn Sketchbook.new(
   Sketchbook {
     drawing: Drawing(setup, picture.strokes, is_ready_made, picture.photo),
     aside,
-    history: History<Drawing>.new(max_steps: max_steps),
+    came_by_swap: false,
+    history: History<Snapshot>.new(max_steps: max_steps),
   }
 }
 
 pub fn Sketchbook.setup(self) -> Setup { @drawing.camera.setup }
+
+fn Sketchbook.snapshot(self) -> Snapshot {
+  Snapshot { drawing: @drawing, came_by_swap: @came_by_swap }
+}
 
 // The ids of the photos that are in use, in the drawing or in what's set aside.
 pub fn Sketchbook.images(self) -> List<Text> {
@@ -41,11 +51,11 @@ pub fn Sketchbook.images(self) -> List<Text> {
 
 // Those, and any that Undo or Redo could bring back.
 pub fn Sketchbook.images_within_reach(self) -> Set<Text> {
-  var ids = Set.of(@images()), history = copy @history, drawing = copy @drawing
-  while history.can_redo() { history.redo(edit drawing) }
+  var ids = Set.of(@images()), history = copy @history, snapshot = @snapshot()
+  while history.can_redo() { history.redo(edit snapshot) }
   loop {
-    if drawing.photo() is some(photo) { ids.add(photo.image.id) }
-    if not history.undo(edit drawing) { return ids }
+    if snapshot.drawing.photo() is some(photo) { ids.add(photo.image.id) }
+    if not history.undo(edit snapshot) { return ids }
   }
 }
 
@@ -65,9 +75,10 @@ pub fn Sketchbook.add(edit self, stroke: Stroke) -> Bool {
   claim identical(@drawing.photo(), old @drawing.photo())
   claim @setup() == old @setup() and identical(@aside, old @aside)
 
-  before = copy @drawing
+  before = @snapshot()
   if not @drawing.add(stroke) { return false }
   @history.record(before)
+  @came_by_swap = false
   true
 }
 
@@ -137,21 +148,23 @@ pub fn Sketchbook.bring_back(edit self) {
   claim @setup() == old @setup()
 
   if not @aside.is_blank() {
-    @give_way_to(Drawing(@setup(), @aside.strokes, photo: @aside.photo))
+    @give_way_to(Drawing(@setup(), @aside.strokes, photo: @aside.photo), is_swap: @drawing.is_own())
   }
 }
 
-fn Sketchbook.give_way_to(edit self, take next: Drawing) {
+fn Sketchbook.give_way_to(edit self, take next: Drawing, is_swap: Bool = false) {
   if @drawing.is_own() { @aside = @drawing.picture() }
-  @step_to(next)
+  @step_to(next, is_swap)
 }
 
 // A step that left the same picture would make Undo seem to do nothing.
-fn Sketchbook.step_to(edit self, take next: Drawing) {
+fn Sketchbook.step_to(edit self, take next: Drawing, is_swap: Bool = false) {
   if next.picture() == @drawing.picture() {
     @drawing.is_ready_made = next.is_ready_made
   } else {
-    @history.record(replace(edit @drawing, next))
+    @history.record(@snapshot())
+    @drawing = next
+    @came_by_swap = is_swap
   }
 }
 
@@ -163,6 +176,7 @@ pub fn Sketchbook.measure(edit self, setup: Setup) {
   claim @drawing.pairs.size == old @drawing.pairs.size
   claim every i, pair in old @drawing.pairs { identical(@drawing.pairs[i].stroke, pair.stroke) }
   claim identical(@drawing.photo(), old @drawing.photo())
+  claim @came_by_swap == old @came_by_swap
 
   if setup != @setup() {
     @drawing = Drawing(setup, @drawing.strokes(), @drawing.is_ready_made, @drawing.photo())
@@ -182,7 +196,7 @@ pub fn Sketchbook.take_up(
 
   // Undo can't erase that tab's work, and loses no step unless it would.
   claim if picture == old @drawing.picture() {
-    identical(@history, old @history)
+    identical(@history, old @history) and @came_by_swap == old @came_by_swap
   } else {
     not @can_undo() and not @can_redo()
   }
@@ -197,17 +211,31 @@ pub fn Sketchbook.take_up(
 }
 
 pub fn Sketchbook.undo(edit self) {
-  claim @setup() == old @setup() and identical(@aside, old @aside)
+  claim identical(
+    @aside,
+    if old @can_undo() and old @came_by_swap { old @drawing.picture() } else { old @aside },
+  )
+  claim @setup() == old @setup()
 
-  setup = @setup()
-  @history.undo(edit @drawing)
-  @measure(setup)
+  var snapshot = @snapshot()
+  if @history.undo(edit snapshot) { @return_to(snapshot, is_swap: @came_by_swap) }
 }
 
 pub fn Sketchbook.redo(edit self) {
-  claim @setup() == old @setup() and identical(@aside, old @aside)
+  claim identical(
+    @aside,
+    if old @can_redo() and @came_by_swap { old @drawing.picture() } else { old @aside },
+  )
+  claim @setup() == old @setup()
 
+  var snapshot = @snapshot()
+  if @history.redo(edit snapshot) { @return_to(snapshot, is_swap: snapshot.came_by_swap) }
+}
+
+fn Sketchbook.return_to(edit self, snapshot: Snapshot, is_swap: Bool) {
+  if is_swap { @aside = @drawing.picture() }
   setup = @setup()
-  @history.redo(edit @drawing)
+  @drawing = snapshot.drawing
+  @came_by_swap = snapshot.came_by_swap
   @measure(setup)
 }

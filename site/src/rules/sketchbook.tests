@@ -35,9 +35,24 @@ fn blank_book() -> Sketchbook {
 }
 
 test "any steps leave what a plain list of versions does" (steps: List<Step>) {
+  expect_plain_versions(steps[..min(steps.size, 20)])
+}
+
+// Steps that are drawn at random seldom make a swap, and then undo it.
+test "so do any steps after a swap, as they're all undone and redone" (steps: List<Step>) {
+  swap: List<Step> = [:draw_on_can, :clear, :add_photo(true), :bring_back]
+  there_and_back = List.filled(9, Step.undo) + List.filled(9, Step.redo)
+  expect_plain_versions(swap + steps[..min(steps.size, 6)] + there_and_back)
+}
+
+fn expect_plain_versions(steps: [Step]) {
   var book = blank_book()
-  var setup = Setup {}, versions: List<Version> = [Version {}], current = 0, aside = Picture {}
-  for step in steps[..min(steps.size, 20)] {
+  var setup = Setup {}, versions: List<Version> = [Version {}], current = 0
+  var aside = Picture {}
+
+  // Each of these says whether the step between two versions was a swap.
+  var swaps = List<Bool>()
+  for step in steps {
     before = copy versions[current]
     var next = copy before.strokes, photo = copy before.photo, is_touched = before.is_touched
     match step {
@@ -104,10 +119,12 @@ test "any steps leave what a plain list of versions does" (steps: List<Step>) {
       }
       :undo => {
         book.undo()
+        if current > 0 and swaps[current - 1] { aside = Picture { strokes: next, photo } }
         current = max(current - 1, 0)
       }
       :redo => {
         book.redo()
+        if current < swaps.size and swaps[current] { aside = Picture { strokes: next, photo } }
         current = min(current + 1, versions.size - 1)
       }
     }
@@ -123,6 +140,8 @@ test "any steps leave what a plain list of versions does" (steps: List<Step>) {
     }
 
     if next != before.strokes or photo != before.photo {
+      swaps.truncate(current)
+      swaps.push(step == :bring_back and before.is_own())
       current += 1
       versions.truncate(current)
       versions.push(Version { strokes: next, photo, is_touched })
@@ -148,6 +167,18 @@ test "undo goes back 200 steps, and redo comes all the way forward again" {
   expect book.drawing.strokes() == dots[..3]
   for _ in dots { book.redo() }
   expect book.drawing.strokes() == dots
+}
+
+test "an Undo that has no step left changes nothing, even if the last one forgotten was a swap" {
+  var book =
+    Sketchbook(Setup {}, Picture { strokes: [on_can] }, false, Picture { strokes: [on_paper] })
+  book.bring_back()
+  for i in 0..200 {
+    expect book.add(Stroke(:mirror, [Point(F64(i) / 10.0, -30.0)]))
+  }
+
+  for _ in 0..201 { book.undo() }
+  expect book.drawing.strokes() == [on_paper] and book.aside.strokes == [on_can]
 }
 
 test "the eraser finds the topmost stroke from either view" {

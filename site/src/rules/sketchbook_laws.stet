@@ -47,6 +47,7 @@ pub proof fn redo_takes_back_an_undo(book: Sketchbook, setup: Setup) {
     identical(redone(measured(next, setup)).drawing.picture(), book.drawing.picture())
   }
 
+  claim if book.can_undo() { redone(next).came_by_swap == book.came_by_swap }
   claim if not book.can_undo() { identical(next, book) }
 }
 
@@ -56,7 +57,22 @@ pub proof fn undo_takes_back_a_redo(book: Sketchbook) {
     next.can_undo() and identical(undone(next).drawing, book.drawing)
   }
 
+  claim if book.can_redo() { undone(next).came_by_swap == book.came_by_swap }
   claim if not book.can_redo() { identical(next, book) }
+}
+
+pub proof fn only_a_swap_is_undone_in_what_is_set_aside(book: Sketchbook, change: Change) {
+  spec next = changed(book, change)
+  spec is_a_step = next.drawing.picture() != book.drawing.picture()
+  spec is_swap = change is :bring_back and book.drawing.is_own()
+  claim if is_a_step { next.came_by_swap == is_swap }
+  claim if is_a_step and not is_swap {
+    identical(undone(next).aside, next.aside) and identical(redone(undone(next)).aside, next.aside)
+  }
+
+  // No later change makes Undo or Redo forget which step was a swap.
+  claim if is_a_step { undone(next).came_by_swap == book.came_by_swap }
+  claim if not is_a_step { next.came_by_swap == book.came_by_swap }
 }
 
 // A claim can't make a call that edits, so these make theirs on a copy.

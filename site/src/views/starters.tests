@@ -262,6 +262,44 @@ test "no run of Clear, samples, messages and reloads loses a photo that has no s
   }
 }
 
+// How many strokes and photos the button shows.
+fn on_button(tab: BrowserTab) -> (Int, Int) {
+  (tab.count(css(".bring-back polyline")), tab.count(css(".bring-back canvas")))
+}
+
+test "undoing or redoing a swap sets aside the picture that it replaces, so a reload loses neither" {
+  set_time_limit(120s)
+  tab = open_blank_page()
+  drag(tab, :mirror, [middle])
+  tab.click("Clear")
+  add_photo(tab, card())
+  for button in [bring_back, "Redo"] {
+    tab.click(button)
+    expect has_strokes(tab, 1) and not shows_photo(tab) and on_button(tab) == (0, 1)
+    tab.click("Undo")
+    wait_for_photo(tab)
+    expect has_strokes(tab, 0) and on_button(tab) == (1, 0)
+  }
+
+  tab.reload()
+  wait_for_photo(tab)
+  expect colors_over(tab, saved_photo(tab).box()) == card_colors
+  tab.click(bring_back)
+  expect has_strokes(tab, 1) and not shows_photo(tab)
+}
+
+test "bringing a picture back in place of a sample is no swap, so Undo leaves it set aside" {
+  tab = open_blank_page()
+  drag(tab, :mirror, [middle])
+  tab.click("Whale")
+  tab.click(bring_back)
+  expect has_strokes(tab, 1)
+  tab.click("Undo")
+  expect has_strokes(tab, Sample.whale.strokes().size) and on_button(tab) == (1, 0)
+  tab.click(bring_back)
+  expect has_strokes(tab, 1)
+}
+
 test "the button shows a photo in small, as it's trimmed" {
   tab = open_tab("/")
   add_photo(tab, card())
