@@ -36,7 +36,7 @@ pub fn Measure.length_in(self, setup: Setup) -> F64 {
 pub fn Measure.changed(self, setup: Setup, length: F64) -> Setup? {
   claim (result is not none) == (@low <= length <= @high)
   claim if result is some(next) {
-    next.paper == setup.paper and every other: Measure {
+    next.paper == setup.paper and next.prints_at == setup.prints_at and every other: Measure {
       other.length_in(next) == if other == self { length } else { other.length_in(setup) }
     }
   }

@@ -3,12 +3,16 @@
 // A place on the table is measured from the middle of the can's base, with x to the viewer's right
 // and y toward the viewer.
 import json { Json }
-import ./geometry { Rect }
+import ./geometry { Point, Rect }
 
 pub type CanWidth = F64 where 30.0 <= it <= 120.0
 pub type CanHeight = F64 where 50.0 <= it <= 250.0
 pub type EyeHeight = F64 where 150.0 <= it <= 800.0
 pub type EyeDistance = F64 where 200.0 <= it <= 800.0
+
+// How large a printer makes what it's sent, in tenths of a percent.
+pub type PrinterFigure = Int where 900 <= it <= 1100
+pub const true_size = 1000
 
 // Each sheet lies with its long side toward the viewer.
 pub table Paper | label: Str  | width: F64 | height: F64 {
@@ -25,12 +29,16 @@ pub data Setup {
   // This is measured along the table, from the middle of the can.
   eye_distance: EyeDistance = 300.0,
   paper: Paper = :a4,
+  prints_at: PrinterFigure = true_size,
 }
 
 pub Setup is Json
 
 // Home printers can't print right to the edge.
-const margin = 10.0
+const least_margin = 10.0
+
+// The page that's sent has a margin of 5 in the style sheet. The rest of this is for rounding.
+const least_sent_margin = 5.5
 
 // The ruler and the instructions go along the far edge, where the can reflects the least.
 const heading_height = 18.0
@@ -38,12 +46,43 @@ const gap_behind_can = 3.0
 
 pub fn Setup.radius(self) -> F64 { @can_width / 2.0 }
 
+pub fn Setup.printer_scale(self) -> F64 { F64(@prints_at) / F64(true_size) }
+
+// The margin at each end of one of the paper's sides. A printer that shrinks the page can't reach
+// as far out.
+fn Setup.margin(self, side: F64) -> F64 {
+  reach = (side - 2.0 * least_sent_margin) * @printer_scale()
+  max(least_margin, (side - reach) / 2.0)
+}
+
+// The paper as it comes out of the printer.
 pub fn Setup.sheet(self) -> Rect {
-  top = -(@radius() + gap_behind_can + heading_height + margin)
+  top = -(@radius() + gap_behind_can + heading_height + @margin(@paper.height))
   Rect { left: -@paper.width / 2.0, top, right: @paper.width / 2.0, bottom: top + @paper.height }
 }
 
-pub fn Setup.printable(self) -> Rect { @sheet().grown(-margin) }
+pub fn Setup.printable(self) -> Rect {
+  (sheet, across, down) = (@sheet(), @margin(@paper.width), @margin(@paper.height))
+  Rect {
+    left: sheet.left + across,
+    top: sheet.top + down,
+    right: sheet.right - across,
+    bottom: sheet.bottom - down,
+  }
+}
+
+// Where the printable part goes on the page that's sent to the printer, from that page's top left
+// corner. The printer resizes it about the page's middle.
+pub fn Setup.sent_area(self) -> Rect {
+  middle = Point(@paper.width, @paper.height) / 2.0
+  half = (middle - Point(@margin(@paper.width), @margin(@paper.height))) / @printer_scale()
+  Rect {
+    left: middle.x - half.x,
+    top: middle.y - half.y,
+    right: middle.x + half.x,
+    bottom: middle.y + half.y,
+  }
+}
 
 // The strip that holds the ruler and the instructions.
 pub fn Setup.heading(self) -> Rect {
@@ -66,4 +105,25 @@ pub proof fn everything_fits_the_sheet(setup: Setup) {
   claim area.left >= sheet.left + 9.9 and area.right <= sheet.right - 9.9
   claim area.bottom <= sheet.bottom - 9.9
   claim area.top >= setup.heading().bottom and setup.heading().top >= sheet.top + 9.9
+}
+
+pub proof fn the_printer_gets_all_of_it(setup: Setup) {
+  spec sent = setup.sent_area()
+  spec (width, height) = (setup.paper.width, setup.paper.height)
+
+  // Nothing that's to be printed is lost off the page that's sent, or in that page's own margin.
+  claim sent.left >= 5.4 and sent.right <= width - 5.4
+  claim sent.top >= 5.4 and sent.bottom <= height - 5.4
+
+  // Once the printer has resized that page, each edge is where it belongs on the paper.
+  spec (sheet, area) = (setup.sheet(), setup.printable())
+  claim comes_out_at(setup, width, sent.left, area.left - sheet.left)
+  claim comes_out_at(setup, width, sent.right, area.right - sheet.left)
+  claim comes_out_at(setup, height, sent.top, area.top - sheet.top)
+  claim comes_out_at(setup, height, sent.bottom, area.bottom - sheet.top)
+}
+
+spec fn comes_out_at(setup: Setup, side: F64, sent: F64, wanted: F64) -> Bool {
+  printed = side / 2.0 + (sent - side / 2.0) * F64(setup.prints_at) / 1000.0
+  wanted - 0.001 <= printed <= wanted + 0.001
 }
