@@ -16,8 +16,8 @@ h2 { margin: 0; font-size: 1.05rem; color: var(--foreground); }
 
 #printout { display: none; }
 
-/* The printout is the sheet less 10 mm all around. Only half of that is the page's own margin, which
-   leaves the browser no room to add a date or an address. */
+/* At 100%, the printout is the sheet less 10 mm all around. Only half of that is the page's own
+   margin, which leaves the browser no room to add a date or an address. */
 @page { size: landscape; margin: 5mm; }
 @page a4 { size: A4 landscape; }
 @page letter { size: letter landscape; }
@@ -29,7 +29,7 @@ h2 { margin: 0; font-size: 1.05rem; color: var(--foreground); }
   .app { display: none !important; }
 
   /* Without "important", the look would print an open dialog in place of this. */
-  #printout { display: block !important; max-width: none; margin: 5mm auto 0; }
+  #printout { display: block !important; max-width: none; margin: 0 auto; }
 
   .paper-a4 { page: a4; }
   .paper-letter { page: letter; }

@@ -3,7 +3,8 @@
 import browser
 import ../rules/geometry { Point, origin }
 import ../rules/measures { Unit }
-import ../rules/setup { Setup }
+import ../rules/printer
+import ../rules/setup { Setup, true_size }
 import ./pen { Pen }
 
 const color = "#222222"
@@ -48,8 +49,14 @@ fn paint_instructions(pen: Pen, setup: Setup, unit: Unit) {
 }
 
 fn instructions(setup: Setup, unit: Unit) -> List<Text> {
+  advice = if setup.prints_at == true_size {
+    "If they differ, print again at 100%."
+  } else {
+    "Corrected for a printer at {printer.percent(setup.prints_at)}%."
+  }
+
   [
-    "Check this ruler against a real one. If they differ, print again at 100%.",
+    "Check this ruler against a real one. {advice}",
     "Stand a shiny can on the circle, with the arrow pointing at you.",
     viewpoint(setup, unit),
   ]

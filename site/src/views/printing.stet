@@ -19,12 +19,16 @@ const dots_per_pixel = 2.0
 
 fn pixels_in(millimeters: F64) -> F64 { (millimeters / millimeters_per_pixel).ceil() }
 
-fn paint(canvas: HTMLCanvasElement, area: Rect) {
-  (width, height) = (pixels_in(area.width()), pixels_in(area.height()))
+// The page's own margin, as the style sheet has it.
+const page_margin = 5.0
+
+// The area comes out at true size once the canvas has been resized by `scale`.
+fn paint(canvas: HTMLCanvasElement, area: Rect, scale: F64 = 1.0) {
+  (width, height) = (pixels_in(area.width() / scale), pixels_in(area.height() / scale))
   frame = Rect {
     ..area,
-    right: area.left + width * millimeters_per_pixel,
-    bottom: area.top + height * millimeters_per_pixel,
+    right: area.left + width * millimeters_per_pixel * scale,
+    bottom: area.top + height * millimeters_per_pixel * scale,
   }
 
   pen = Pen(canvas, frame, width, dots_per_pixel) else return
@@ -34,7 +38,7 @@ fn paint(canvas: HTMLCanvasElement, area: Rect) {
 
 // This is all that a printer gets, however printing was started.
 pub view Printout() {
-  area = studio.measured.printable()
+  area = studio.measured.sent_area()
 
   <canvas
     id="printout"
@@ -43,12 +47,15 @@ pub view Printout() {
     aria-label="The printed sheet"
     style.width="{pixels_in(area.width())}px"
     style.height="{pixels_in(area.height())}px"
+    style.margin-top="{area.top - page_margin}mm"
     on.mount={paint_when_printing(element)}
   ></canvas>
 }
 
 fn paint_when_printing(canvas: HTMLCanvasElement) {
-  window.on_beforeprint(_ => paint(canvas, studio.measured.printable()))
+  window.on_beforeprint(
+    _ => paint(canvas, studio.measured.printable(), studio.measured.printer_scale())
+  )
 }
 
 pub view PrintDialog(on.close) {
