@@ -7,6 +7,8 @@ import ../paint/pen { Pen }
 import ../paint/picture { paint_printout }
 import ../paint/scene { Scene }
 import ../rules/geometry { Rect }
+import ../rules/printer
+import ../rules/setup { PrinterFigure, Setup }
 import ../state/studio
 import ./verdict { Verdict }
 
@@ -60,7 +62,8 @@ fn paint_when_printing(canvas: HTMLCanvasElement) {
 
 pub view PrintDialog(on.close) {
   <dialog.Dialog class="print-dialog" aria-label="Before you print" on.close={on.close()}>
-    <h2>"Before you print"</h2>
+    // Otherwise the focus would start in the field, and bring up a phone's keyboard.
+    <h2 tabindex="-1" autofocus>"Before you print"</h2>
     <Verdict/>
     <div class="halves">
       <Preview/>
@@ -94,10 +97,59 @@ view Steps() {
       "Print on {studio.measured.paper.label}, in landscape, at "
       <strong>"100% or “Actual size”"</strong> "."
     </li>
-    <li>"Hold a real ruler to the printed one. They should match."</li>
+    <li>"Hold a real ruler to the printed one. They should match." <PrinterField/></li>
     <li>
       "Stand a can that's {studio.unit.show(studio.measured.can_width)} wide on the circle. If it's dull, ribbed or painted, wrap it in mirror film, or the smooth silver inside of a snack bag."
     </li>
     <li>"{marks.viewpoint(studio.measured, studio.unit)} It helps to close one eye."</li>
   </ol>
+}
+
+// What's being typed, and the figure to go back to if that can't be used.
+data Entry { text: Text, before: PrinterFigure }
+
+view PrinterField() {
+  var entry: Entry? = none
+  var is_refused = false
+
+  // A figure can bring on flags, which have to show before Print is pressed. So it counts as it's
+  // typed, and not only once the field is left.
+  fn try_out(text: Str) {
+    before = @entry?.before else studio.measured.prints_at
+    @entry = Entry { text, before }
+    figure = printer.parse(text) else before
+    if figure != studio.measured.prints_at {
+      studio.measure(Setup { ..studio.measured, prints_at: figure })
+    }
+  }
+
+  fn enter(text: Str) {
+    try_out(text)
+    @is_refused = printer.parse(text) is none
+    @entry = none
+  }
+
+  <div class="figure">
+    <label for="field-printer">"My printer prints at"</label>
+    <span class="input">
+      <input
+        id="field-printer"
+        inputmode="decimal"
+        autocomplete="off"
+        aria-describedby="hint-printer"
+        value={@entry?.text else printer.percent(studio.measured.prints_at)}
+        on.input={try_out(value)}
+        on.change={enter(value)}
+        on.blur={@entry = none}
+      />
+      "%"
+    </span>
+    <small id="hint-printer" class.refused={@is_refused} aria-live="polite">
+      if @is_refused {
+        "Not changed. Use 90 to 110%."
+      } else {
+        "If an uncorrected 10 cm ruler came out as 9.7 cm, enter 97."
+      }
+    </small>
+  </div>
 }

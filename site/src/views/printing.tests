@@ -1,11 +1,11 @@
 import test_tabs { BrowserTab, css, open_tab }
-import ../driving { drag, hex, landing, open_blank_page }
-import ../rules/geometry { Point }
+import ../driving { drag, has_strokes, hex, landing, open_blank_page }
+import ../rules/geometry { Point, Rect }
 import ../rules/measures
 import ../rules/model
 import ../rules/setup { Paper, Setup }
 import ../rules/stroke { Ink }
-import ../test_photos { card_colors, quarters }
+import ../test_photos { all_clear, card_colors, quarters, saved }
 
 with test_tabs
 
@@ -233,4 +233,114 @@ test "a photo is printed as the can's view has it, on the most unlike cans and p
     points = quarters(box).map(point => box.center().mix(point, size))
     expect points.map(point => printed_near_can(tab, setup, landing(point, setup))) == card_colors
   }
+}
+
+const field = "My printer prints at"
+const hint = "If an uncorrected 10 cm ruler came out as 9.7 cm, enter 97."
+const refusal = "Not changed. Use 90 to 110%."
+
+fn enter_figure(tab: BrowserTab, text: Str) {
+  tab.type(field, text)
+  tab.press("enter")
+}
+
+// The color that's sent to the printer, at a point that's measured from the middle of the can's
+// circle. That's 54 mm below the printout's top, once it has been resized.
+fn sent_near_can(tab: BrowserTab, percent: F64, point: Point) -> Text {
+  middle = tab.bounding_box(css("#printout")).width / pixels_per_millimeter / 2.0
+  printed_at(tab, Point(middle, 5400.0 / percent) + point)
+}
+
+test "a figure is taken from 90 to 110, to the nearest tenth, and anything else changes nothing" {
+  tab = open_blank_page()
+  tab.click("Print…")
+  expect tab.value(field) == "100" and tab.is_visible(hint) and tab.is_focused(css("dialog h2"))
+  for (text, shown) in [("90", "90"), ("110", "110"), ("104%", "104"), ("97.04", "97")] {
+    enter_figure(tab, text)
+    expect tab.value(field) == shown and tab.is_visible(hint)
+  }
+
+  for text in ["89.9", "110.1", "0", "abc", ""] {
+    enter_figure(tab, text)
+    expect tab.is_visible(refusal) and tab.value(field) == "97"
+    expect saved(tab).setup.prints_at == 970
+    enter_figure(tab, "97.04")
+    expect tab.is_visible(hint) and tab.value(field) == "97"
+  }
+}
+
+test "the figure is kept as the measurements are, moves no stroke, and isn't a step of Undo" {
+  tab = open_blank_page()
+  drag(tab, :paper, [Point(40.0, 60.0)])
+  drawn = saved(tab).strokes
+  tab.click("Print…")
+  enter_figure(tab, "96.5")
+  tab.click("Back to drawing")
+  expect saved(tab).strokes == drawn
+  tab.set_printing(true)
+  expect sent_near_can(tab, 96.5, Point(41.5, 62.2)) == Ink.black.color
+  expect sent_near_can(tab, 96.5, Point(40.0, 60.0)) == "#ffffff"
+  tab.set_printing(false)
+  tab.click("Undo")
+  expect has_strokes(tab, 0) and saved(tab).setup.prints_at == 965
+  tab.reload()
+  second = open_tab("/")
+  second.type("Units", "Inches")
+  for each_tab in [tab, second] {
+    each_tab.click("Print…")
+    expect each_tab.value(field) == "96.5"
+  }
+
+  enter_figure(second, "103")
+  expect tab.value(field) == "103"
+}
+
+type WayOut = click | tap | keys | browsers_print | escape
+
+test "however printing is started, it's for the figure that the field shows" {
+  set_time_limit(120s)
+  tab = open_tab("/")
+  tab.click("Print…")
+  tab.type(field, "97")
+  match each(WayOut.all) {
+    :click => tab.click("Print")
+    :tap => tab.tap("Print")
+    :keys => tab.press("ctrl+p")
+    :browsers_print => {}
+    :escape => tab.press("escape")
+  }
+
+  // This is 277 by 190 mm, 100/97 times as large and rounded up to whole pixels.
+  tab.set_printing(true)
+  box = tab.bounding_box(css("#printout"))
+  expect box.width == 1080.0 and box.height == 741.0
+  expect tab.attribute(css("#printout"), "width") == "2160"
+}
+
+test "ink that a printer at 90% can't reach is flagged as that's typed, and can be fitted" {
+  tab = open_blank_page()
+  drag(tab, :paper, [Point(0.0, 80.0), Point(0.0, 133.0)])
+  tab.click("Print…")
+  enter_figure(tab, "97")
+  expect tab.has_text(css("dialog"), all_clear)
+  tab.type(field, "90")
+  expect tab.has_text(css("dialog"), "1 stroke runs off the printable paper.")
+  expect tab.texts(css("dialog .primary")) == ["Print without the flagged parts"]
+  tab.set_printing(true)
+  expect sent_near_can(tab, 90.0, Point(0.0, 124.8) / 0.9) == Ink.black.color
+  tab.set_printing(false)
+  tab.click(css("dialog button", text: "Fit to the paper"))
+  expect tab.texts(css("dialog .primary")) == ["Print"] and tab.value(field) == "90"
+}
+
+test "a photo that a printer at 90% can't reach is flagged, and stays put" {
+  near_edge = Rect { left: -10.0, top: -108.0, right: 10.0, bottom: -88.0 }
+  tab = test_photos.open_with_card(near_edge)
+  before = saved(tab).photo
+  tab.click("Print…")
+  expect tab.has_text(css("dialog"), all_clear)
+  enter_figure(tab, "90")
+  expect tab.has_text(css("dialog"), "The photo runs off the printable paper.")
+  enter_figure(tab, "100")
+  expect tab.has_text(css("dialog"), all_clear) and saved(tab).photo == before
 }
