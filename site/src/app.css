@@ -32,3 +32,16 @@ main {
     grid-template: "masthead" "main" "setup" / minmax(0, 1fr);
   }
 }
+
+/* On a phone the buttons fill their rows. They're tightened so that all five fit in two. */
+@media (width < 640px) {
+  .masthead hgroup { flex-basis: 100%; }
+
+  .masthead > :global(button) {
+    flex: 1 1 auto;
+    padding-inline: 0.45rem;
+    font-size: 0.875rem;
+  }
+
+  .masthead > :global(button:not(.primary)) { border: 1px solid var(--border); background: var(--card); }
+}

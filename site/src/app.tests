@@ -2,6 +2,7 @@ import test_tabs { css, open_tab }
 import ./driving { begin_drag, color_in, drag, has_strokes, landing, open_blank_page }
 import ./rules/geometry { Point }
 import ./rules/stroke { Ink }
+import ./test_photos
 
 with test_tabs
 
@@ -92,4 +93,25 @@ test "the smear is seen on the sheet in front of the can" {
   // Nine millimeters of paper, seen from 53 degrees above, look about 11 units tall.
   expect color_in(tab, :mirror, Point(0.0, 11.0)) == Ink.black.color
   expect color_in(tab, :mirror, Point(10.0, 11.0)) == "#ffffff"
+}
+
+test "on a phone, the five buttons at the top fill two rows" {
+  set_time_limit(120s)
+  tab = test_tabs.open_blank_tab()
+  if each(true, false) { tab.add_touch_screen() }
+  tab.visit("/")
+  test_photos.add_photo(tab, test_photos.card())
+  for width in [360, 390, 430] {
+    tab.resize(width, 800)
+    boxes = tab.bounding_boxes(css(".masthead button"))
+    [first, .., last] = boxes else panic("there are no buttons")
+    expect boxes.size == 5 and boxes.all(box => box.y == first.y or box.y == last.y)
+    expect not tab.overflows_horizontally(css("html, .masthead button"))
+    whole = tab.bounding_box(css(".masthead"))
+    for y in [first.y, last.y] {
+      row = boxes.filter(box => box.y == y)
+      expect row.any(box => box.x.is_near(whole.x, 0.5))
+      expect row.any(box => (box.x + box.width).is_near(whole.x + whole.width, 0.5))
+    }
+  }
 }
