@@ -5,6 +5,7 @@ A page test can't see this, since a browser scales a canvas differently when it 
 Places are millimeters from the middle of the can's circle, to the right and toward the viewer.
 """
 import base64
+import contextlib
 import re
 import tempfile
 import zlib
@@ -34,7 +35,8 @@ EXPECTED = [
 ]
 
 
-def printed_card():
+@contextlib.contextmanager
+def tab_with_card():
     with tempfile.TemporaryDirectory(ignore_cleanup_errors=True) as profile:
         with doomed_tab(profile, serve_site()) as tab:
             choose_card(tab, "png", 1000, 1000)
@@ -42,16 +44,19 @@ def printed_card():
             tab.value_of(TO_USUAL_PLACE)
             tab.reload()
             tab.wait_for("document.body.innerText.includes('whole picture lands')", "It's flagged.")
-            return base64.b64decode(tab.call("Page.printToPDF", preferCSSPageSize=True)["data"])
+            yield tab
 
 
-def main():
-    pdf = printed_card()
+def pdf_of(tab):
+    return base64.b64decode(tab.call("Page.printToPDF", preferCSSPageSize=True)["data"])
+
+
+def read_sheet(pdf):
+    """Returns the marks, the circle's box, and a function that gives the smear's color at a place."""
     [page_height] = re.findall(rb"/MediaBox \[0 0 \S+ (\S+)\]", pdf)
     marks = marks_in(pdf, float(page_height))
     circle = max((m.box for m in marks if not m.is_filled), key=lambda box: size_of(box)[1])
     smear = [mark.box for mark in marks if mark.is_filled][-1]
-    expect(abs(size_of(circle)[0] - 66) < 0.02, "A photo changed the sheet's scale.")
 
     # The smear is one image of colors, and one of their opacities.
     images = re.findall(rb"/Width (\d+)\n/Height (\d+)[^>]*>> stream\n(.*?)\nendstream", pdf, re.S)
@@ -64,6 +69,14 @@ def main():
         dot = int(down * height) * width + int(across * width)
         return tuple(colors[3 * dot:3 * dot + 3]) if opacities[dot] == 255 else None
 
+    return marks, circle, ink_at
+
+
+def main():
+    with tab_with_card() as tab:
+        _, circle, ink_at = read_sheet(pdf_of(tab))
+
+    expect(abs(size_of(circle)[0] - 66) < 0.02, "A photo changed the sheet's scale.")
     for place, color in EXPECTED:
         expect(ink_at(*place) == color, f"At {place} the ink is {ink_at(*place)}, and not {color}.")
 
@@ -71,4 +84,5 @@ def main():
     expect(all(ink_at(*place) for place in within), "The smear has a gap.")
 
 
-main()
+if __name__ == "__main__":
+    main()
