@@ -51,6 +51,9 @@ pub fn Setup.printer_scale(self) -> F64 { F64(@prints_at) / F64(true_size) }
 // The margin at each end of one of the paper's sides. A printer that shrinks the page can't reach
 // as far out.
 fn Setup.margin(self, side: F64) -> F64 {
+  require 200.0 <= side <= 450.0
+  claim 10.0 <= result <= 28.0
+
   reach = (side - 2.0 * least_sent_margin) * @printer_scale()
   max(least_margin, (side - reach) / 2.0)
 }
@@ -121,9 +124,27 @@ pub proof fn the_printer_gets_all_of_it(setup: Setup) {
   claim comes_out_at(setup, width, sent.right, area.right - sheet.left)
   claim comes_out_at(setup, height, sent.top, area.top - sheet.top)
   claim comes_out_at(setup, height, sent.bottom, area.bottom - sheet.top)
+
+  prove (area.right - sheet.left - (width - setup.margin(width))).abs() <= 1e-6
+  prove (area.top - sheet.top - setup.margin(height)).abs() <= 1e-6
+  prove (area.bottom - sheet.top - (height - setup.margin(height))).abs() <= 1e-6
+  resizing_undoes_the_correction(setup, width, setup.margin(width))
+  resizing_undoes_the_correction(setup, height, setup.margin(height))
+}
+
+proof fn resizing_undoes_the_correction(setup: Setup, side: F64, margin: F64) {
+  require 200.0 <= side <= 450.0, 10.0 <= margin <= 28.0
+
+  spec half = (side / 2.0 - margin) / setup.printer_scale()
+  claim (resized(setup, side, side / 2.0 - half) - margin).abs() <= 1e-6
+  claim (resized(setup, side, side / 2.0 + half) - (side - margin)).abs() <= 1e-6
+}
+
+// Where the printer puts what's sent this far along one of the page's sides.
+spec fn resized(setup: Setup, side: F64, sent: F64) -> F64 {
+  side / 2.0 + (sent - side / 2.0) * F64(setup.prints_at) / 1000.0
 }
 
 spec fn comes_out_at(setup: Setup, side: F64, sent: F64, wanted: F64) -> Bool {
-  printed = side / 2.0 + (sent - side / 2.0) * F64(setup.prints_at) / 1000.0
-  wanted - 0.001 <= printed <= wanted + 0.001
+  (resized(setup, side, sent) - wanted).abs() <= 0.001
 }

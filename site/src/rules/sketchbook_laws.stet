@@ -61,7 +61,18 @@ pub proof fn undo_takes_back_a_redo(book: Sketchbook) {
   claim if not book.can_redo() { identical(next, book) }
 }
 
-pub proof fn only_a_swap_is_undone_in_what_is_set_aside(book: Sketchbook, change: Change) {
+// Each of the two is always either in the drawing or set aside.
+pub proof fn undoing_a_swap_loses_neither_picture(book: Sketchbook) {
+  spec (shown, aside) = (book.drawing.picture(), book.aside)
+  spec is_swap = book.drawing.is_own() and not aside.is_blank() and aside != shown
+  spec back = undone(changed(book, :bring_back))
+  claim if is_swap { back.drawing.picture() == shown and back.aside == aside }
+  claim if is_swap {
+    redone(back).drawing.picture() == aside and redone(back).aside == shown
+  }
+}
+
+pub proof fn no_other_step_is_taken_for_a_swap(book: Sketchbook, change: Change) {
   spec next = changed(book, change)
   spec is_a_step = next.drawing.picture() != book.drawing.picture()
   spec is_swap = change is :bring_back and book.drawing.is_own()

@@ -1,5 +1,4 @@
-// What's left of a drawing after any run of Clear, samples, messages and reloads, or once a swap
-// is undone or redone.
+// What's left of a drawing after any run of Clear, samples, messages and reloads.
 part of saved
 
 // Starting over is Clear, a sample or a message.
@@ -15,26 +14,11 @@ pub proof fn no_run_loses_a_drawing(book: Sketchbook, run: [Mishap]) {
   }
 }
 
-// Each of the two is either in the drawing or set aside, so a reload keeps both.
-pub proof fn undoing_a_swap_loses_neither_picture(book: Sketchbook, setup: Setup) {
-  spec (shown, aside) = (book.drawing.picture(), book.aside)
-  claim if book.drawing.is_own() and not aside.is_blank() and aside != shown {
-    is_saved_as(swapped_back(book, setup, is_redone: false), shown, aside)
-      and is_saved_as(swapped_back(book, setup, is_redone: true), aside, shown)
-  }
-}
-
-spec fn is_saved_as(book: Sketchbook, shown: Picture, aside: Picture) -> Bool {
-  reloaded = Saved.of(book, :centimeters).opened()
-  reloaded.drawing.picture() == shown and reloaded.drawing.is_own() and reloaded.aside == aside
-}
-
-fn swapped_back(take book: Sketchbook, setup: Setup, is_redone: Bool) -> Sketchbook {
-  book.bring_back()
-  book.measure(setup)
-  book.undo()
-  if is_redone { book.redo() }
-  book
+// So what an Undo or a Redo has set aside is kept too, with the picture that it brought back.
+pub proof fn a_reload_keeps_both_pictures(book: Sketchbook, unit: Unit) {
+  spec reloaded = Saved.of(book, unit).opened()
+  claim identical(reloaded.drawing.picture(), book.drawing.picture())
+  claim identical(reloaded.aside, book.aside) and reloaded.setup() == book.setup()
 }
 
 spec fn is_within_reach(book: Sketchbook, picture: Picture) -> Bool {
