@@ -34,6 +34,7 @@ fn after(start: Sketchbook, run: [Mishap]) -> Sketchbook {
 
   var book = start
   for mishap in run {
+    // Each mishap leaves the drawing within reach for the next.
     invariant if start.drawing.is_own() { is_within_reach(book, start.drawing.picture()) }
 
     match mishap {
