@@ -66,7 +66,7 @@ class Tab:
 
     def click(self, label):
         buttons = "[...document.querySelectorAll('button')]"
-        button = f"{buttons}.find(it => it.textContent == {json.dumps(label)})"
+        button = f"{buttons}.find(it => (it.ariaLabel ?? it.textContent) == {json.dumps(label)})"
         self.wait_for(f"!!{button}", f"There's no button that says {label}.")
         self.value_of(f"{button}.click()")
 
