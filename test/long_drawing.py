@@ -21,7 +21,10 @@ def wait_for_strokes(tab, count):
 
 
 def make_long_drawing(tab):
-    """Puts by a save with one scribble many times, each further right, and returns its length."""
+    """Puts by a save with one scribble many times, each further right, and returns its length.
+
+    The scribble is thinned, so that the save takes about 3 million characters.
+    """
     tab.click("Clear")
     box = tab.value_of("document.querySelector('#paper').getBoundingClientRect().toJSON()")
     shares = [(0.25 + 0.5 * abs(i / 20 % 2 - 1), 0.5 + 0.2 * i / MOVES) for i in range(MOVES + 1)]
@@ -29,8 +32,9 @@ def make_long_drawing(tab):
     wait_for_strokes(tab, 1)
     return tab.value_of(f"""{{
         const save = {SAVE}, [first] = save.strokes
+        const path = first.path.filter((_, i) => i % 4)
         save.strokes = Array.from({{ length: {SCRIBBLES} }}, (_, i) => (
-            {{ ...first, path: first.path.map(([x, y]) => [+(x + i / 100).toFixed(2), y]) }}
+            {{ ...first, path: path.map(([x, y]) => [+(x + i / 100).toFixed(2), y]) }}
         ))
         sessionStorage.long = JSON.stringify(save)
         sessionStorage.long.length

@@ -51,3 +51,25 @@ test "whatever is done next, each stroke is saved once, and both pictures read b
   reloaded = json.decode<Saved>(text).opened()
   expect reloaded.drawing.picture() == book.drawing.picture() and reloaded.aside == book.aside
 }
+
+test "any two pictures read back, whatever strokes they repeat and in whatever order" (
+  shown: List<u8>,
+  aside: List<u8>,
+) {
+  picture = Picture { strokes: shown.map(number => dot(number % 4)) }
+  other = Picture { strokes: aside.map(number => dot(number % 6)) }
+  saved = json.decode<Saved>(text_of(Sketchbook(Setup {}, picture, false, other)))
+  expect saved.picture() == picture and saved.set_aside() == other
+}
+
+test "an older save that has its picture twice still opens" {
+  dots = json.encode(first_dots)
+  saved = json.decode<Saved>(`{"strokes":` + dots + `,"aside":` + dots + "}")
+  expect saved.picture().strokes == first_dots and saved.set_aside().strokes == first_dots
+}
+
+test "a save can't be read if it names strokes that it doesn't have" {
+  for run in [`{"from":0,"to":1}`, `{"from":1,"to":0}`] {
+    expect json.try_decode<Saved>(`{"strokes":[],"aside_runs":[` + run + "]}") is none
+  }
+}

@@ -18,14 +18,14 @@ pub proof fn no_run_loses_a_drawing(book: Sketchbook, run: [Mishap]) {
 pub proof fn a_reload_keeps_both_pictures(book: Sketchbook, unit: Unit) {
   spec reloaded = Saved.of(book, unit).opened()
   claim identical(reloaded.drawing.picture(), book.drawing.picture())
-  claim identical(reloaded.aside, book.aside) and reloaded.setup() == book.setup()
+  claim reloaded.aside == book.aside and reloaded.setup() == book.setup()
 }
 
 spec fn is_within_reach(book: Sketchbook, picture: Picture) -> Bool {
   if book.drawing.is_own() {
     identical(book.drawing.picture(), picture)
   } else {
-    identical(book.aside, picture)
+    book.aside == picture
   }
 }
 
