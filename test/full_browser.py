@@ -1,0 +1,68 @@
+#!/usr/bin/env python3
+"""Leaves Chromium no room for text, and then none for photos, and checks what the page says.
+
+A page test's browser can't be full for one and not for the other.
+"""
+import json
+import tempfile
+
+from chromium import PICTURE, doomed_tab, serve_site
+from photos import choose_card, drag, expect, on_can
+
+WORDS = "Not saved. A reload will go back to your last saved picture."
+IS_WARNED = f"document.body.innerText.includes({json.dumps(WORDS)})"
+
+
+def draw(tab, *places):
+    for across in places:
+        drag(tab, on_can(tab, across, 0.6))
+
+
+def wait_for(tab, ending, is_warned):
+    tab.wait_for(f"{PICTURE}.endsWith('{ending}')", f"The can isn't '{ending}'.")
+    expect(tab.value_of(IS_WARNED) == is_warned, f"The warning should be {is_warned} at '{ending}'.")
+
+
+def with_no_room_for_text(tab, _):
+    tab.value_of("""for (let size = 1 << 23, filler = ''; size; size >>= 1) {
+        try {
+            localStorage.setItem('filler', filler + 'x'.repeat(size))
+            filler += 'x'.repeat(size)
+        } catch {}
+    }""")
+    draw(tab, 0.4, 0.5)
+    wait_for(tab, "can, with 2 strokes", is_warned=True)
+    tab.value_of("localStorage.removeItem('filler')")
+    draw(tab, 0.6)
+    wait_for(tab, "can, with 3 strokes", is_warned=False)
+    tab.reload()
+    wait_for(tab, "can, with 3 strokes", is_warned=False)
+
+
+def add_photo_with_no_room(tab, address):
+    tab.call("Storage.overrideQuotaForOrigin", origin=address.rstrip("/"), quotaSize=1)
+    draw(tab, 0.5)
+    choose_card(tab, "png", 2000, 2000)
+    tab.click("OK")
+
+
+def with_the_photo_set_aside(tab, address):
+    add_photo_with_no_room(tab, address)
+    tab.click("Clear")
+    draw(tab, 0.4, 0.45, 0.6)
+    wait_for(tab, "can, with 3 strokes", is_warned=True)
+    tab.reload()
+    wait_for(tab, "can, with 1 stroke", is_warned=False)
+
+
+def main():
+    for case in [with_no_room_for_text, with_the_photo_set_aside]:
+        address = serve_site()
+        with tempfile.TemporaryDirectory(ignore_cleanup_errors=True) as profile:
+            with doomed_tab(profile, address) as tab:
+                tab.resize()
+                tab.click("Clear")
+                case(tab, address)
+
+
+main()
