@@ -7,6 +7,7 @@ import ./views/boards { Boards }
 import ./views/help { HelpDialog }
 import ./views/keys { Shortcut }
 import ./views/measuring { Measuring }
+import ./views/not_saved { UnderSaveWarning }
 import ./views/photo_buttons { PhotoButtons }
 import ./views/printing { PrintDialog, Printout }
 import ./views/starters { Starters }
@@ -30,20 +31,22 @@ fn obey(shortcut: Shortcut) {
 
 view Page() {
   <div on.keydown={if @listener.press(event, keys.commands) is some(shortcut) { obey(shortcut) }}>
-    <div class="app">
-      <Masthead/>
-      <Measuring/>
-      <main>
-        <Toolbar/>
-        <Boards/>
-        <Verdict/>
-        <Starters/>
-      </main>
-      if @is_about_to_print { <PrintDialog on.close={@is_about_to_print = false}/> }
-      if @is_reading_help { <HelpDialog on.close={@is_reading_help = false}/> }
-      <toasts.ToastList/>
-      <tooltips.Tooltips/>
-    </div>
+    <UnderSaveWarning>
+      <div class="app">
+        <Masthead/>
+        <Measuring/>
+        <main>
+          <Toolbar/>
+          <Boards/>
+          <Verdict/>
+          <Starters/>
+        </main>
+        if @is_about_to_print { <PrintDialog on.close={@is_about_to_print = false}/> }
+        if @is_reading_help { <HelpDialog on.close={@is_reading_help = false}/> }
+        <toasts.ToastList/>
+        <tooltips.Tooltips/>
+      </div>
+    </UnderSaveWarning>
     <Printout/>
   </div>
 }

@@ -120,6 +120,7 @@ pub fn take_stock() -> List<Text> {
   found = await Storage.files(folder) else return copies
   stored = found.map(((key, _)) => key.replace(folder, ""))
   @unstored = Set.of(@files.keys().filter(id => not stored.has(id)))
+  @refused.retain(id => not stored.has(id))
   stored + copies.filter(id => not stored.has(id))
 }
 

@@ -101,3 +101,11 @@ pub fn Saved.set_aside(self) -> Picture {
 pub fn Saved.opened(self) -> Sketchbook {
   Sketchbook(@setup, @picture(), @is_ready_made, @set_aside())
 }
+
+// Whether a reload would give back both pictures and every measurement.
+pub fn Saved.holds(self, book: Sketchbook, unit: Unit) -> Bool {
+  @setup == book.setup()
+    and @unit == unit
+    and @picture() == book.drawing.picture()
+    and @set_aside() == book.aside
+}

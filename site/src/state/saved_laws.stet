@@ -21,6 +21,19 @@ pub proof fn a_reload_keeps_both_pictures(book: Sketchbook, unit: Unit) {
   claim reloaded.aside == book.aside and reloaded.setup() == book.setup()
 }
 
+// "Not saved" shows unless the last save holds what's on the page.
+pub proof fn no_loss_goes_unsaid(saved: Saved, book: Sketchbook, unit: Unit) {
+  spec reloaded = saved.opened()
+  claim if saved.holds(book, unit) {
+    reloaded.drawing.picture() == book.drawing.picture()
+      and reloaded.aside == book.aside
+      and reloaded.setup() == book.setup()
+  }
+
+  // The words go with the next save that's written, and don't show as the page opens.
+  claim Saved.of(book, unit).holds(book, unit) and saved.holds(reloaded, saved.unit)
+}
+
 spec fn is_within_reach(book: Sketchbook, picture: Picture) -> Bool {
   if book.drawing.is_own() {
     identical(book.drawing.picture(), picture)

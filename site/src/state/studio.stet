@@ -24,10 +24,20 @@ pub data Pointer { id: Int, side: Side, at: Point, pixel: F64 }
 // Only the `:unsent` area outlasts a crash. Until something is saved there, the page opens on what
 // an earlier version of it left in plain local storage.
 live earlier = storage.slot("picture", first_visit())
-live kept = storage.slot("picture", @earlier.value, area: :unsent, on.outside_change: load())
+
+live kept = storage.slot(
+  "picture",
+  @earlier.value,
+  area: :unsent,
+  shows_notice: false,
+  on.outside_change: load(),
+)
 
 live is_damaged = @kept.is_unreadable or (@kept.found is none and @earlier.is_unreadable)
 live stored = if @is_damaged { first_visit() } else { @kept.value }
+
+// This is what a reload would open. The slot's value runs ahead of it once a write has failed.
+var last_save = @stored
 
 pub var book = @stored.opened()
 pub var unit = @stored.unit
@@ -42,6 +52,12 @@ pub live aside = @book.aside
 pub live is_blank = @book.drawing.is_blank()
 pub live photo = @book.drawing.photo()
 live images = @book.images()
+
+live is_photo_refused = @images.any(id => album.refused.has(id))
+
+// Storing a photo takes a moment, which is no reason to flash a warning.
+live is_saving = save.running and not @kept.has_failed
+pub live is_unsaved = @is_photo_refused or not (@is_saving or @last_save.holds(@book, @unit))
 
 live erased: List<Int> = @gesture?.erased else []
 
@@ -118,7 +134,7 @@ task own_up_to_unreadable_photo {
 }
 
 task own_up_to_lack_of_room {
-  run while @images.any(id => album.refused.has(id))
+  run while @is_photo_refused
 
   await warn(
     "There's no room in this browser, so this photo can't be kept. A reload will go back to your last saved picture."
@@ -134,13 +150,16 @@ action save() {
   restart if running
 
   if not album.are_stored(@images) { await album.store(@images) }
-  if album.are_stored(@images) { @kept.set(Saved.of(@book, @unit)) }
+  if not album.are_stored(@images) { return }
+  @kept.set(Saved.of(@book, @unit))
+  if not @kept.has_failed { @last_save = @kept.value }
 }
 
 fn load() {
   @gesture = none
   @book.take_up(@stored.setup, @stored.picture(), @stored.is_ready_made, @stored.set_aside())
   @unit = @stored.unit
+  @last_save = @stored
   choose(@brush)
 }
 
