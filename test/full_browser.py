@@ -6,11 +6,12 @@ A page test's browser can't be full for one and not for the other.
 import json
 import tempfile
 
-from chromium import PICTURE, doomed_tab, serve_site
+from chromium import PICTURE, Tab, doomed_tab, serve_site
 from photos import choose_card, drag, expect, on_can
 
 WORDS = "Not saved. A reload will go back to your last saved picture."
 IS_WARNED = f"document.body.innerText.includes({json.dumps(WORDS)})"
+EYE_HEIGHT = "document.querySelector('#field-eye_height')"
 
 
 def draw(tab, *places):
@@ -55,8 +56,29 @@ def with_the_photo_set_aside(tab, address):
     wait_for(tab, "can, with 1 stroke", is_warned=False)
 
 
+def with_a_measurement_in_another_tab(first, address):
+    add_photo_with_no_room(first, address)
+    draw(first, 0.4, 0.45, 0.6)
+    wait_for(first, "photo, with 4 strokes", is_warned=True)
+    second = Tab(first.browser, address)
+    wait_for(second, "can, with 1 stroke", is_warned=False)
+    second.value_of(f"{EYE_HEIGHT}.select()")
+    second.call("Input.insertText", text="36")
+    second.value_of(f"{EYE_HEIGHT}.blur()")
+    first.call("Page.bringToFront")
+    first.wait_for(f"{EYE_HEIGHT}.value == 36", "The first tab didn't take the eye height.")
+    wait_for(first, "photo, with 4 strokes", is_warned=True)
+    first.click("Undo")
+    wait_for(first, "photo, with 3 strokes", is_warned=True)
+    first.click("Remove photo")
+    wait_for(first, "can, with 3 strokes", is_warned=False)
+    first.reload()
+    wait_for(first, "can, with 3 strokes", is_warned=False)
+    expect(first.value_of(f"{EYE_HEIGHT}.value") == "36", "The eye height wasn't saved.")
+
+
 def main():
-    for case in [with_no_room_for_text, with_the_photo_set_aside]:
+    for case in [with_no_room_for_text, with_the_photo_set_aside, with_a_measurement_in_another_tab]:
         address = serve_site()
         with tempfile.TemporaryDirectory(ignore_cleanup_errors=True) as profile:
             with doomed_tab(profile, address) as tab:
