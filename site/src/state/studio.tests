@@ -1,6 +1,7 @@
 import json
-import test_tabs { BrowserTab, TabStorageArea, open_blank_tab, open_tab }
+import test_tabs { BrowserTab, TabStorageArea, css, open_blank_tab, open_tab }
 import ../driving { begin_drag, drag, has_strokes, landing, open_blank_page, views_showing }
+import ../test_photos { add_photo, card, saved, shows_photo }
 
 with test_tabs
 
@@ -112,4 +113,93 @@ test "drawing goes on when the browser's storage is full" {
   drag(tab, :mirror, [left])
   drag(tab, :mirror, [right])
   expect has_strokes(tab, 2)
+}
+
+const settings: List<(Text, Text, Text)> = [
+  ("Can width", "7", "7"),
+  ("Eye height", "36", "36"),
+  ("Eye distance", "40", "40"),
+  ("Can height", "15", "15"),
+  ("Paper", "A3", "a3"),
+  ("Units", "Inches", "inches"),
+  ("My printer prints at", "97", "97"),
+]
+
+fn with_field(tab: BrowserTab, field: Str, use: fn()) {
+  is_in_dialog = field == "My printer prints at"
+  if is_in_dialog { tab.click("Print…") }
+  use()
+  if is_in_dialog { tab.click("Back to drawing") }
+}
+
+fn set_field(tab: BrowserTab, field: Str, text: Str) {
+  with_field(tab, field, () => {
+    tab.type(field, text)
+    tab.press("tab")
+  })
+}
+
+fn is_warned(tab: BrowserTab) -> Bool { tab.count(css(".not-saved")) == 1 }
+
+// One stroke is saved, and a second isn't. The browser is left with room for another tab to save.
+fn open_with_unsaved_work(has_photo: Bool) -> BrowserTab {
+  tab = open_blank_page()
+  drag(tab, :mirror, [left])
+  tab.set_storage_full(true)
+  if has_photo {
+    add_photo(tab, card())
+    tab.click("OK")
+  }
+
+  drag(tab, :mirror, [right])
+  tab.set_storage_full(false)
+  tab
+}
+
+test "a tab with unsaved work takes each of another's measurements, and keeps all the rest" {
+  set_time_limit(120s)
+  has_photo = each(true, false)
+  (first, second) = (open_with_unsaved_work(has_photo), open_tab("/"))
+  for (field, typed, shown) in settings {
+    set_field(second, field, typed)
+    with_field(first, field, () => expect first.value(field) == shown)
+    expect has_strokes(first, 2) and shows_photo(first) == has_photo and is_warned(first)
+    expect has_strokes(second, 1) and not is_warned(second)
+  }
+
+  setup = saved(second).setup
+  first.click("Undo")
+  expect has_strokes(first, 1) and shows_photo(first) == has_photo
+  expect test_tabs.becomes_true(10s, () => not is_warned(first)) and saved(first).setup == setup
+}
+
+test "it keeps its own unsaved measurement too, and stops warning if the other tab saves that" {
+  first = open_blank_page()
+  first.set_storage_full(true)
+  set_field(first, "Can width", "7")
+  first.set_storage_full(false)
+  second = open_tab("/")
+  set_field(second, "Eye height", "36")
+  expect first.value("Can width") == "7" and first.value("Eye height") == "36" and is_warned(first)
+  set_field(second, "Can width", "7")
+  expect not is_warned(first)
+}
+
+test "a tab that changes the picture itself wins over unsaved work" {
+  (first, second) = (open_with_unsaved_work(each(true, false)), open_tab("/"))
+  second.click("Whale")
+  expect has_strokes(first, Sample.whale.strokes().size) and not shows_photo(first)
+  expect first.is_disabled("Undo") and not is_warned(first)
+  first.click("Bring back my picture")
+  expect has_strokes(first, 1) and has_strokes(second, 1)
+}
+
+test "a measurement doesn't save an old picture over one that its tab hasn't yet heard of" {
+  tab = open_blank_page()
+  newer = Saved { setup: Setup { can_width: 70.0 }, strokes: [Stroke(:mirror, [left])] }
+  tab.store(:unsent, "picture", json.encode(newer), is_heard: false)
+  (field, text) = each(("Eye height slider", "400"), ("Units", "Inches"))
+  tab.type(field, text)
+  expect saved(tab).strokes == newer.strokes and saved(tab).setup.can_width == 70.0
+  expect saved(tab).setup.eye_height == 400.0 or saved(tab).unit == :inches
 }
