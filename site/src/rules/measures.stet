@@ -49,6 +49,33 @@ pub fn Measure.changed(self, setup: Setup, length: F64) -> Setup? {
   }
 }
 
+// Takes each measurement that differs between `before` and `after`, and keeps its own for the rest.
+pub fn merged(own: Setup, before: Setup, after: Setup) -> Setup {
+  claim if own == before { result == after }
+  claim if after == before { result == own }
+  claim every it: Measure {
+    it.length_in(result)
+      == it.length_in(if it.length_in(after) == it.length_in(before) { own } else { after })
+  }
+
+  claim result.paper == (if after.paper == before.paper { own } else { after }).paper
+  claim result.prints_at
+    == (if after.prints_at == before.prints_at { own } else { after }).prints_at
+
+  Setup {
+    can_width: newer(own.can_width, before.can_width, after.can_width),
+    can_height: newer(own.can_height, before.can_height, after.can_height),
+    eye_height: newer(own.eye_height, before.eye_height, after.eye_height),
+    eye_distance: newer(own.eye_distance, before.eye_distance, after.eye_distance),
+    paper: newer(own.paper, before.paper, after.paper),
+    prints_at: newer(own.prints_at, before.prints_at, after.prints_at),
+  }
+}
+
+fn newer<T: Equal + Copy>(own: T, before: T, after: T) -> T {
+  if after == before { own } else { after }
+}
+
 // The limits are rounded inward, so that both of the numbers shown are accepted.
 pub fn Measure.range(self, unit: Unit) -> Text {
   tenth = unit.millimeters / 10.0

@@ -1,7 +1,7 @@
 // What's kept in the browser between visits.
 import json { Json }
 import ../rules/drawing { Picture }
-import ../rules/measures { Unit }
+import ../rules/measures { Unit, merged }
 import ../rules/photo { Photo }
 import ../rules/setup { Setup }
 import ../rules/sketchbook { Sketchbook }
@@ -108,4 +108,34 @@ pub fn Saved.holds(self, book: Sketchbook, unit: Unit) -> Bool {
     and @unit == unit
     and @picture() == book.drawing.picture()
     and @set_aside() == book.aside
+}
+
+// Takes up another tab's save, which has replaced `before`. Its picture is always in it, so that
+// only counts if it has changed. Otherwise this tab keeps whatever it hasn't been able to save.
+pub fn hear(edit book: Sketchbook, edit unit: Unit, before: Saved, after: Saved) {
+  spec is_measurement =
+    after.picture() == before.picture() and after.set_aside() == before.set_aside()
+  claim if is_measurement {
+    book.drawing.picture() == old book.drawing.picture()
+      and book.aside == old book.aside
+      and book.can_undo() == old book.can_undo()
+      and book.can_redo() == old book.can_redo()
+  }
+
+  claim if is_measurement {
+    book.setup() == merged(old book.setup(), before.setup, after.setup)
+      and unit == if after.unit != before.unit { after.unit } else { old unit }
+  }
+
+  // A new picture wins, and a tab with nothing unsaved always ends up the same as the save.
+  claim if not is_measurement or before.holds(old book, old unit) { after.holds(book, unit) }
+
+  is_same_picture = after.picture() == before.picture() and after.set_aside() == before.set_aside()
+  if is_same_picture and not before.holds(book, unit) {
+    book.measure(merged(book.setup(), before.setup, after.setup))
+    if after.unit != before.unit { unit = after.unit }
+  } else {
+    book.take_up(after.setup, after.picture(), after.is_ready_made, after.set_aside())
+    unit = after.unit
+  }
 }

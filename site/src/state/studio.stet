@@ -1,5 +1,6 @@
 // The picture that's being worked on, and the stroke that's under way.
 import browser
+import json
 import storage
 import widgets/toasts
 import ../art/samples { Sample }
@@ -9,7 +10,7 @@ import ../rules/drawing { Drawing }
 import ../rules/fitting { fitted, leaves_some_out, placed, trimmed }
 import ../rules/geometry { Point }
 import ../rules/gesture { Brush, Gesture }
-import ../rules/measures { Unit }
+import ../rules/measures { Unit, merged }
 import ../rules/moving
 import ../rules/setup { Setup }
 import ../rules/sketchbook { Sketchbook }
@@ -155,12 +156,23 @@ action save() {
   if not @kept.has_failed { @last_save = @kept.value }
 }
 
-fn load() {
+fn load() { take_up(@stored) }
+
+fn take_up(newest: Saved) {
+  if newest == @last_save { return }
   @gesture = none
-  @book.take_up(@stored.setup, @stored.picture(), @stored.is_ready_made, @stored.set_aside())
-  @unit = @stored.unit
-  @last_save = @stored
+  saved.hear(edit @book, edit @unit, @last_save, newest)
+  @last_save = newest
   choose(@brush)
+}
+
+// A slot whose write has failed takes nothing from other tabs, so then the page reads for itself.
+live other_saves = storage.watch("picture", on.outside_change: catch_up())
+
+fn catch_up() {
+  if not @kept.has_failed { return @kept.read_again() }
+  text = Storage.get(:unsent, "picture") else return take_up(@earlier.value)
+  take_up(json.try_decode<Saved>(text) else first_visit())
 }
 
 // Every change goes through here. It ends any gesture, whose strokes may no longer be there.
@@ -219,9 +231,15 @@ pub fn fit() {
   }
 }
 
-pub fn measure(next: Setup) { change(it => it.measure(next)) }
+// The picture is saved with each measurement, so it mustn't be older than another tab's.
+pub fn measure(next: Setup) {
+  before = copy @measured
+  catch_up()
+  change(it => it.measure(merged(it.setup(), before, next)))
+}
 
 pub fn use_unit(chosen: Unit) {
+  catch_up()
   @unit = chosen
   save()
 }
