@@ -17,7 +17,10 @@ fn on_stage(tab: BrowserTab, point: Point) -> Point {
 }
 
 fn drag_on_stage(tab: BrowserTab, from: Point, to: Point, by_finger: Bool = false) {
-  (start, end) = (on_stage(tab, from), on_stage(tab, to))
+  drag_pixels(tab, on_stage(tab, from), on_stage(tab, to), by_finger)
+}
+
+fn drag_pixels(tab: BrowserTab, start: Point, end: Point, by_finger: Bool) {
   if by_finger {
     tab.finger_down(stage, start.x, start.y)
     tab.finger_move(stage, end.x, end.y)
@@ -137,4 +140,63 @@ test "the page and the dialog fit a phone, with a photo" {
   tab.click("Trim…")
   done = tab.bounding_box("Done")
   expect not tab.overflows_horizontally(css("dialog")) and done.y + done.height < 740.0
+}
+
+const frame = css(".chosen")
+
+fn open_trim(width: Int) -> BrowserTab {
+  tab = open_tab("/")
+  tab.resize(width, 800)
+  add_photo(tab, card(120, 90))
+  tab.click("Trim…")
+  test_tabs.wait(1s)
+  tab
+}
+
+fn choose_part(tab: BrowserTab, crop: Crop, by_finger: Bool) {
+  tab.click("Whole photo")
+  (from, to) = (Point(F64(crop.left), F64(crop.top)), Point(F64(crop.right), F64(crop.bottom)))
+  drag_on_stage(tab, from / 1000.0, to / 1000.0, by_finger: by_finger)
+  expect chosen_part(tab) == crop
+}
+
+fn chosen_part(tab: BrowserTab) -> Crop {
+  numbers = tab.name_of(css(".inside")).replace("%", "").words().list()
+  [left, right, top, bottom] = numbers.filter_map(
+    word => ((try word.to_float()) * 10.0).round().to_int()
+  ) else panic("it has four edges")
+  Crop { left, top, right, bottom }
+}
+
+// This goes by where the target is on the screen, so it takes hold of whatever is on top there.
+fn drag_middle_of(tab: BrowserTab, target: Str, pixels: Point, by_finger: Bool) {
+  (box, around) = (tab.bounding_box(target), tab.bounding_box(stage))
+  start = Point(box.x + box.width / 2.0 - around.x, box.y + box.height / 2.0 - around.y)
+  drag_pixels(tab, start, start + pixels, by_finger)
+}
+
+fn expect_middle_half_is_clear(tab: BrowserTab) {
+  box = tab.bounding_box(frame)
+  for dot in tab.bounding_boxes(css(".corner")) {
+    expect dot.x + dot.width <= box.x + box.width * 0.25 or dot.x >= box.x + box.width * 0.75
+    expect dot.y + dot.height <= box.y + box.height * 0.25 or dot.y >= box.y + box.height * 0.75
+  }
+}
+
+test "on a phone, a frame round one face can be seen, moved and stretched" {
+  tab = open_trim(390)
+  face = Crop { left: 400, top: 400, right: 460, bottom: 480 }
+  choose_part(tab, face, by_finger: true)
+  before = tab.bounding_box(frame)
+  drag_middle_of(tab, frame, Point(40.0, 0.0), by_finger: true)
+  moved = chosen_part(tab)
+  expect moved == Crop { ..face, left: moved.left, right: moved.left + 60 }
+  expect tab.bounding_box(frame).x.is_near(before.x + 40.0, 1.0)
+
+  choose_part(tab, face, by_finger: true)
+  expect_middle_half_is_clear(tab)
+  drag_middle_of(tab, "Top left corner", Point(-30.0, -30.0), by_finger: true)
+  after = tab.bounding_box(frame)
+  expect after.x.is_near(before.x - 30.0, 1.0) and after.y.is_near(before.y - 30.0, 1.0)
+  expect chosen_part(tab).right == 460 and chosen_part(tab).bottom == 480
 }
