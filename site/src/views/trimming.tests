@@ -21,16 +21,23 @@ fn drag_on_stage(tab: BrowserTab, from: Point, to: Point, by_finger: Bool = fals
 }
 
 fn drag_pixels(tab: BrowserTab, start: Point, end: Point, by_finger: Bool) {
-  if by_finger {
-    tab.finger_down(stage, start.x, start.y)
-    tab.finger_move(stage, end.x, end.y)
-    tab.finger_up()
-  } else {
-    tab.point_at(stage, start.x, start.y)
-    tab.pointer_down()
-    tab.point_at(stage, end.x, end.y)
-    tab.pointer_up()
-  }
+  press_at(tab, start, by_finger)
+  move_to(tab, end, by_finger)
+  lift(tab, by_finger)
+}
+
+fn press_at(tab: BrowserTab, at: Point, by_finger: Bool) {
+  if by_finger { return tab.finger_down(stage, at.x, at.y) }
+  tab.point_at(stage, at.x, at.y)
+  tab.pointer_down()
+}
+
+fn move_to(tab: BrowserTab, at: Point, by_finger: Bool) {
+  if by_finger { tab.finger_move(stage, at.x, at.y) } else { tab.point_at(stage, at.x, at.y) }
+}
+
+fn lift(tab: BrowserTab, by_finger: Bool) {
+  if by_finger { tab.finger_up() } else { tab.pointer_up() }
 }
 
 fn flat_colors(tab: BrowserTab) -> List<Text> {
@@ -156,7 +163,15 @@ fn open_trim(width: Int) -> BrowserTab {
 fn choose_part(tab: BrowserTab, crop: Crop, by_finger: Bool) {
   tab.click("Whole photo")
   (from, to) = (Point(F64(crop.left), F64(crop.top)), Point(F64(crop.right), F64(crop.bottom)))
-  drag_on_stage(tab, from / 1000.0, to / 1000.0, by_finger: by_finger)
+
+  // A part in a corner of the photo is chosen by dragging the far corner's dot.
+  (start, end) = match (crop.left, crop.right) {
+    (0, _) => (Point(1000.0, 1000.0), to)
+    (_, 1000) => (geometry.origin, from)
+    else => (from, to)
+  }
+
+  drag_on_stage(tab, start / 1000.0, end / 1000.0, by_finger: by_finger)
   expect chosen_part(tab) == crop
 }
 
@@ -168,10 +183,14 @@ fn chosen_part(tab: BrowserTab) -> Crop {
   Crop { left, top, right, bottom }
 }
 
-// This goes by where the target is on the screen, so it takes hold of whatever is on top there.
-fn drag_middle_of(tab: BrowserTab, target: Str, pixels: Point, by_finger: Bool) {
+// A press at this point of the stage takes hold of whatever is on top there.
+fn middle_of(tab: BrowserTab, target: Str) -> Point {
   (box, around) = (tab.bounding_box(target), tab.bounding_box(stage))
-  start = Point(box.x + box.width / 2.0 - around.x, box.y + box.height / 2.0 - around.y)
+  Point(box.x + box.width / 2.0 - around.x, box.y + box.height / 2.0 - around.y)
+}
+
+fn drag_middle_of(tab: BrowserTab, target: Str, pixels: Point, by_finger: Bool) {
+  start = middle_of(tab, target)
   drag_pixels(tab, start, start + pixels, by_finger)
 }
 
@@ -199,4 +218,51 @@ test "on a phone, a frame round one face can be seen, moved and stretched" {
   after = tab.bounding_box(frame)
   expect after.x.is_near(before.x - 30.0, 1.0) and after.y.is_near(before.y - 30.0, 1.0)
   expect chosen_part(tab).right == 460 and chosen_part(tab).bottom == 480
+}
+
+fn edges(crop: Crop) -> List<Int> { [crop.left, crop.top, crop.right, crop.bottom] }
+
+// Drags the frame's middle or a dot each way along a diagonal, and lets go where it began.
+fn expect_just_it_moves(tab: BrowserTab, crop: Crop, corner: Corner?, by_finger: Bool) {
+  start = middle_of(tab, if corner is some(it) { "{it.label} corner" } else { frame })
+  step = on_stage(tab, Point(0.05, 0.05))
+  press_at(tab, start, by_finger)
+  for way in [1, -1] {
+    move_to(tab, start + step * F64(way), by_finger)
+    marks = 50 * way
+    right = if corner is some(it) {
+      crop.stretched(it, marks, marks)
+    } else {
+      crop.shifted(marks, marks)
+    }
+
+    // An edge that follows is true to a pixel of a phone, and any other doesn't stir.
+    for i, edge in edges(chosen_part(tab)) {
+      expect (edge - edges(right)[i]).abs() <= if edges(right)[i] == edges(crop)[i] { 0 } else { 4 }
+    }
+  }
+
+  move_to(tab, start, by_finger)
+  lift(tab, by_finger)
+}
+
+test "at every size and place, the frame's middle moves it and each dot moves its own corner" {
+  set_time_limit(120s)
+  tab = open_trim(each(390, 1280))
+  by_finger = each(true, false)
+  for (across, down) in [(20, 20), (20, 600), (600, 20), (60, 80), (200, 250), (700, 700)] {
+    for halves in 0..=2 {
+      (left, top) = ((whole - across) * halves / 2, (whole - down) * halves / 2)
+      crop = Crop { left, top, right: left + across, bottom: top + down }
+      choose_part(tab, crop, by_finger)
+      expect_just_it_moves(tab, crop, none, by_finger)
+      for corner in Corner.all { expect_just_it_moves(tab, crop, corner, by_finger) }
+      expect_middle_half_is_clear(tab)
+
+      // Dots that are beyond the photo still have room.
+      buttons = tab.bounding_boxes(css("dialog button"))
+      expect tab.bounding_boxes(css(".corner")).all(dot => not buttons.any(it => it.overlaps(dot)))
+      expect not tab.overflows_horizontally(css("dialog"))
+    }
+  }
 }
