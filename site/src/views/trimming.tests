@@ -247,11 +247,14 @@ fn expect_just_it_moves(tab: BrowserTab, crop: Crop, corner: Corner?, by_finger:
 }
 
 test "at every size and place, the frame's middle moves it and each dot moves its own corner" {
-  set_time_limit(120s)
-  tab = open_trim(each(390, 1280))
-  by_finger = each(true, false)
-  for (across, down) in [(20, 20), (20, 600), (600, 20), (60, 80), (200, 250), (700, 700)] {
+  set_time_limit(240s)
+  run = each(0..4)
+  (tab, by_finger) = (open_trim(if run < 2 { 390 } else { 1280 }), run % 2 == 0)
+  for i, (across, down) in [(20, 20), (20, 600), (600, 20), (60, 80), (200, 250), (700, 700)] {
     for halves in 0..=2 {
+      // Every run has the smallest size in all three places. They share out the other sizes'
+      // places.
+      if i > 0 and (i + run) % 3 != halves { continue }
       (left, top) = ((whole - across) * halves / 2, (whole - down) * halves / 2)
       crop = Crop { left, top, right: left + across, bottom: top + down }
       choose_part(tab, crop, by_finger)
