@@ -6,7 +6,7 @@ A page test's browser can't force its colors, and reads only a canvas's pixels.
 import tempfile
 
 from chromium import PICTURE, doomed_tab, serve_site
-from photos import expect
+from photos import choose_card, drag, expect, on_can
 
 INKS = {
     "Black": "1f2430", "Pink": "d6336c", "Orange": "f7941e", "Yellow": "ffd43b", "Green": "2f9e44",
@@ -78,11 +78,49 @@ def check_toolbar(tab, theme):
     expect((0xdd, 0xe2, 0xe3) in key and len(set(key)) > 1, f"The key has no shading, in {theme}.")
 
 
+# What's painted on each thing that has no words to go by. A canvas paints itself.
+PAINTS = """[...document.querySelectorAll('.app *')].flatMap(element => (
+    [null, '::before', '::after'].flatMap(part => {
+        const style = getComputedStyle(element, part)
+        const is_wordless = part ? style.content == '""' : !element.textContent.trim()
+        if (!is_wordless || !element.checkVisibility() || element.matches('canvas, input, .icon')) return []
+        const name = `${element.closest('[class]').className} ${element.localName}${part ?? ''}`
+        return [[name, style.backgroundColor, style.backgroundImage != 'none', style.boxShadow != 'none']]
+    })
+))"""
+
+
+def paints_lost(tab, theme):
+    """Forced colors turn a background to the theme's own, and drop gradients and shadows."""
+    set_colors(tab, theme, forced="none")
+    usual = tab.value_of(PAINTS)
+    set_colors(tab, theme)
+    blank = "rgb(0, 0, 0)" if theme == "dark" else "rgb(255, 255, 255)"
+    return {
+        name
+        for (name, color, *effects), (_, forced_color, *forced_effects) in zip(usual, tab.value_of(PAINTS))
+        if effects != forced_effects or (forced_color == blank and color != blank)
+    }
+
+
+def check_whole_page(tab):
+    drag(tab, on_can(tab, 0.5, 0.5))
+    tab.click("Clear")
+    choose_card(tab, "png", 400, 300)
+    lost = set()
+    for opener, closer in [("Trim…", "Cancel"), ("A secret message…", "Cancel"), ("Print…", "Back to drawing")]:
+        tab.click(opener)
+        lost |= paints_lost(tab, "dark") | paints_lost(tab, "light")
+        tab.click(closer)
+    expect(not lost, f"These lose their paint in high contrast: {', '.join(sorted(lost))}")
+
+
 def main():
     with tempfile.TemporaryDirectory(ignore_cleanup_errors=True) as profile:
         with doomed_tab(profile, serve_site()) as tab:
             tab.resize()
             tab.wait_for(PICTURE, "The page didn't open.")
+            check_whole_page(tab)
             for theme in ["dark", "light"]:
                 set_colors(tab, theme)
                 check_toolbar(tab, theme)
