@@ -85,7 +85,11 @@ PAINTS = """[...document.querySelectorAll('.app *')].flatMap(element => (
         const is_wordless = part ? style.content == '""' : !element.textContent.trim()
         if (!is_wordless || !element.checkVisibility() || element.matches('canvas, input, .icon')) return []
         const name = `${element.closest('[class]').className} ${element.localName}${part ?? ''}`
-        return [[name, style.backgroundColor, style.backgroundImage != 'none', style.boxShadow != 'none']]
+        const is_clear = it => /^rgba.*, 0[)]$/.test(it.backgroundColor)
+        let behind = part ? element : element.parentElement
+        while (is_clear(getComputedStyle(behind))) behind = behind.parentElement
+        const has_color = !is_clear(style) && style.backgroundColor != getComputedStyle(behind).backgroundColor
+        return [[name, has_color, style.backgroundImage != 'none', style.boxShadow != 'none']]
     })
 ))"""
 
@@ -95,11 +99,10 @@ def paints_lost(tab, theme):
     set_colors(tab, theme, forced="none")
     usual = tab.value_of(PAINTS)
     set_colors(tab, theme)
-    blank = "rgb(0, 0, 0)" if theme == "dark" else "rgb(255, 255, 255)"
     return {
         name
-        for (name, color, *effects), (_, forced_color, *forced_effects) in zip(usual, tab.value_of(PAINTS))
-        if effects != forced_effects or (forced_color == blank and color != blank)
+        for (name, *paints), (_, *forced) in zip(usual, tab.value_of(PAINTS))
+        if any(had and not has for had, has in zip(paints, forced))
     }
 
 

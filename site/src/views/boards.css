@@ -33,6 +33,7 @@ h2 { white-space: nowrap; }
   height: 1rem;
   border-radius: 3px;
   background: repeating-linear-gradient(135deg, #dde2e3 0 3px, #a9b5b8 3px 4px);
+  forced-color-adjust: none;
 }
 
 @media (width < 640px) {

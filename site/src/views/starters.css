@@ -11,3 +11,6 @@ svg { stroke-linecap: round; stroke-linejoin: round; }
 
 .proof { border: 1px solid var(--border); border-radius: 10px; background: white; }
 .proof svg { display: block; width: 12rem; margin: auto; }
+
+/* They keep their paper in high contrast too. */
+.layers, .proof { forced-color-adjust: none; }

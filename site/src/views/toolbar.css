@@ -45,6 +45,20 @@
 
 .ink[aria-pressed="true"] { box-shadow: 0 0 0 2px var(--card), 0 0 0 4px var(--primary); }
 
+/* In high contrast, an ink keeps its color. Rims, dots and what marks a choice take the theme's. */
+@media (forced-colors: active) {
+  .ink { forced-color-adjust: none; border-color: CanvasText; outline-color: CanvasText; }
+  .ink[aria-pressed="true"] { box-shadow: 0 0 0 2px Canvas, 0 0 0 5px Highlight; }
+
+  .thickness span { background: ButtonText; }
+  .thickness[aria-pressed="true"] span { background: HighlightText; }
+
+  .tool[aria-pressed="true"], .thickness[aria-pressed="true"] {
+    background: Highlight;
+    color: HighlightText;
+  }
+}
+
 @media (width < 640px) {
   .toolbar { justify-content: space-around; }
 }

@@ -13,6 +13,7 @@ h2 { font-size: 1.25rem; }
   cursor: crosshair;
   touch-action: none;
   user-select: none;
+  forced-color-adjust: none;
 }
 
 canvas, .veil, .inside { position: absolute; inset: 0; width: 100%; height: 100%; }
