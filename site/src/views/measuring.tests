@@ -48,6 +48,34 @@ test "a length that can't be used is refused, and the old one stays" {
   expect not tab.is_visible("Not changed. Use 3 to 12 cm.")
 }
 
+const out_of_range = "Not changed. Use 3 to 12 cm."
+const not_a_number = "Not changed. Type a number, with a decimal point if needed."
+
+test "a width may have its own unit after it, and other text is told from a number out of range" {
+  tab = open_blank_page()
+  fine = hint(:can_width)
+  for (text, shown, message) in [
+    ("7 cm", "7", fine),
+    ("6.6cm", "6.6", fine),
+    ("13 cm", "6.6", out_of_range),
+    ("66 mm", "6.6", not_a_number),
+    ("6,6 CM", "6.6", fine),
+    ("2.5 in", "6.6", not_a_number),
+    ("", "6.6", out_of_range),
+    ("cm", "6.6", not_a_number),
+    ("abc", "6.6", not_a_number),
+  ] {
+    enter(tab, "Can width", text)
+    expect tab.value("Can width") == shown and tab.texts(css("#hint-can_width")) == [message]
+  }
+
+  tab.type("Units", "Inches")
+  for (text, message) in [("2.5 in", fine), ("2 5/8", not_a_number)] {
+    enter(tab, "Can width", text)
+    expect tab.value("Can width") == "2.5" and tab.texts(css("#hint-can_width")) == [message]
+  }
+}
+
 test "inches are the same lengths in another unit" {
   tab = open_blank_page()
   tab.type("Units", "Inches")
