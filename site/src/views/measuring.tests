@@ -117,3 +117,24 @@ test "whatever is done next, it's for the lengths that the fields show" {
   saved = json.decode<Saved>(tab.stored(:unsent, "picture") else "")
   expect measure.length_in(saved.setup) == measure.high
 }
+
+test "each field takes a length as the page writes it, and only in the unit that it shows" {
+  set_time_limit(120s)
+  unit = each(Unit.all)
+  tab = open_blank_page()
+  tab.type("Units", unit.label)
+  for measure in Measure.all {
+    message = css("#hint-{measure.name}")
+    for i, ending in [" {unit.symbol}", unit.symbol.upper_ascii(), "  {unit.symbol} "] {
+      number = unit.number(measure.low + F64(i + 1) * measure.step)
+      enter(tab, measure.label, number + ending)
+      expect tab.value(measure.label) == number and tab.texts(message) == [hint(measure)]
+    }
+
+    number = tab.value(measure.label)
+    for other in Unit.all.filter(other => other != unit) {
+      enter(tab, measure.label, "{number} {other.symbol}")
+      expect tab.value(measure.label) == number and tab.texts(message) == [not_a_number]
+    }
+  }
+}
