@@ -12,9 +12,18 @@ pub fn Unit.number(self, millimeters: F64) -> Text {
 
 pub fn Unit.show(self, millimeters: F64) -> Text { "{@number(millimeters)} {@symbol}" }
 
-// Takes a decimal point or a decimal comma, and returns millimeters.
-pub fn Unit.parse(self, text: Str) -> F64? {
-  (try text.trim().replace(",", ".").to_float()) * @millimeters
+// An empty field counts as out of range, since the range is what its owner needs to know.
+pub type Refusal = not_a_number | out_of_range
+
+// Takes a decimal point or a decimal comma, with or without this unit, and returns millimeters.
+pub fn Unit.parse(self, text: Str) -> F64 {
+  if text.is_blank() { fail Refusal.out_of_range }
+  typed = text.trim().lower_ascii().replace(",", ".")
+  number = (typed.strip_suffix(@symbol) else typed).trim().parse_float() catch e {
+    fail if e == :too_large { Refusal.out_of_range } else { Refusal.not_a_number }
+  }
+
+  number * @millimeters
 }
 
 pub table Measure | label: Str     | low: F64 | high: F64 | step: F64 {

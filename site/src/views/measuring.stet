@@ -1,5 +1,5 @@
 // The panel where the can and the viewer are measured.
-import ../rules/measures { Measure, Unit }
+import ../rules/measures { Measure, Refusal, Unit }
 import ../rules/setup { Paper, Setup }
 import ../state/studio
 import ./side_view { SideView }
@@ -45,18 +45,17 @@ table hint(measure: Measure) -> Str {
 }
 
 view LengthField(measure: Measure) {
-  var is_refused = false
+  var refusal: Refusal? = none
   live length = measure.length_in(studio.measured)
 
-  fn enter(entered: F64?) {
-    next = if entered is some(millimeters) {
-      measure.changed(studio.measured, millimeters)
-    } else {
-      none
-    }
-
-    @is_refused = next is none
+  fn enter(millimeters: F64) {
+    next = measure.changed(studio.measured, millimeters)
+    @refusal = if next is none { :out_of_range } else { none }
     studio.measure(next else return)
+  }
+
+  fn enter_text(text: Str) {
+    enter(studio.unit.parse(text)) catch refusal { @refusal = refusal }
   }
 
   <div class="length">
@@ -68,7 +67,7 @@ view LengthField(measure: Measure) {
         autocomplete="off"
         aria-describedby="hint-{measure.name}"
         value={studio.unit.number(@length)}
-        on.change={enter(studio.unit.parse(value))}
+        on.change={enter_text(value)}
       />
       {studio.unit.symbol}
     </span>
@@ -82,8 +81,12 @@ view LengthField(measure: Measure) {
       value={@length}
       on.input={enter(value)}
     />
-    <small id="hint-{measure.name}" class.refused={@is_refused} aria-live="polite">
-      if @is_refused { "Not changed. Use {measure.range(studio.unit)}." } else { {hint(measure)} }
+    <small id="hint-{measure.name}" class.refused={@refusal is not none} aria-live="polite">
+      match @refusal {
+        none => "{hint(measure)}"
+        some(:out_of_range) => "Not changed. Use {measure.range(studio.unit)}."
+        some(:not_a_number) => "Not changed. Type a number, with a decimal point if needed."
+      }
     </small>
   </div>
 }

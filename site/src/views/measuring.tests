@@ -37,19 +37,20 @@ test "new measurements move each stroke's partner, and undo doesn't take them ba
   expect views_showing(tab, :black, Point(25.0, -60.0), setup) == 2
 }
 
+const out_of_range = "Not changed. Use 3 to 12 cm."
+const not_a_number = "Not changed. Type a number, with a decimal point if needed."
+
 test "a length that can't be used is refused, and the old one stays" {
   tab = open_blank_page()
   for text in ["", "wide", "0", "-7", "66", "NaN", "1e999"] {
     enter(tab, "Can width", text)
-    expect tab.is_visible("Not changed. Use 3 to 12 cm.") and tab.value("Can width") == "6.6"
+    message = if text is "wide" | "NaN" { not_a_number } else { out_of_range }
+    expect tab.is_visible(message) and tab.value("Can width") == "6.6"
   }
 
   enter(tab, "Can width", "12")
-  expect not tab.is_visible("Not changed. Use 3 to 12 cm.")
+  expect not tab.is_visible(out_of_range)
 }
-
-const out_of_range = "Not changed. Use 3 to 12 cm."
-const not_a_number = "Not changed. Type a number, with a decimal point if needed."
 
 test "a width may have its own unit after it, and other text is told from a number out of range" {
   tab = open_blank_page()
