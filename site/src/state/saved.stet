@@ -130,6 +130,13 @@ pub fn hear(edit book: Sketchbook, edit unit: Unit, before: Saved, after: Saved)
   // A new picture wins, and a tab with nothing unsaved always ends up the same as the save.
   claim if not is_measurement or before.holds(old book, old unit) { after.holds(book, unit) }
 
+  // Undo can't erase that tab's work, and loses no step unless it would.
+  claim if after.picture() == old book.drawing.picture() {
+    book.can_undo() == old book.can_undo() and book.can_redo() == old book.can_redo()
+  } else {
+    is_measurement or not (book.can_undo() or book.can_redo())
+  }
+
   is_same_picture = after.picture() == before.picture() and after.set_aside() == before.set_aside()
   if is_same_picture and not before.holds(book, unit) {
     book.measure(merged(book.setup(), before.setup, after.setup))
