@@ -1,4 +1,7 @@
-.not-saved { display: none; }
+/* Even an empty box would be given a page of its own, before the sheet. */
+@media print {
+  div { display: none !important; }
+}
 
 @media screen {
   /* The strip is tall enough for two lines, which is what a phone needs. */
