@@ -31,7 +31,7 @@ def enter_figure(tab, text):
     tab.call("Input.dispatchKeyEvent", type="keyDown", key="Enter", text="\r")
 
 
-def choose_paper(tab, name):
+def choose_option(tab, name):
     tab.value_of(f"""{{
         const select = document.querySelector('option[value={name}]').parentElement
         select.value = '{name}'
@@ -90,10 +90,22 @@ with tab_with_card() as tab:
     finer.expect_sizes(A4, ruler=103.6, circle=68.4)
     expect("Corrected for a printer at 96.5%." in finer.words, f"At 96.5, it says: {finer.words}")
 
-    choose_paper(tab, "letter")
+    choose_option(tab, "letter")
     enter_figure(tab, "104%")
     smaller = Sent(tab)
     smaller.expect_sizes(LETTER, ruler=96.2, circle=63.5)
     expect(smaller.ink_at(-23.0, 52.7) == BLUE, "At 104, blue isn't in its place.")
     top_edge = [smaller.ink_at(x, y) for y in (98.2, 98.8) for x in (-1, 1)]
     expect(top_edge == [RED, GREEN, None, None], f"At 104, the card's top edge has {top_edge}.")
+
+    enter_figure(tab, "100")
+    tab.value_of("document.querySelector('#field-printer').select()")
+    for key, advice in [("9", ADVICE), ("7", "Corrected for a printer at 97%."), ("x", ADVICE)]:
+        tab.call("Input.insertText", text=key)
+        words = Sent(tab).words
+        expect(advice in words, f"Once {key} is typed, it says: {words}")
+
+    choose_option(tab, "inches")
+    words = Sent(tab).words
+    viewpoint = "Look from 13.78 in above the table and 11.81 in back from the can's middle."
+    expect("2.6 in across" in words and viewpoint in words, f"In inches, it says: {words}")

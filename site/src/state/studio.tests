@@ -203,3 +203,34 @@ test "a measurement doesn't save an old picture over one that its tab hasn't yet
   expect saved(tab).strokes == newer.strokes and saved(tab).setup.can_width == 70.0
   expect saved(tab).setup.eye_height == 400.0 or saved(tab).unit == :inches
 }
+
+// The page wrote this for the steps in the test below, before its code was tidied.
+const save_with_runs = `{"setup":{"can_width":66,"can_height":115,"eye_height":350,"eye_distance":300,"paper":"a4","prints_at":1000},"unit":"centimeters","strokes":[{"side":"mirror","path":[[-20,-50],[-20,-50],[-20,-50]],"ink":"pink","width":2.5,"is_filled":false},{"side":"mirror","path":[[20,-50],[20,-50],[20,-50]],"ink":"blue","width":2.5,"is_filled":false},{"side":"mirror","path":[[0,-70],[0,-70],[0,-70]],"ink":"purple","width":2.5,"is_filled":false}],"is_ready_made":false,"aside":[],"aside_runs":[{"from":0,"to":1,"then":[{"side":"mirror","path":[[0,-30],[0,-30],[0,-30]],"ink":"green","width":2.5,"is_filled":false}]},{"from":1,"to":2,"then":[]}],"photo":null,"aside_photo":null,"is_aside_same":false}`
+
+fn draw_dot(tab: BrowserTab, tool_or_ink: Str, at: Point) {
+  tab.click(tool_or_ink)
+  drag(tab, :mirror, [at])
+}
+
+test "two pictures that share strokes both outlast a reload, each in its own order" {
+  tab = open_blank_page()
+  (low, high) = (Point(0.0, -30.0), Point(0.0, -70.0))
+  if each(true, false) {
+    for (ink, at) in [("Pink", left), ("Green", low), ("Blue", right)] { draw_dot(tab, ink, at) }
+    for button in ["Clear", "Bring back my picture"] { tab.click(button) }
+    draw_dot(tab, "Eraser", low)
+    draw_dot(tab, "Purple", high)
+    expect tab.stored(:unsent, "picture") == save_with_runs
+  } else {
+    tab.store(:unsent, "picture", save_with_runs)
+  }
+
+  tab.reload()
+  expect saved(tab).strokes.map(it => it.ink) == [:pink, :blue, :purple] and not is_warned(tab)
+  expect views_showing(tab, :purple, high) == 2 and views_showing(tab, :green, low) == 0
+  tab.click("Bring back my picture")
+  expect saved(tab).strokes.map(it => it.ink) == [:pink, :green, :blue]
+  expect views_showing(tab, :purple, high) == 0 and views_showing(tab, :green, low) == 2
+  tab.click("Bring back my picture")
+  expect saved(tab).strokes.map(it => it.ink) == [:pink, :blue, :purple]
+}

@@ -1,8 +1,12 @@
 // Moving the photo, as both views show it.
 import test_tabs { BrowserTab, css, open_tab }
 import ../driving { begin_drag, drag, has_strokes, hex, pixel_of, saved_strokes }
+import ../paint/flags { alarm }
+import ../rules/camera { Camera }
 import ../rules/geometry { Point, Rect }
+import ../rules/setup { Setup }
 import ../rules/stroke { Ink, Side }
+import ../rules/tracing { trace_photo }
 import ../test_photos {
   all_clear, card_colors, colors_over, open_with_card, saved_photo, usual_place, white,
 }
@@ -31,9 +35,16 @@ test "a drag is one step of Undo, and flags the photo if it goes too far" {
   expect colors_over(tab, usual_place) == card_colors
 }
 
-// The color of the topmost canvas that has paint at a point of the picture.
+fn pixel_showing(tab: BrowserTab, side: Side, picture: Point) -> Point {
+  pixel_of(tab, side, if side == :paper { driving.landing(picture) } else { picture })
+}
+
 fn color_in_drag(tab: BrowserTab, side: Side, picture: Point) -> Text {
-  pixel = pixel_of(tab, side, if side == :paper { driving.landing(picture) } else { picture })
+  topmost_color(tab, side, pixel_showing(tab, side, picture))
+}
+
+// The color of the topmost canvas that has paint there.
+fn topmost_color(tab: BrowserTab, side: Side, pixel: Point) -> Text {
   colors = ["settled-", "held-", ""].map(
     layer => tab.color_at(css("#{layer}{side.name}"), pixel.x, pixel.y)
   )
@@ -58,6 +69,35 @@ test "the paper follows in the middle of a drag, while the strokes stay put over
   tab.pointer_up()
   expect colors_over(tab, moved) == card_colors
   expect saved_strokes(tab) == drawn and driving.views_showing(tab, :black, dot) == 2
+}
+
+// A badge is a red disk with a white rim and a white "!", just above what it flags.
+fn has_badge(tab: BrowserTab, side: Side, flagged: Point) -> Bool {
+  middle = pixel_of(tab, side, flagged) - Point(0.0, 16.0)
+  row = List.filled_by(23, i => topmost_color(tab, side, middle + Point(F64(i - 11), -1.0)))
+  row[5] == alarm and row[17] == alarm and row[9..14].any(color => color != alarm)
+}
+
+test "a photo that's dragged too far is flagged before it's let go, and Escape puts it back" {
+  set_time_limit(120s)
+  tab = driving.open_blank_page()
+  frame = Scene.close_up(Camera(Setup {})).frame
+  (dot, lift) = (frame.center(), Point(0.0, -0.3 * frame.height()))
+  drag(tab, :mirror, [dot])
+  test_photos.add_photo(tab, test_photos.card())
+  before = saved_photo(tab)
+  tab.click("Move")
+  begin_drag(tab, :mirror, [dot, dot + lift])
+  miss = trace_photo(Camera(Setup {}), before.moved(1.0, lift)).miss else panic("it all lands")
+  for (side, flagged) in [(Side.mirror, miss.mirror), (Side.paper, miss.paper)] {
+    expect color_in_drag(tab, side, Point(-1.5, -116.0)) == alarm and has_badge(tab, side, flagged)
+    expect color_in_drag(tab, side, dot) == Ink.black.color
+  }
+
+  tab.press("escape")
+  tab.pointer_up()
+  expect saved_photo(tab) == before and colors_over(tab, before.box()) == card_colors
+  expect tab.is_visible(all_clear) and driving.color_in(tab, :mirror, Point(-1.5, -116.0)) != alarm
 }
 
 test "a corner resizes the photo, by mouse or by finger" {

@@ -139,3 +139,10 @@ test "each field takes a length as the page writes it, and only in the unit that
     }
   }
 }
+
+test "a width that's out of range is answered in inches, once they're chosen" {
+  tab = test_tabs.open_tab("/")
+  tab.type("Units", "Inches")
+  enter(tab, "Can width", "5 in")
+  expect tab.is_visible("Not changed. Use 1.2 to 4.7 in.") and tab.value("Can width") == "2.6"
+}

@@ -344,3 +344,13 @@ test "a photo that a printer at 90% can't reach is flagged, and stays put" {
   enter_figure(tab, "100")
   expect tab.has_text(css("dialog"), all_clear) and saved(tab).photo == before
 }
+
+test "a figure counts as it's typed, and goes back while the text can't be used" {
+  tab = open_blank_page()
+  tab.click("Print…")
+  for (text, figure) in [("9", 1000), ("97", 970), ("97x", 1000)] {
+    tab.type(field, text)
+    expect saved(tab).setup.prints_at == figure
+    expect tab.value(field) == text and tab.is_visible(hint)
+  }
+}

@@ -313,3 +313,37 @@ test "the button shows a photo in small, as it's trimmed" {
   expect tab.color_at(small, 0.14 * size, 0.14 * size).a == 0
   expect tab.bounding_box(small) == tab.bounding_box(css(".bring-back svg"))
 }
+
+test "a message of four words is written in three rows, each in its own ink" {
+  tab = open_tab("/")
+  tab.click("A secret message…")
+  tab.type("Your message", "Look in the oven")
+  tab.click("Put it in the can")
+  rows = [(Ink.pink, 5), (Ink.blue, 11), (Ink.green, 5)]
+  strokes = saved_strokes(tab)
+  expect strokes.map(it => it.ink) == rows.flat_map(((ink, count)) => List.filled(count, ink))
+  expect has_strokes(tab, 21) and tab.is_visible(test_photos.all_clear)
+  expect not tab.is_visible(bring_back)
+
+  // Each row is wholly above the next, and shows in both views.
+  heights = rows.map(((ink, _)) => {
+    points = strokes.filter(it => it.ink == ink).flat_map(it => it.line())
+    expect views_showing(tab, ink, points[0]) == 2
+    Rect.around(points) else panic("the row is empty")
+  })
+
+  expect heights[0].bottom < heights[1].top and heights[1].bottom < heights[2].top
+}
+
+test "a sample stays one's own once a stroke that was drawn on it is erased" {
+  tab = open_tab("/")
+  (cat, below_cat) = (Sample.cat.strokes().size, Point(0.0, -2.0))
+  drag(tab, :mirror, [below_cat])
+  expect cat == 27 and has_strokes(tab, 28)
+  drawn = saved_strokes(tab)
+  tab.click("Eraser")
+  drag(tab, :mirror, [below_cat])
+  tab.click("Whale")
+  tab.click(bring_back)
+  expect has_strokes(tab, 27) and saved_strokes(tab) == drawn[..cat]
+}

@@ -160,3 +160,20 @@ test "Fit brings back a photo that has no strokes" with test_tabs {
   tab.click("Fit to the paper")
   expect tab.is_visible(all_clear) and test_photos.saved_photo(tab).length == 60.0
 }
+
+test "Fit changes nothing when a wider can has covered the whole picture" with test_tabs {
+  tab = open_blank_page()
+  drag(tab, :paper, [Point(0.0, 45.0)])
+  tab.reload()
+  drawn = driving.saved_strokes(tab)
+  tab.type("Can width", "10")
+  tab.press("enter")
+  expect tab.has_text(css(".verdict"), "1 stroke goes out of the can's sight.")
+  tab.click("Fit to the paper")
+  expect tab.is_visible("None of this picture can be moved into the can's sight.")
+  expect driving.has_strokes(tab, 1) and driving.saved_strokes(tab) == drawn
+  expect tab.is_disabled("Undo")
+  tab.type("Can width", "6.6")
+  tab.press("enter")
+  expect tab.is_visible(all_clear)
+}
