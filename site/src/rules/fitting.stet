@@ -88,6 +88,12 @@ pub fn fitted(
   none
 }
 
+// How a sample or a message is sized. The nearer a picture comes to the can's edges, the further
+// its smear wraps around.
+pub fn enlarged(setup: Setup, artwork: [Stroke]) -> List<Stroke> {
+  fitted(setup, artwork, largest: 1.2)?.strokes() else artwork
+}
+
 // Where a new photo starts. It's fitted from the largest size that the can could possibly show.
 pub fn placed(setup: Setup, image: Image, trim: Trim) -> Photo {
   claim identical(result.image, image) and identical(result.trim, trim)

@@ -1,4 +1,4 @@
-// What's kept in the browser between visits.
+// What a save holds. saving.stet says when one is written and read.
 import json { Json }
 import ../rules/drawing { Picture }
 import ../rules/measures { Unit, merged }
@@ -110,9 +110,9 @@ pub fn Saved.holds(self, book: Sketchbook, unit: Unit) -> Bool {
     and @set_aside() == book.aside
 }
 
-// Takes up another tab's save, which has replaced `before`. Its picture is always in it, so that
+// Merges in another tab's save, which has replaced `before`. Its picture is always in it, so that
 // only counts if it has changed. Otherwise this tab keeps whatever it hasn't been able to save.
-pub fn hear(edit book: Sketchbook, edit unit: Unit, before: Saved, after: Saved) {
+pub fn merge(edit book: Sketchbook, edit unit: Unit, before: Saved, after: Saved) {
   spec is_measurement =
     after.picture() == before.picture() and after.set_aside() == before.set_aside()
   claim if is_measurement {

@@ -12,6 +12,7 @@ import ../paint/picture {
 import ../paint/scene { Scene }
 import ../rules/geometry { Point, origin }
 import ../rules/tracing { Pair }
+import ../state/saving
 import ../state/studio { Pointer }
 import ./keys { arrow }
 
@@ -42,7 +43,7 @@ pub view Board(scene: Scene, label: Str) {
   }
 
   live settled = if studio.is_holding_photo {
-    studio.book.drawing.pairs
+    saving.book.drawing.pairs
   } else {
     studio.draft.settled()
   }
@@ -114,11 +115,11 @@ pub view Board(scene: Scene, label: Str) {
   }
 
   task show_picture {
-    restart on @width, scene, @resting, studio.unit
+    restart on @width, scene, @resting, saving.unit
 
     await next_draw()
     pen = pen_for(scene.side.name, scene, @width) else return
-    paint_picture(pen, scene, @resting.0, @resting.1, studio.unit)
+    paint_picture(pen, scene, @resting.0, @resting.1, saving.unit)
   }
 
   // Smearing every dot of the screen would hold the drag up, so it's coarser until that's over.

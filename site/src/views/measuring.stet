@@ -1,6 +1,7 @@
 // The panel where the can and the viewer are measured.
 import ../rules/measures { Measure, Refusal, Unit }
 import ../rules/setup { Paper, Setup }
+import ../state/saving
 import ../state/studio
 import ./side_view { SideView }
 
@@ -8,7 +9,7 @@ pub view Measuring() {
   <aside aria-label="Measurements">
     <div>
       <h2>"Your table"</h2>
-      <SideView setup={studio.measured} unit={studio.unit}/>
+      <SideView setup={studio.measured} unit={saving.unit}/>
     </div>
     <div class="fields">
       for measure in Measure.all { <LengthField measure={measure}/> }
@@ -30,7 +31,7 @@ view Choices() {
     </label>
     <label>
       "Units"
-      <select value={studio.unit} on.change={studio.use_unit(value)}>
+      <select value={saving.unit} on.change={saving.use_unit(value)}>
         for unit in Unit.all { <option value={unit.name}>{unit.label}</option> }
       </select>
     </label>
@@ -55,7 +56,7 @@ view LengthField(measure: Measure) {
   }
 
   fn enter_text(text: Str) {
-    enter(studio.unit.parse(text)) catch refusal { @refusal = refusal }
+    enter(saving.unit.parse(text)) catch refusal { @refusal = refusal }
   }
 
   <div class="length">
@@ -66,15 +67,15 @@ view LengthField(measure: Measure) {
         inputmode="decimal"
         autocomplete="off"
         aria-describedby="hint-{measure.name}"
-        value={studio.unit.number(@length)}
+        value={saving.unit.number(@length)}
         on.change={enter_text(value)}
       />
-      {studio.unit.symbol}
+      {saving.unit.symbol}
     </span>
     <input
       type="range"
       aria-label="{measure.label} slider"
-      aria-valuetext={studio.unit.show(@length)}
+      aria-valuetext={saving.unit.show(@length)}
       min={measure.low}
       max={measure.high}
       step={measure.step}
@@ -84,7 +85,7 @@ view LengthField(measure: Measure) {
     <small id="hint-{measure.name}" class.refused={@refusal is not none} aria-live="polite">
       match @refusal {
         none => "{hint(measure)}"
-        some(:out_of_range) => "Not changed. Use {measure.range(studio.unit)}."
+        some(:out_of_range) => "Not changed. Use {measure.range(saving.unit)}."
         some(:not_a_number) => "Not changed. Type a number, with a decimal point if needed."
       }
     </small>

@@ -2,21 +2,21 @@
 // themselves, and meanwhile the page scrolls in what's left, so they stay in sight and cover
 // nothing.
 import browser
-import ../state/studio
+import ../state/saving
 
 pub view UnderSaveWarning(children: view()) {
   // Whichever of the window and the box takes over the scrolling goes on from the same place.
   task keep_place {
-    restart on studio.is_unsaved
+    restart on saving.is_unsaved
 
     box = document.query_selector("#under-warning") else return
     place = window.scroll_y + box.scroll_top
     await next_draw()
-    if studio.is_unsaved { box.scroll_top = place } else { window.scroll_to(top: place) }
+    if saving.is_unsaved { box.scroll_top = place } else { window.scroll_to(top: place) }
   }
 
-  <div class.unsaved={studio.is_unsaved}>
-    if studio.is_unsaved {
+  <div class.unsaved={saving.is_unsaved}>
+    if saving.is_unsaved {
       <p class="not-saved" role="alert">
         "Not saved. A reload will go back to your last saved picture."
       </p>

@@ -9,6 +9,7 @@ import ../paint/scene { Scene }
 import ../rules/geometry { Rect }
 import ../rules/printer
 import ../rules/setup { PrinterFigure, Setup }
+import ../state/saving
 import ../state/studio
 import ./verdict { Verdict }
 
@@ -35,7 +36,7 @@ fn paint(canvas: HTMLCanvasElement, area: Rect, scale: F64 = 1.0) {
 
   pen = Pen(canvas, frame, width, dots_per_pixel) else return
   scene = Scene(:paper, studio.camera, frame)
-  paint_printout(pen, scene, studio.shown_photo, studio.book.drawing.pairs, studio.unit)
+  paint_printout(pen, scene, studio.shown_photo, saving.book.drawing.pairs, saving.unit)
 }
 
 // This is all that a printer gets, however printing was started.
@@ -81,7 +82,7 @@ pub view PrintDialog(on.close) {
 
 view Preview() {
   task show_sheet {
-    restart on studio.book.drawing, studio.shown_photo, studio.unit
+    restart on saving.book.drawing, studio.shown_photo, saving.unit
 
     await next_draw()
     canvas = document.element("canvas#preview").as<HTMLCanvasElement>() else return
@@ -99,9 +100,9 @@ view Steps() {
     </li>
     <li>"Hold a real ruler to the printed one. They should match." <PrinterField/></li>
     <li>
-      "Stand a can that's {studio.unit.show(studio.measured.can_width)} wide on the circle. If it's dull, ribbed or painted, wrap it in mirror film, or the smooth silver inside of a snack bag."
+      "Stand a can that's {saving.unit.show(studio.measured.can_width)} wide on the circle. If it's dull, ribbed or painted, wrap it in mirror film, or the smooth silver inside of a snack bag."
     </li>
-    <li>"{marks.viewpoint(studio.measured, studio.unit)} It helps to close one eye."</li>
+    <li>"{marks.viewpoint(studio.measured, saving.unit)} It helps to close one eye."</li>
   </ol>
 }
 

@@ -1,6 +1,7 @@
 import icons { Icon }
 import ../rules/gesture { Brush, Thickness, Tool }
 import ../rules/stroke { Ink }
+import ../state/saving
 import ../state/studio
 
 pub view Toolbar() {
@@ -13,7 +14,7 @@ pub view Toolbar() {
         class="ghost icon"
         aria-label="Undo"
         data-tip="Undo"
-        disabled={not studio.book.can_undo()}
+        disabled={not saving.book.can_undo()}
         on.click={studio.undo()}
       >
         <Icon name={icons.undo_2}/>
@@ -22,7 +23,7 @@ pub view Toolbar() {
         class="ghost icon"
         aria-label="Redo"
         data-tip="Redo"
-        disabled={not studio.book.can_redo()}
+        disabled={not saving.book.can_redo()}
         on.click={studio.redo()}
       >
         <Icon name={icons.redo_2}/>

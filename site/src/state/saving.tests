@@ -2,6 +2,8 @@ import json
 import test_tabs { BrowserTab, TabStorageArea, css, open_blank_tab, open_tab }
 import ../driving { begin_drag, drag, has_strokes, landing, open_blank_page, views_showing }
 import ../test_photos { add_photo, card, saved, shows_photo }
+import ../rules/geometry { Point }
+import ../rules/stroke { Stroke }
 
 with test_tabs
 
