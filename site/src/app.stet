@@ -2,6 +2,7 @@ import icons { Icon }
 import widgets/shortcuts
 import widgets/toasts
 import widgets/tooltips
+import ./state/photo_upkeep { upkeep }
 import ./state/studio
 import ./views/boards { Boards }
 import ./views/help { HelpDialog }
@@ -13,10 +14,12 @@ import ./views/printing { PrintDialog, Printout }
 import ./views/starters { Starters }
 import ./views/toolbar { Toolbar, pick_up }
 import ./views/verdict { Verdict }
+import ./views/warnings { Warnings }
 
 var is_about_to_print = false
 var is_reading_help = false
 var listener = shortcuts.Listener()
+live photos = upkeep()
 
 fn obey(shortcut: Shortcut) {
   match shortcut {
@@ -43,6 +46,7 @@ view Page() {
         </main>
         if @is_about_to_print { <PrintDialog on.close={@is_about_to_print = false}/> }
         if @is_reading_help { <HelpDialog on.close={@is_reading_help = false}/> }
+        <Warnings/>
         <toasts.ToastList/>
         <tooltips.Tooltips/>
       </div>

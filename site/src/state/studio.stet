@@ -1,6 +1,5 @@
-// The picture that's being worked on, and the stroke that's under way.
+// What the tools and the buttons do to the picture, and how it looks while a gesture is under way.
 import browser
-import storage
 import widgets/toasts
 import ../paint/photos { OpenPhoto }
 import ../rules/draft { Draft }
@@ -29,6 +28,7 @@ pub live flags = saving.book.drawing.flags()
 pub live aside = saving.book.aside
 pub live is_blank = saving.book.drawing.is_blank()
 pub live photo = saving.book.drawing.photo()
+
 live erased: List<Int> = @gesture?.erased else []
 
 live held_photo = @gesture?.photo
@@ -59,54 +59,6 @@ fn opened(drawing: Drawing, bitmaps: Map<Text, ImageBitmap>) -> OpenPhoto? {
 
 // This shows the stroke that's under way, if there is one.
 pub live draft = @gesture?.draft else Draft()
-
-// The message stays until it's dismissed, or until there's a save that can be read.
-task own_up_to_damage {
-  run while saving.is_damaged
-
-  await warn("Your saved picture couldn't be opened, so this is a fresh start.")
-}
-
-task open_photos {
-  restart on saving.images, @outside_changes
-
-  await album.open(saving.images)
-}
-
-// This counts the times that another tab has stored or deleted a photo.
-var outside_changes = 0
-live other_tabs = storage.watch(album.folder, on.outside_change: @outside_changes += 1)
-
-// Makes the stored photos match the save, and deletes those that nothing can bring back.
-task tidy_photos {
-  restart on saving.images, @outside_changes, saving.book.can_redo()
-
-  ids = await album.take_stock()
-  await album.store(ids.filter(id => saving.names_photo(id)))
-
-  // A photo is stored before the save that names it, and after a crash that save comes back late.
-  await sleep(3s)
-  within_reach = saving.book.images_within_reach()
-  await album.discard(ids.filter(id => not within_reach.has(id) and not saving.names_photo(id)))
-}
-
-task own_up_to_unreadable_photo {
-  run while saving.images.any(id => album.unreadable.has(id))
-
-  await warn("Your saved photo couldn't be opened. Any strokes are still here.")
-}
-
-task own_up_to_lack_of_room {
-  run while saving.is_photo_refused
-
-  await warn(
-    "There's no room in this browser, so this photo can't be kept. A reload will go back to your last saved picture."
-  )
-}
-
-fn warn(message: Str) {
-  _ = await toasts.show_with_button(message, "OK", kind: :warning, duration: 0s)
-}
 
 // Every change goes through here. It ends any gesture, whose strokes may no longer be there.
 fn change(make_change: fn(edit Sketchbook)) {
