@@ -1,6 +1,5 @@
-import ./drawing { Drawing }
 import ./geometry { Point }
-import ./gesture { Brush, Gesture, Tool }
+import ./gesture { Brush, Sketch, Tool }
 import ./model { Corners, Percent, around_can, between }
 import ./setup { Setup }
 import ./stroke { Side }
@@ -28,14 +27,11 @@ test "a stroke that's under way looks as it will when it's finished" (
   pace: Percent,
 ) {
   set_time_limit(120s)
-  drawing = Drawing(setup, [])
-  var gesture = Gesture { brush: Brush { tool, thickness: :bold }, side }
-  for point in wander(setup, corners, between(1.0, 12.0, pace)) {
-    gesture.move_to(point, drawing, 0.3)
-  }
-
-  finished = trace(drawing.camera, gesture.stroke() else panic("there's no stroke"))
-  draft = gesture.draft
+  (camera, points) = (Camera(setup), wander(setup, corners, between(1.0, 12.0, pace)))
+  var sketch = Sketch(Brush { tool, thickness: :bold }, side, points[0], camera)
+  for point in points[1..] { sketch.move_to(point, camera, 0.3) }
+  finished = trace(camera, sketch.stroke())
+  draft = sketch.draft
   shapes = (draft.settled() + draft.tip()).flat_map(pair => pair.shapes) + [draft.inside()]
 
   // Round ends and corners are polygons, so the two may differ by a hair at the ink's very edge.
@@ -68,12 +64,12 @@ test "a move only adds to what's settled, and leaves a short tip" (
   pace: Percent,
 ) {
   set_time_limit(120s)
-  drawing = Drawing(Setup {}, [])
-  var gesture = Gesture { brush: Brush { tool: if is_patch { :patch } else { :pen } }, side }
-  for point in wander(Setup {}, corners, between(1.0, 12.0, pace)) {
-    settled = gesture.draft.settled()
-    gesture.move_to(point, drawing, 0.3)
-    expect gesture.draft.settled().starts_with(settled)
-    expect gesture.draft.tip().sum(pair => pair.stroke.path.size) <= 66
+  (camera, points) = (Camera(Setup {}), wander(Setup {}, corners, between(1.0, 12.0, pace)))
+  var sketch = Sketch(Brush { tool: if is_patch { :patch } else { :pen } }, side, points[0], camera)
+  for point in points {
+    settled = sketch.draft.settled()
+    sketch.move_to(point, camera, 0.3)
+    expect sketch.draft.settled().starts_with(settled)
+    expect sketch.draft.tip().sum(pair => pair.stroke.path.size) <= 66
   }
 }

@@ -1,19 +1,28 @@
 import math { tau }
-import ./camera { Camera }
 import ./model { Corners, Percent, around_can, between }
 import ./setup { Setup }
 import ./tracing { trace }
 
 const bend = [Point(0.0, -50.0), Point(20.0, -50.0), Point(6.0, -42.0)]
 
-fn dragged(tool: Tool, points: [Point], strokes: [Stroke] = []) -> Gesture {
-  drawing = Drawing(Setup {}, strokes)
-  var gesture = Gesture { brush: Brush { tool }, side: :mirror }
-  for point in points { gesture.move_to(point, drawing, 0.3) }
+fn dragged(brush: Brush, side: Side, points: [Point], drawing: Drawing, pixel: F64) -> Gesture {
+  var gesture = Gesture(brush, side, points[0], drawing, pixel)
+  for point in points[1..] { gesture.move_to(point, drawing, pixel) }
   gesture
 }
 
-fn line_of(tool: Tool) -> List<Point> { dragged(tool, bend).stroke()?.line() else [] }
+fn drawn(brush: Brush, points: [Point], side: Side = :mirror, pixel: F64 = 0.3) -> Stroke? {
+  :drawing(sketch) = dragged(brush, side, points, Drawing(Setup {}, []), pixel) else return none
+  sketch.stroke()
+}
+
+fn erased(drawing: Drawing, side: Side, path: [Point], pixel: F64) -> List<Int> {
+  :erasing(sweep) =
+    dragged(Brush { tool: :eraser }, side, path, drawing, pixel) else panic("it isn't erasing")
+  sweep.erased
+}
+
+fn line_of(tool: Tool) -> List<Point> { drawn(Brush { tool }, bend)?.line() else [] }
 
 test "each tool makes its own line from the same drag" {
   expect line_of(:line) == [bend[0], bend[2]]
@@ -26,20 +35,19 @@ test "each tool makes its own line from the same drag" {
 
 test "a click leaves a dot, whatever the tool that draws" {
   for tool in [Tool.pen, Tool.line, Tool.circle, Tool.patch] {
-    dot = dragged(tool, [bend[0]]).stroke() else panic("there's no stroke")
+    dot = drawn(Brush { tool }, [bend[0]]) else panic("there's no stroke")
     expect Drawing(Setup {}, [dot]).stroke_at(:mirror, bend[0], 0.1) == 0
   }
 }
 
 test "a quick sweep of the eraser takes each stroke that it crosses, but not one that's covered" {
   posts = [-20.0, 0.0, 0.0, 35.0].map(x => Stroke(:mirror, [Point(x, -30.0), Point(x, -70.0)]))
-  expect dragged(:eraser, [Point(-30.0, -50.0), Point(20.0, -50.0)], posts).erased == [0, 2]
+  path = [Point(-30.0, -50.0), Point(20.0, -50.0)]
+  expect erased(Drawing(Setup {}, posts), :mirror, path, 0.3) == [0, 2]
 }
 
 fn is_erased_by(drawing: Drawing, side: Side, path: [Point], pixel: F64) -> Bool {
-  var gesture = Gesture { brush: Brush { tool: :eraser }, side }
-  for point in path { gesture.move_to(point, drawing, pixel) }
-  not gesture.erased.is_empty()
+  not erased(drawing, side, path, pixel).is_empty()
 }
 
 test "the eraser can't slip through a fine line's smear" {
@@ -105,10 +113,7 @@ test "where the can shows nothing, only the line that was drawn there can be era
 }
 
 fn scribbled(moves: [Point]) -> Stroke {
-  drawing = Drawing(Setup {}, [])
-  var gesture = Gesture { brush: Brush { thickness: :fine }, side: :paper }
-  for point in moves { gesture.move_to(point, drawing, 0.5) }
-  gesture.stroke() else panic("there's no stroke")
+  drawn(Brush { thickness: :fine }, moves, side: :paper, pixel: 0.5) else panic("there's no stroke")
 }
 
 test "each end of a long scribble is drawn and printed as it would be by itself, at any speed" {

@@ -6,7 +6,7 @@ import ../rules/draft { Draft }
 import ../rules/drawing { Drawing }
 import ../rules/fitting { enlarged, fitted, leaves_some_out, placed, trimmed }
 import ../rules/geometry { Point }
-import ../rules/gesture { Brush, Gesture }
+import ../rules/gesture { Brush, Gesture, Grip }
 import ../rules/moving
 import ../rules/setup { Setup }
 import ../rules/sketchbook { Sketchbook }
@@ -29,9 +29,8 @@ pub live aside = saving.book.aside
 pub live is_blank = saving.book.drawing.is_blank()
 pub live photo = saving.book.drawing.photo()
 
-live erased: List<Int> = @gesture?.erased else []
-
-live held_photo = @gesture?.photo
+live erased: List<Int> = if @gesture is some(:erasing(sweep)) { sweep.erased } else { [] }
+live held_photo = if @gesture is some(:moving(grip)) { grip.photo } else { none }
 pub live is_holding_photo = @held_photo is not none
 
 // Strokes vanish as the eraser passes and the photo follows a drag, but neither change is made
@@ -42,8 +41,8 @@ pub live shown = if @is_holding_photo {
   saving.book.drawing.without(@erased)
 }
 
-// A gesture keeps the tool that it began with.
-pub live tool = @gesture?.brush.tool else @brush.tool
+// Whether Move is the tool in use. Choosing another doesn't change a gesture that's under way.
+pub live is_moving = if @gesture is some(it) { it is :moving(_) } else { @brush.tool == :move }
 
 // This is none until the photo's file has been read.
 pub live shown_photo = opened(@shown, album.bitmaps)
@@ -58,7 +57,7 @@ fn opened(drawing: Drawing, bitmaps: Map<Text, ImageBitmap>) -> OpenPhoto? {
 }
 
 // This shows the stroke that's under way, if there is one.
-pub live draft = @gesture?.draft else Draft()
+pub live draft = if @gesture is some(:drawing(sketch)) { sketch.draft } else { Draft() }
 
 // Every change goes through here. It ends any gesture, whose strokes may no longer be there.
 fn change(make_change: fn(edit Sketchbook)) {
@@ -136,14 +135,13 @@ fn is_bystander(other: Pointer) -> Bool { @gesture is not none and @pointer?.id 
 pub fn press(pressed: Pointer) {
   if is_bystander(pressed) { return }
   @pointer = pressed
-  @gesture = Gesture { brush: @brush, side: pressed.side }
-  move(pressed)
+  @gesture = Gesture(@brush, pressed.side, pressed.at, saving.book.drawing, pressed.pixel)
 }
 
 pub fn move(moved: Pointer) {
   if is_bystander(moved) { return }
   @pointer = moved
-  if edit @gesture is some(gesture) and gesture.side == moved.side {
+  if edit @gesture is some(gesture) and gesture.side() == moved.side {
     gesture.move_to(moved.at, saving.book.drawing, moved.pixel)
   }
 }
@@ -153,22 +151,29 @@ pub fn nudge_photo(keyboard: Pointer, shift: Point, scale: F64) {
   if is_bystander(keyboard) { return }
   current = @shown.photo() else return
   @pointer = keyboard
-  @gesture = Gesture { brush: @brush, side: :mirror, photo: moving.nudged(current, shift, scale) }
+  nudged = moving.nudged(current, shift, scale)
+  @gesture = :moving(Grip { side: :mirror, start: keyboard.at, photo: nudged })
 }
 
 pub fn release(released: Pointer) {
   if is_bystander(released) { return }
   finished = @gesture.take() else return
-  match finished.stroke() {
-    none if finished.brush.tool == :move => {
-      if finished.photo is some(moved) { change(it => it.change_photo(moved)) }
-      if finished.side == :paper {
-        toasts.show("Move the photo in the can, and the paper follows.")
-      }
-    }
-    none => change(it => it.erase(finished.erased))
-    some(stroke) => change(it => if not it.add(stroke) { toasts.show(refusal(stroke.side)) })
+  match finished {
+    :drawing(sketch) => add(sketch.stroke())
+    :erasing(sweep) => change(it => it.erase(sweep.erased))
+    :moving(grip) => put_down(grip)
   }
+}
+
+fn put_down(grip: Grip) {
+  if grip.photo is some(moved) { change(it => it.change_photo(moved)) }
+  if grip.side == :paper {
+    toasts.show("Move the photo in the can, and the paper follows.")
+  }
+}
+
+fn add(stroke: Stroke) {
+  change(it => if not it.add(stroke) { toasts.show(refusal(stroke.side)) })
 }
 
 table refusal(side: Side) -> Str {

@@ -48,7 +48,7 @@ pub view Board(scene: Scene, label: Str) {
     studio.draft.settled()
   }
 
-  live movable = if studio.tool == :move and scene.side == :mirror {
+  live movable = if studio.is_moving and scene.side == :mirror {
     studio.shown.photo()
   } else {
     none
@@ -67,7 +67,7 @@ pub view Board(scene: Scene, label: Str) {
 
   fn obey(event: KeyEvent) {
     is_plain = not (event.ctrl or event.alt or event.meta)
-    if studio.tool == :move {
+    if studio.is_moving {
       if is_plain { nudge_photo(event) }
     } else if event.key == "Enter" and not event.repeat {
       press_or_release()
@@ -165,7 +165,7 @@ pub view Board(scene: Scene, label: Str) {
     pen = pen_for("overlay-{scene.side.name}", scene, @width) else return
     paint_unsettled(pen, scene, studio.draft)
     if @movable is some(photo) { photos.paint_handles(pen, photo) }
-    if studio.tool == :move { return }
+    if studio.is_moving { return }
     pointer = studio.pointer else return
     if pointer.id == keyboard_id and pointer.side == scene.side {
       light.paint_crosshair(pen, pointer.at)
@@ -212,7 +212,7 @@ pub view Board(scene: Scene, label: Str) {
     <canvas id="settled-{scene.side.name}" class="overlay" aria-hidden="true"></canvas>
     <canvas id="overlay-{scene.side.name}" class="overlay" aria-hidden="true"></canvas>
     <small id="keys-{scene.side.name}">
-      if studio.tool == :move {
+      if studio.is_moving {
         "Arrows move the photo in the can, finely with Shift. + and - resize it."
       } else {
         "Arrows move, finely with Shift. Enter starts and ends a stroke."
