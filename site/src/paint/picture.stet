@@ -11,43 +11,43 @@ import ./photos { OpenPhoto }
 import ./scene { Scene }
 import ./tabletop
 
-pub fn paint_picture(pen: Pen, scene: Scene, photo: OpenPhoto?, pairs: [Frozen<Pair>], unit: Unit) {
-  tabletop.paint_table(pen, scene)
-  match scene.side {
-    :paper => {
-      tabletop.paint_paper_guides(pen, scene)
-      marks.paint_marks(pen, scene.camera.setup, unit)
-    }
-    :mirror => {
-      if photo is some(open) { photos.paint_smear_in_perspective(pen, scene, open) }
-      ink.paint_smear_in_perspective(pen, scene, pairs)
-      can.paint_can(pen, scene)
-    }
+// The table, the sheet and the can. The sheet's words are in this unit.
+pub data Scenery { unit: Unit }
+
+// What one canvas has of the picture. It can leave any of these to another canvas.
+pub data Layer {
+  scenery: Scenery? = none,
+  photo: OpenPhoto? = none,
+  pairs: List<Frozen<Pair>>? = none,
+}
+
+pub fn paint_picture(pen: Pen, scene: Scene, layer: Layer) {
+  if layer.scenery is some(scenery) { paint_ground(pen, scene, scenery.unit) }
+  if scene.side == :mirror {
+    if layer.photo is some(open) { photos.paint_smear_in_perspective(pen, scene, open) }
+    if layer.pairs is some(pairs) { ink.paint_smear_in_perspective(pen, scene, pairs) }
+    if layer.scenery is not none { can.paint_can(pen, scene) }
   }
 
-  if photo is some(open) {
+  if layer.photo is some(open) {
     flags.paint_lost_photo(pen, scene, open.pair.value)
     photos.paint_photo(pen, scene, open)
   }
 
-  paint_strokes(pen, scene, pairs)
-  flags.paint_badges(pen, scene, pairs)
-  if photo is some(open) { flags.paint_photo_badges(pen, scene, open.pair.value) }
+  if layer.pairs is some(pairs) {
+    paint_strokes(pen, scene, pairs)
+    flags.paint_badges(pen, scene, pairs)
+  }
+
+  if layer.photo is some(open) { flags.paint_photo_badges(pen, scene, open.pair.value) }
 }
 
-// All that `paint_picture` paints for its photo, while that's being dragged.
-pub fn paint_held_photo(pen: Pen, scene: Scene, open: OpenPhoto) {
-  if scene.side == :mirror { photos.paint_smear_in_perspective(pen, scene, open) }
-  flags.paint_lost_photo(pen, scene, open.pair.value)
-  photos.paint_photo(pen, scene, open)
-  flags.paint_photo_badges(pen, scene, open.pair.value)
-}
-
-// And all that it paints for its strokes, to lie over that.
-pub fn paint_over_photo(pen: Pen, scene: Scene, pairs: [Frozen<Pair>]) {
-  if scene.side == :mirror { ink.paint_smear_in_perspective(pen, scene, pairs) }
-  paint_strokes(pen, scene, pairs)
-  flags.paint_badges(pen, scene, pairs)
+fn paint_ground(pen: Pen, scene: Scene, unit: Unit) {
+  tabletop.paint_table(pen, scene)
+  if scene.side == :paper {
+    tabletop.paint_paper_guides(pen, scene)
+    marks.paint_marks(pen, scene.camera.setup, unit)
+  }
 }
 
 pub fn paint_strokes(pen: Pen, scene: Scene, pairs: [Frozen<Pair>]) {

@@ -12,15 +12,6 @@
 .board.mirror { aspect-ratio: 4 / 5; }
 .board.paper { aspect-ratio: 5 / 4; }
 
-canvas {
-  position: absolute;
-  inset: 0;
-  width: 100%;
-  height: 100%;
-}
-
-.overlay { pointer-events: none; }
-
 small {
   display: none;
   position: absolute;

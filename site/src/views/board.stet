@@ -1,23 +1,11 @@
-// One of the two views, to look at and to draw on. It has three canvases, so that a move repaints
-// little: one for the picture, one for the settled part of the stroke that's under way, and one for
-// whatever follows the pointer. While the photo is dragged it has a canvas of its own, and all the
-// strokes count as settled.
+// One of the two views, to look at and to draw on. This hears the pointers and the keys, and
+// canvases.stet shows what they do.
 import browser
-import ../paint/light
-import ../paint/pen { Pen }
-import ../paint/photos { OpenPhoto }
-import ../paint/picture {
-  paint_held_photo, paint_over_photo, paint_picture, paint_strokes, paint_unsettled,
-}
 import ../paint/scene { Scene }
 import ../rules/geometry { Point, origin }
-import ../rules/tracing { Pair }
-import ../state/saving
 import ../state/studio { Pointer }
-import ./keys { arrow }
-
-// The keys steer a pointer of their own, whose id no mouse or finger has.
-const keyboard_id = -1
+import ./canvases { Canvases }
+import ./keys { arrow, keyboard_id }
 
 // On many keyboards, + is Shift and =.
 table enlargement(key: Str) -> F64? {
@@ -30,31 +18,13 @@ fn pixels_per_step(event: KeyEvent) -> F64 {
   if event.shift { 2.0 } else { 10.0 }
 }
 
-// A canvas, with what has been painted on it since it was wiped.
-data Layer { pen: Pen, scene: Scene, width: F64, pairs: List<Frozen<Pair>> = [] }
-
 pub view Board(scene: Scene, label: Str) {
   var width = 0.0
-  var layer: Layer? = none
-  live resting: (OpenPhoto?, List<Frozen<Pair>>) = if studio.is_holding_photo {
-    (none, [])
-  } else {
-    (studio.shown_photo, studio.shown.pairs)
-  }
-
-  live settled = if studio.is_holding_photo {
-    saving.book.drawing.pairs
-  } else {
-    studio.draft.settled()
-  }
-
   live movable = if studio.is_moving and scene.side == :mirror {
     studio.shown.photo()
   } else {
     none
   }
-
-  live title = if studio.shown_photo is none { "{label}" } else { "{label}, showing a photo" }
 
   // This is where the keys are pointing, as shares of the board's width and height.
   var aim = Point(0.5, 0.5)
@@ -114,67 +84,6 @@ pub view Board(scene: Scene, label: Str) {
     ResizeObserver(_ => @width = element.get_bounding_client_rect().width).observe(element)
   }
 
-  task show_picture {
-    restart on @width, scene, @resting, saving.unit
-
-    await next_draw()
-    pen = pen_for(scene.side.name, scene, @width) else return
-    paint_picture(pen, scene, @resting.0, @resting.1, saving.unit)
-  }
-
-  // Smearing every dot of the screen would hold the drag up, so it's coarser until that's over.
-  task show_held_photo {
-    run while studio.is_holding_photo
-    restart on @width, scene, studio.shown_photo
-
-    await next_draw()
-    density = if scene.side == :mirror { 1.0 } else { 0.5 }
-    pen = pen_for("held-{scene.side.name}", scene, @width, density: density) else return
-    if studio.shown_photo is some(open) { paint_held_photo(pen, scene, open) }
-  }
-
-  task show_settled {
-    restart on @width, scene, @settled
-
-    await next_draw()
-    is_current = @layer is some(it)
-      and it.scene == scene
-      and it.width == @width
-      and @settled.starts_with(it.pairs)
-    if not is_current {
-      @layer = pen_for("settled-{scene.side.name}", scene, @width)
-        .map(pen => Layer { pen, scene, width: @width })
-    }
-
-    if edit @layer is some(layer) {
-      fresh = @settled[layer.pairs.size..]
-      if studio.is_holding_photo {
-        paint_over_photo(layer.pen, scene, fresh)
-      } else {
-        paint_strokes(layer.pen, scene, fresh)
-      }
-
-      layer.pairs = @settled
-    }
-  }
-
-  task show_pointer {
-    restart on @width, scene, studio.draft, studio.pointer, studio.brush, @movable
-
-    await next_draw()
-    pen = pen_for("overlay-{scene.side.name}", scene, @width) else return
-    paint_unsettled(pen, scene, studio.draft)
-    if @movable is some(photo) { photos.paint_handles(pen, photo) }
-    if studio.is_moving { return }
-    pointer = studio.pointer else return
-    if pointer.id == keyboard_id and pointer.side == scene.side {
-      light.paint_crosshair(pen, pointer.at)
-    }
-
-    ray = light.ray_through(scene.camera, pointer.side, pointer.at) else return
-    light.paint_ray(pen, scene, ray, studio.brush.thickness.width)
-  }
-
   <div
     id="board-{scene.side.name}"
     class="board {scene.side.name}"
@@ -201,16 +110,7 @@ pub view Board(scene: Scene, label: Str) {
     on.pointerleave={studio.leave()}
     on.contextmenu={if studio.gesture is not none { event.prevent_default() }}
   >
-    <canvas
-      id={scene.side.name}
-      role="img"
-      aria-label="{@title}, with {studio.shown.pairs.size.with_noun("stroke", "strokes")}"
-    ></canvas>
-    if studio.is_holding_photo {
-      <canvas id="held-{scene.side.name}" class="overlay" aria-hidden="true"></canvas>
-    }
-    <canvas id="settled-{scene.side.name}" class="overlay" aria-hidden="true"></canvas>
-    <canvas id="overlay-{scene.side.name}" class="overlay" aria-hidden="true"></canvas>
+    <Canvases scene={scene} width={@width} label={label} movable={@movable}/>
     <small id="keys-{scene.side.name}">
       if studio.is_moving {
         "Arrows move the photo in the can, finely with Shift. + and - resize it."
@@ -225,11 +125,6 @@ pub view Board(scene: Scene, label: Str) {
 // This comes before the press, since a new measurement ends the stroke that's under way.
 fn leave_field() {
   if document.active_element?.as<HTMLInputElement>() is some(field) { field.blur() }
-}
-
-fn pen_for(id: Str, scene: Scene, width: F64, density: F64? = none) -> Pen? {
-  canvas = try document.element("canvas#{id}").as<HTMLCanvasElement>()
-  Pen(canvas, scene.frame, width, density else window.device_pixel_ratio)
 }
 
 // A drag that leaves the board goes on along its edge.

@@ -45,7 +45,7 @@ fn color_in_drag(tab: BrowserTab, side: Side, picture: Point) -> Text {
 
 // The color of the topmost canvas that has paint there.
 fn topmost_color(tab: BrowserTab, side: Side, pixel: Point) -> Text {
-  colors = ["settled-", "held-", ""].map(
+  colors = ["strokes-", "held-", ""].map(
     layer => tab.color_at(css("#{layer}{side.name}"), pixel.x, pixel.y)
   )
   hex(colors.first_where(color => color.a > 0) else panic("nothing is painted there"))

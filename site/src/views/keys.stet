@@ -3,6 +3,9 @@ import widgets/shortcuts { Command }
 import ../rules/geometry { Point }
 import ../rules/gesture { Tool }
 
+// The keys steer a pointer of their own, whose id no mouse or finger has.
+pub const keyboard_id = -1
+
 pub type Shortcut = undo | redo | cancel | print | help | tool(Tool)
 
 pub const commands: List<Command<Shortcut>> = [

@@ -1,0 +1,8 @@
+canvas {
+  position: absolute;
+  inset: 0;
+  width: 100%;
+  height: 100%;
+}
+
+.overlay { pointer-events: none; }
