@@ -7,10 +7,16 @@ import ./sight { Spot }
 import ./stroke { Side, Stroke }
 import ./tracing { Pair, PhotoPair, is_outlined, lands_whole, trace, trace_photo }
 
-// All that a person has put in a drawing. The photo is under the strokes.
+// All that a person has put in a drawing. This is what's saved, and the rest is traced from it. The
+// photo is under the strokes.
 pub data Picture { strokes: List<Stroke> = [], photo: Photo? = none }
 
 pub fn Picture.is_blank(self) -> Bool { @strokes.is_empty() and @photo is none }
+
+// The middle of each stroke, and then the photo's edge.
+pub fn Picture.lines(self) -> List<List<Point>> {
+  @strokes.map(stroke => stroke.line()) + [@photo?.edge() else []]
+}
 
 // A stroke and its partner are one item of one list, so neither can come or go without the other.
 pub type Drawing {
@@ -27,20 +33,15 @@ pub type Drawing {
   claim if @photo_pair is some(pair) { identical(pair.value, trace_photo(@camera, pair.photo)) }
   claim if @photo_pair is some(pair) { pair.is_flagged() or lands_whole(@camera, pair.photo) }
 
-pub fn Drawing.new(
-  setup: Setup,
-  strokes: [Stroke],
-  is_ready_made: Bool = false,
-  photo: Photo? = none,
-) -> Drawing {
-  claim identical(result.photo(), photo)
+pub fn Drawing.new(setup: Setup, picture: Picture, is_ready_made: Bool = false) -> Drawing {
+  claim identical(result.photo(), picture.photo)
   claim identical(result.camera, Camera(setup)) and result.is_ready_made == is_ready_made
-  claim result.pairs.size == strokes.size
-  claim every i in 0..strokes.size { identical(result.pairs[i].stroke, strokes[i]) }
+  claim result.pairs.size == picture.strokes.size
+  claim every i in 0..picture.strokes.size { identical(result.pairs[i].stroke, picture.strokes[i]) }
 
   camera = Camera(setup)
-  pairs = strokes.map(stroke => Frozen.of(trace(camera, stroke)))
-  Drawing { camera, pairs, photo_pair: traced(camera, photo), is_ready_made }
+  pairs = picture.strokes.map(stroke => Frozen.of(trace(camera, stroke)))
+  Drawing { camera, pairs, photo_pair: traced(camera, picture.photo), is_ready_made }
 }
 
 fn traced(camera: Camera, photo: Photo?) -> Frozen<PhotoPair>? {

@@ -1,6 +1,6 @@
 // Moves and shrinks a picture until all of it lands on the paper.
 import ./camera { Camera }
-import ./drawing { Drawing }
+import ./drawing { Drawing, Picture }
 import ./geometry { Point, Rect }
 import ./optics { Place }
 import ./photo { Image, Photo }
@@ -15,12 +15,7 @@ const smallest = 0.005
 pub type Scale = F64 where smallest <= it <= 2.0
 
 // Returns none if it finds no place for the picture, at `largest` times its size or less.
-pub fn fitted(
-  setup: Setup,
-  strokes: [Stroke],
-  largest: Scale = 1.0,
-  photo: Photo? = none,
-) -> Drawing? {
+pub fn fitted(setup: Setup, picture: Picture, largest: Scale = 1.0) -> Drawing? {
   claim if result is some(drawing) { drawing.flags().is_clear() and drawing.camera.setup == setup }
   claim if result is some(drawing) { not drawing.is_blank() }
 
@@ -29,21 +24,21 @@ pub fn fitted(
     any scale: F64 {
       any shift: Point {
         smallest <= scale <= largest
-          and is_moved(drawing, all_in_mirror(Camera(setup), strokes), scale, shift)
-          and identical(drawing.photo(), moved_photo(photo, scale, shift))
+          and is_moved(drawing, all_in_mirror(Camera(setup), picture.strokes), scale, shift)
+          and identical(drawing.photo(), moved_photo(picture.photo, scale, shift))
       }
     }
   }
 
   // A picture that was drawn on the can comes back stroke for stroke.
-  claim if result is some(drawing) and strokes.all(stroke => stroke.side == :mirror) {
-    drawing.pairs.size == strokes.size
-      and every i, stroke in strokes { is_drawn_like(drawing.pairs[i].stroke, stroke) }
+  claim if result is some(drawing) and picture.strokes.all(stroke => stroke.side == :mirror) {
+    drawing.pairs.size == picture.strokes.size
+      and every i, stroke in picture.strokes { is_drawn_like(drawing.pairs[i].stroke, stroke) }
   }
 
   // From either view, no stroke is lost unless all of it is under or behind the can.
   claim if result is some(drawing) {
-    every stroke in strokes {
+    every stroke in picture.strokes {
       if is_reflected(Camera(setup), stroke) {
         any pair in drawing.pairs { is_drawn_like(pair.stroke, stroke) }
       }
@@ -51,13 +46,12 @@ pub fn fitted(
   }
 
   claim if result is some(drawing) {
-    drawing.pairs.size >= strokes.count(stroke => is_reflected(Camera(setup), stroke))
+    drawing.pairs.size >= picture.strokes.count(stroke => is_reflected(Camera(setup), stroke))
   }
 
   camera = Camera(setup)
-  picture = all_in_mirror(camera, strokes)
-  lines = picture.map(stroke => stroke.line()) + [photo?.edge() else []]
-  points = lines.flat_map(line => geometry.subdivided(line, 5.0))
+  in_can = seen_in_can(camera, picture)
+  points = in_can.lines().flat_map(line => geometry.subdivided(line, 5.0))
   middle = (try Rect.around(points)).center()
   centers = centers_on(camera)
   var scale: F64 = largest
@@ -71,11 +65,7 @@ pub fn fitted(
     while not roomy.is_empty() {
       center = roomy.remove(best_of(roomy))
       shift = center - middle * scale
-      drawing = Drawing(
-        setup,
-        picture.map(stroke => moved(stroke, scale, shift)),
-        photo: moved_photo(photo, scale, shift),
-      )
+      drawing = Drawing(setup, moved_picture(in_can, scale, shift))
       if drawing.flags().is_clear() { return drawing }
 
       // The probes missed some ink, which may still land from another place.
@@ -91,7 +81,7 @@ pub fn fitted(
 // How a sample or a message is sized. The nearer a picture comes to the can's edges, the further
 // its smear wraps around.
 pub fn enlarged(setup: Setup, artwork: [Stroke]) -> List<Stroke> {
-  fitted(setup, artwork, largest: 1.2)?.strokes() else artwork
+  fitted(setup, Picture { strokes: artwork }, largest: 1.2)?.strokes() else artwork
 }
 
 // Where a new photo starts. It's fitted from the largest size that the can could possibly show.
@@ -102,7 +92,7 @@ pub fn placed(setup: Setup, image: Image, trim: Trim) -> Photo {
   shape = Photo(image, trim, room.center(), 1.0).box()
   length = min(room.width() / shape.width(), room.height() / shape.height())
   largest = Photo(image, trim, room.center(), length)
-  fitted(setup, [], photo: largest)?.photo() else largest
+  fitted(setup, Picture { photo: largest })?.photo() else largest
 }
 
 // A new rectangle or turn is placed afresh. Changing only to or from an oval moves nothing.
@@ -119,18 +109,18 @@ pub fn trimmed(setup: Setup, photo: Photo, trim: Trim) -> Photo {
 }
 
 // Whether any of the picture is under or behind the can, where a fit can't take it along.
-pub fn leaves_some_out(setup: Setup, strokes: [Stroke]) -> Bool {
-  claim result or every stroke in strokes {
+pub fn leaves_some_out(setup: Setup, picture: Picture) -> Bool {
+  claim result or every stroke in picture.strokes {
     stroke.path.is_empty() or is_reflected(Camera(setup), stroke)
   }
 
-  strokes.any(stroke => {
+  picture.strokes.any(stroke => {
     stroke.side == :paper and spots_along(setup, stroke.line()).any(spot => spot.place is none)
   })
 }
 
-spec fn is_moved(drawing: Drawing, picture: [Stroke], scale: F64, shift: Point) -> Bool {
-  drawing.pairs.size == picture.size and every i, stroke in picture {
+spec fn is_moved(drawing: Drawing, strokes: [Stroke], scale: F64, shift: Point) -> Bool {
+  drawing.pairs.size == strokes.size and every i, stroke in strokes {
     identical(drawing.pairs[i].stroke, moved(stroke, scale, shift))
   }
 }
@@ -171,6 +161,13 @@ fn lost_ink(drawing: Drawing) -> List<Point> {
   corners.filter(ray => ray.fate != :lands).map(ray => ray.mirror)
 }
 
+fn moved_picture(picture: Picture, scale: F64, shift: Point) -> Picture {
+  Picture {
+    strokes: picture.strokes.map(stroke => moved(stroke, scale, shift)),
+    photo: moved_photo(picture.photo, scale, shift),
+  }
+}
+
 fn moved(stroke: Stroke, scale: F64, shift: Point) -> Stroke {
   claim is_drawn_like(result, stroke) and result.path.size >= stroke.path.size
 
@@ -182,7 +179,12 @@ fn moved_photo(photo: Photo?, scale: F64, shift: Point) -> Photo? {
   (try photo).moved(scale, shift)
 }
 
-pub fn all_in_mirror(camera: Camera, strokes: [Stroke]) -> List<Stroke> {
+// A photo is always placed in the can, so only the strokes can differ.
+pub fn seen_in_can(camera: Camera, picture: Picture) -> Picture {
+  Picture { ..picture, strokes: all_in_mirror(camera, picture.strokes) }
+}
+
+fn all_in_mirror(camera: Camera, strokes: [Stroke]) -> List<Stroke> {
   claim if strokes.all(stroke => stroke.side == :mirror) { identical(result, strokes) }
   claim result.size >= strokes.count(stroke => is_reflected(camera, stroke))
   claim every stroke in strokes {

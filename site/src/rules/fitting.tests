@@ -7,23 +7,24 @@ test "a picture from both views keeps its shape as it's fitted" {
   camera = Camera(Setup {})
   post = Stroke(:mirror, [Point(10.0, -20.0), Point(10.0, -180.0)], width: 4.0)
   knot = Stroke(:paper, [camera.cast(Point(10.0, -60.0)).paper], :pink)
-  strokes = fitted(Setup {}, [post, knot])?.strokes() else panic("it didn't fit")
+  strokes =
+    fitted(Setup {}, Picture { strokes: [post, knot] })?.strokes() else panic("it didn't fit")
   [foot, top] = strokes[0].line() else panic("the post has changed")
   expect foot.x == top.x and 90.0 < foot.y - top.y < 115.0
   expect strokes[0].width.is_near((foot.y - top.y) / 40.0, 0.01)
   expect strokes[1].line()[0].distance(foot.mix(top, 0.25)) < 0.05 and strokes[1].ink == :pink
 }
 
-expect fitted(Setup {}, []) is none
-expect fitted(Setup {}, [Stroke(:paper, [geometry.origin])]) is none
+expect fitted(Setup {}, Picture {}) is none
+expect fitted(Setup {}, Picture { strokes: [Stroke(:paper, [geometry.origin])] }) is none
 
 test "a patch that goes round behind the can stays filled on the same side as it's fitted" {
   // The ring may start in sight or out of it, and go either way.
   (start, way) = (each(Point(0.0, 60.0), Point(0.0, -60.0)), each(1.0, -1.0))
   ring = List.filled_by(63, i => start.turned(F64(i) * way / 10.0))
   dots = [Point(0.0, 38.0), Point(36.0, 20.0), Point(0.0, 66.0)].map(at => Stroke(:paper, [at]))
-  drawing =
-    fitted(Setup {}, dots + [Stroke(:paper, ring, is_filled: true)]) else panic("it didn't fit")
+  drawing = fitted(Setup {}, Picture { strokes: dots + [Stroke(:paper, ring, is_filled: true)] })
+    else panic("it didn't fit")
 
   // The patch still covers the two dots that were inside it, and not the third.
   topmost = drawing.strokes()[..3].map(dot => drawing.stroke_at(:mirror, dot.line()[0], 0.01))
@@ -40,12 +41,14 @@ test "a patch that only dips behind one side of the can grows no tail as it's fi
 test "on any table, a fit loses only what was under or behind the can" (setup: Setup) {
   set_time_limit(120s)
   radius = setup.radius()
-  drawing = fitted(setup, [
-    Stroke(:mirror, [Point(70.0, -20.0), Point(70.0, -180.0)], :blue),
-    Stroke(:paper, [geometry.origin], :pink),
-    Stroke(:paper, [Point(-2.0, -0.3) * radius, Point(2.0, -0.3) * radius], :green),
-    Stroke(:paper, [Point(0.0, radius + 20.0)], :orange),
-  ]) else panic("it didn't fit")
+  drawing = fitted(setup, Picture {
+    strokes: [
+      Stroke(:mirror, [Point(70.0, -20.0), Point(70.0, -180.0)], :blue),
+      Stroke(:paper, [geometry.origin], :pink),
+      Stroke(:paper, [Point(-2.0, -0.3) * radius, Point(2.0, -0.3) * radius], :green),
+      Stroke(:paper, [Point(0.0, radius + 20.0)], :orange),
+    ],
+  }) else panic("it didn't fit")
 
   expect drawing.strokes().map(stroke => stroke.ink) == [:blue, :green, :green, :orange]
 }
@@ -54,7 +57,8 @@ test "a line that goes under the can is fitted right up to where it met the foot
   setup = Setup { can_width: 30.0 }
   line = Stroke(:paper, [Point(0.0, 40.4), Point(0.0, 10.4)])
   dot_at_foot = Stroke(:paper, [Point(0.0, 15.01)])
-  strokes = fitted(setup, [line, dot_at_foot])?.strokes() else panic("it didn't fit")
+  strokes =
+    fitted(setup, Picture { strokes: [line, dot_at_foot] })?.strokes() else panic("it didn't fit")
   expect strokes[0].line().any(point => point.distance(strokes[1].line()[0]) < 0.2)
 }
 
@@ -65,7 +69,8 @@ const leeway = 0.3
 // fitted along with it, to show how it was moved.
 fn fitted_and_put_back(setup: Setup, stroke: Stroke) -> List<List<Point>> {
   dots = [0.0, -100.0].map(y => Stroke(:mirror, [Point(0.0, y)]))
-  strokes = fitted(setup, dots + [stroke])?.strokes() else panic("it didn't fit")
+  strokes =
+    fitted(setup, Picture { strokes: dots + [stroke] })?.strokes() else panic("it didn't fit")
   (foot, top) = (strokes[0].line()[0], strokes[1].line()[0])
   scale = foot.distance(top) / 100.0
   strokes[2..].map(piece => piece.line().map(point => (point - foot) / scale))
@@ -114,7 +119,7 @@ fn bounds_of(strokes: [Stroke]) -> Rect {
 }
 
 fn fitted_bounds(setup: Setup, strokes: [Stroke]) -> Rect {
-  bounds_of(fitted(setup, strokes)?.strokes() else panic("it didn't fit"))
+  bounds_of(fitted(setup, Picture { strokes })?.strokes() else panic("it didn't fit"))
 }
 
 // An outline that's centered, with its bottom 20 above the can's foot.
@@ -126,14 +131,15 @@ fn box(width: F64, height: F64, pen: Thickness) -> Stroke {
 
 test "a square that's too large is fitted to at least 80% of the 90 that would land" {
   square = [box(100.0, 100.0, :fine)]
-  expect not Drawing(Setup {}, square).flags().is_clear()
+  expect not Drawing(Setup {}, Picture { strokes: square }).flags().is_clear()
   expect 72.0 <= fitted_bounds(Setup {}, square).width() <= 91.0
 }
 
 test "a tall picture that a tall, narrow can has room for is hardly shrunk" {
   setup = Setup { can_width: 30.0, can_height: 250.0, eye_distance: 200.0, paper: :a3 }
   tower = [box(10.0, 390.0, :fine)]
-  expect Drawing(setup, [moved(tower[0], 1.0, Point(0.0, 18.0))]).flags().is_clear()
+  lowered = Picture { strokes: [moved(tower[0], 1.0, Point(0.0, 18.0))] }
+  expect Drawing(setup, lowered).flags().is_clear()
   expect fitted_bounds(setup, [box(10.0, 400.0, :fine)]).height() >= 0.8 * 390.0
 }
 
@@ -145,9 +151,8 @@ fn scribble_and_dot() -> List<Stroke> {
 }
 
 test "a stray dot above a scribble doesn't shrink it more than it has to" {
-  expect Drawing(Setup {}, scribble_and_dot().map(it => moved(it, 0.88, Point(0.0, 1.0))))
-    .flags()
-    .is_clear()
+  shrunk = Picture { strokes: scribble_and_dot().map(it => moved(it, 0.88, Point(0.0, 1.0))) }
+  expect Drawing(Setup {}, shrunk).flags().is_clear()
   expect fitted_bounds(Setup {}, scribble_and_dot()).height() >= 0.8 * 0.88 * 120.0
 }
 
@@ -228,13 +233,13 @@ test "on the usual can, a new photo starts centered and as wide as the ticket as
   for (width, height, least) in [(200, 200, 73.0), (4000, 3000, 78.0), (3000, 4000, 60.0)] {
     photo = placed(Setup {}, Image { id: "", width, height }, Trim {})
     expect photo.x.abs() < 1e-9 and least <= photo.box().width() <= least / 0.79
-    expect Drawing(Setup {}, [], photo: photo).flags().is_clear()
+    expect Drawing(Setup {}, Picture { photo }).flags().is_clear()
   }
 }
 
 fn expect_well_placed(setup: Setup, image: Image, trim: Trim) {
   photo = placed(setup, image, trim)
-  expect photo.x.abs() < 1e-9 and Drawing(setup, [], photo: photo).flags().is_clear()
+  expect photo.x.abs() < 1e-9 and Drawing(setup, Picture { photo }).flags().is_clear()
   expect points_over(photo, reach: 0.999).all(point => lands(setup, point))
   expect [1.25, 1.4, 1.7, 2.5].all(scale => not has_room(setup, [], scale, photo))
 }
@@ -272,7 +277,8 @@ test "on any can, a photo and its strokes are fitted as one, to 80% or more of w
   set_time_limit(120s)
   tip = Point(between(-90.0, 90.0, x), between(30.0, -250.0, y))
   line = Stroke(:mirror, [usual_card.center(), tip])
-  drawing = fitted(setup, [line], photo: usual_card) else panic("it didn't fit")
+  drawing =
+    fitted(setup, Picture { strokes: [line], photo: usual_card }) else panic("it didn't fit")
   photo = drawing.photo() else panic("the photo has gone")
   [from, to] = drawing.strokes()[0].line() else panic("the line has changed")
   scale = photo.length / usual_card.length

@@ -1,4 +1,5 @@
 import math { tau }
+import ./drawing { Picture }
 import ./model { Corners, Percent, around_can, between }
 import ./setup { Setup }
 import ./tracing { trace }
@@ -12,7 +13,8 @@ fn dragged(brush: Brush, side: Side, points: [Point], drawing: Drawing, pixel: F
 }
 
 fn drawn(brush: Brush, points: [Point], side: Side = :mirror, pixel: F64 = 0.3) -> Stroke? {
-  :drawing(sketch) = dragged(brush, side, points, Drawing(Setup {}, []), pixel) else return none
+  :drawing(sketch) =
+    dragged(brush, side, points, Drawing(Setup {}, Picture {}), pixel) else return none
   sketch.stroke()
 }
 
@@ -36,14 +38,14 @@ test "each tool makes its own line from the same drag" {
 test "a click leaves a dot, whatever the tool that draws" {
   for tool in [Tool.pen, Tool.line, Tool.circle, Tool.patch] {
     dot = drawn(Brush { tool }, [bend[0]]) else panic("there's no stroke")
-    expect Drawing(Setup {}, [dot]).stroke_at(:mirror, bend[0], 0.1) == 0
+    expect Drawing(Setup {}, Picture { strokes: [dot] }).stroke_at(:mirror, bend[0], 0.1) == 0
   }
 }
 
 test "a quick sweep of the eraser takes each stroke that it crosses, but not one that's covered" {
   posts = [-20.0, 0.0, 0.0, 35.0].map(x => Stroke(:mirror, [Point(x, -30.0), Point(x, -70.0)]))
   path = [Point(-30.0, -50.0), Point(20.0, -50.0)]
-  expect erased(Drawing(Setup {}, posts), :mirror, path, 0.3) == [0, 2]
+  expect erased(Drawing(Setup {}, Picture { strokes: posts }), :mirror, path, 0.3) == [0, 2]
 }
 
 fn is_erased_by(drawing: Drawing, side: Side, path: [Point], pixel: F64) -> Bool {
@@ -51,8 +53,8 @@ fn is_erased_by(drawing: Drawing, side: Side, path: [Point], pixel: F64) -> Bool
 }
 
 test "the eraser can't slip through a fine line's smear" {
-  drawing =
-    Drawing(Setup {}, [Stroke(:mirror, [Point(-30.0, -60.0), Point(30.0, -60.0)], width: 1.2)])
+  fine = Stroke(:mirror, [Point(-30.0, -60.0), Point(30.0, -60.0)], width: 1.2)
+  drawing = Drawing(Setup {}, Picture { strokes: [fine] })
   for x in 0..40 {
     expect is_erased_by(drawing, :paper, [Point(F64(x), 50.0), Point(F64(x), 130.0)], 0.37)
   }
@@ -61,7 +63,7 @@ test "the eraser can't slip through a fine line's smear" {
 test "the eraser takes what's shown under it, and not a stroke that can't be seen there" {
   dashed = Stroke(:paper, [Point(-40.0, 50.0), Point(0.0, 120.0)])
   over_the_rim = Stroke(:mirror, [Point(0.0, -20.0), Point(0.0, -110.0)])
-  drawing = Drawing(Setup { can_height: 60.0 }, [dashed, over_the_rim])
+  drawing = Drawing(Setup { can_height: 60.0 }, Picture { strokes: [dashed, over_the_rim] })
   expect drawing.stroke_at(:paper, Point(0.0, 120.0), 2.0) == 0
 }
 
@@ -79,7 +81,7 @@ test "a sweep through any point of a line erases it, from either view" (
 ) {
   set_time_limit(120s)
   stroke = Stroke(:paper, around_can(setup, corners), width: 0.5)
-  drawing = Drawing(setup, [stroke])
+  drawing = Drawing(setup, Picture { strokes: [stroke] })
   pixel = between(0.1, 1.0, zoom)
   for i, paper in geometry.subdivided(stroke.line(), 7.3) {
     mirror = model.shown_at(setup, paper) else continue
@@ -102,7 +104,7 @@ test "where the can shows nothing, only the line that was drawn there can be era
 ) {
   set_time_limit(120s)
   stroke = Stroke(drawn_on, around_can(setup, corners), width: 6.0, is_filled: is_filled)
-  drawing = Drawing(setup, [stroke])
+  drawing = Drawing(setup, Picture { strokes: [stroke] })
   dashes = geometry.subdivided(stroke.line(), 0.5)
   for point in List.filled_by(400, i => Point(F64(i % 20) - 9.5, F64(i / 20) - 11.5) * 9.0) {
     if not is_erased_by(drawing, side, [point], 0.02) { continue }

@@ -31,7 +31,7 @@ pub fn Sketchbook.new(
   aside: Picture,
 ) -> Sketchbook {
   Sketchbook {
-    drawing: Drawing(setup, picture.strokes, is_ready_made, picture.photo),
+    drawing: Drawing(setup, picture, is_ready_made),
     aside,
     came_by_swap: false,
     history: History<Snapshot>.new(max_steps: max_steps),
@@ -106,7 +106,7 @@ pub fn Sketchbook.add_photo(edit self, photo: Photo) {
   if @drawing.is_own() {
     @step_to(@drawing.with_photo(photo))
   } else {
-    @step_to(Drawing(@setup(), [], photo: photo))
+    @step_to(Drawing(@setup(), Picture { photo }))
   }
 }
 
@@ -124,7 +124,7 @@ pub fn Sketchbook.refit(edit self, picture: Picture) {
   claim @drawing.picture() == picture and @drawing.is_ready_made == old @drawing.is_ready_made
   claim @setup() == old @setup() and identical(@aside, old @aside)
 
-  @step_to(Drawing(@setup(), picture.strokes, @drawing.is_ready_made, picture.photo))
+  @step_to(Drawing(@setup(), picture, @drawing.is_ready_made))
 }
 
 // This is how a picture is cleared, or gives way to a sample or a message.
@@ -133,7 +133,7 @@ pub fn Sketchbook.start_over(edit self, strokes: [Stroke]) {
   claim identical(@aside, if old @drawing.is_own() { old @drawing.picture() } else { old @aside })
   claim @setup() == old @setup()
 
-  @give_way_to(Drawing(@setup(), strokes, is_ready_made: true))
+  @give_way_to(Drawing(@setup(), Picture { strokes }, is_ready_made: true))
 }
 
 pub fn Sketchbook.bring_back(edit self) {
@@ -148,7 +148,7 @@ pub fn Sketchbook.bring_back(edit self) {
   claim @setup() == old @setup()
 
   if not @aside.is_blank() {
-    @give_way_to(Drawing(@setup(), @aside.strokes, photo: @aside.photo), is_swap: @drawing.is_own())
+    @give_way_to(Drawing(@setup(), @aside), is_swap: @drawing.is_own())
   }
 }
 
@@ -179,7 +179,7 @@ pub fn Sketchbook.measure(edit self, setup: Setup) {
   claim @came_by_swap == old @came_by_swap
 
   if setup != @setup() {
-    @drawing = Drawing(setup, @drawing.strokes(), @drawing.is_ready_made, @drawing.photo())
+    @drawing = Drawing(setup, @drawing.picture(), @drawing.is_ready_made)
   }
 }
 

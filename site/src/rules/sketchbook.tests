@@ -150,8 +150,11 @@ fn expect_plain_versions(steps: [Step]) {
     }
 
     now = versions[current]
-    expect book.drawing
-      == Drawing(setup, now.strokes, is_ready_made: not now.is_touched, photo: now.photo)
+    expect book.drawing == Drawing(
+      setup,
+      Picture { strokes: now.strokes, photo: now.photo },
+      is_ready_made: not now.is_touched,
+    )
     expect book.drawing.is_own() == now.is_own() and book.aside == aside
     expect book.can_undo() == (current > 0) and book.can_redo() == (current < versions.size - 1)
     photos = versions.map(version => version.photo) + [aside.photo]
@@ -182,13 +185,13 @@ test "an Undo that has no step left changes nothing, even if the last one forgot
 }
 
 test "the eraser finds the topmost stroke from either view" {
-  drawing = Drawing(Setup {}, [on_can, on_paper])
+  drawing = Drawing(Setup {}, Picture { strokes: [on_can, on_paper] })
   expect drawing.stroke_at(:mirror, Point(0.0, -30.0), 1.0) == 1
   expect drawing.stroke_at(:paper, drawing.camera.cast(Point(15.0, -30.0)).paper, 1.0) == 0
   expect drawing.stroke_at(:mirror, Point(15.0, -50.0), 1.0) is none
 }
 
 test "erasing leaves the other strokes in their order" {
-  drawing = Drawing(Setup {}, [on_can, on_can, on_paper, on_can])
+  drawing = Drawing(Setup {}, Picture { strokes: [on_can, on_can, on_paper, on_can] })
   expect drawing.without([3, 1]).strokes() == [on_can, on_paper]
 }

@@ -1,4 +1,4 @@
-// What a person draws. This is all that's saved of a picture, and the rest is traced from it.
+// A line or a patch, as a person drew it in one of the views. Its partner is traced from this.
 import json { Json }
 import ./geometry { Point }
 

@@ -110,14 +110,14 @@ pub fn trim_photo(trim: Trim) {
 pub fn remove_photo() { change(it => it.change_photo(none)) }
 
 pub fn fit() {
-  strokes = saving.book.drawing.strokes()
-  drawing = fitted(@measured, strokes, photo: saving.book.drawing.photo()) else {
+  picture = saving.book.drawing.picture()
+  drawing = fitted(@measured, picture) else {
     toasts.show("None of this picture can be moved into the can's sight.")
     return
   }
 
   change(it => it.refit(drawing.picture()))
-  if leaves_some_out(@measured, strokes) {
+  if leaves_some_out(@measured, picture) {
     toasts.show("What was under or behind the can has been left out. Undo brings it back.")
   }
 }

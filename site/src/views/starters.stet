@@ -6,7 +6,8 @@ import ../art/lettering
 import ../art/samples { Sample }
 import ../paint/pen { Pen }
 import ../paint/photos
-import ../rules/fitting { all_in_mirror }
+import ../rules/drawing { Picture }
+import ../rules/fitting { seen_in_can }
 import ../rules/geometry { Point, Rect }
 import ../rules/photo { Photo }
 import ../rules/stroke { Stroke }
@@ -35,8 +36,8 @@ pub view Starters() {
 
 view BringBack() {
   var camera = studio.camera
-  live strokes = all_in_mirror(@camera, studio.aside.strokes)
-  live frame = frame_around(@strokes, studio.aside.photo)
+  live picture = seen_in_can(@camera, studio.aside)
+  live frame = frame_around(@picture)
 
   // Reflecting a long scribble at each step of a slider would hold the slider up.
   task catch_up {
@@ -48,15 +49,15 @@ view BringBack() {
 
   <button class="bring-back" on.click={studio.bring_back()}>
     <span class="layers">
-      if studio.aside.photo is some(photo) { <SmallPhoto photo={photo} frame={@frame}/> }
-      <Thumbnail strokes={@strokes} frame={@frame}/>
+      if @picture.photo is some(photo) { <SmallPhoto photo={photo} frame={@frame}/> }
+      <Thumbnail strokes={@picture.strokes} frame={@frame}/>
     </span>
     "Bring back my picture"
   </button>
 }
 
-fn frame_around(strokes: [Stroke], photo: Photo?) -> Rect {
-  points = strokes.flat_map(stroke => stroke.line()) + (photo?.edge() else [])
+fn frame_around(picture: Picture) -> Rect {
+  points = picture.lines().flat_map(line => line)
   (Rect.around(points) else return usual_frame).grown(10.0)
 }
 
