@@ -1,5 +1,7 @@
 import test_tabs { css, open_tab }
-import ./driving { begin_drag, color_in, drag, has_strokes, landing, open_blank_page }
+import ./driving {
+  begin_drag, color_in, drag, has_strokes, landing, open_blank_page, pixel_of, views_showing,
+}
 import ./rules/geometry { Point }
 import ./rules/stroke { Ink }
 import ./test_photos
@@ -67,7 +69,7 @@ test "the page fits a phone, and can be drawn on there" {
   expect not tab.overflows_horizontally(css("html"))
   tab.click("Bold")
   drag(tab, :mirror, [Point(20.0, -60.0)])
-  expect driving.views_showing(tab, :black, Point(20.0, -60.0)) == 2
+  expect views_showing(tab, :black, Point(20.0, -60.0)) == 2
 }
 
 test "nothing breaks under random use" {
@@ -78,7 +80,7 @@ test "nothing breaks under random use" {
 test "the can is shaded where it reflects beyond the sheet" {
   tab = open_blank_page()
   brightness = [-105.0, -120.0].map(y => {
-    pixel = driving.pixel_of(tab, :mirror, Point(0.0, y))
+    pixel = pixel_of(tab, :mirror, Point(0.0, y))
     tab.color_at(css("#mirror"), pixel.x, pixel.y).g
   })
 

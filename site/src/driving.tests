@@ -9,6 +9,9 @@ import ./rules/setup { Setup }
 import ./rules/stroke { Ink, Side, Stroke }
 import ./state/saved { Saved }
 
+pub const all_clear = "The whole picture lands on the paper and shows in the can."
+pub const white = "#ffffff"
+
 pub fn pixel_of(tab: BrowserTab, side: Side, point: Point, setup: Setup = Setup {}) -> Point {
   camera = Camera(setup)
   frame = if side == :mirror {
@@ -28,6 +31,17 @@ pub fn color_in(tab: BrowserTab, side: Side, point: Point, setup: Setup = Setup 
   hex(tab.color_at(css("#{side.name}"), pixel.x, pixel.y))
 }
 
+// The color that's sent to the printer, in millimeters of what's sent from the can's middle.
+//
+// The printout begins 10 mm in from the paper's side, or 5.5 if the printer's figure would take it
+// nearer. The can's circle begins 21 mm below its top. The page's own sums aren't used here.
+pub fn printed(tab: BrowserTab, point: Point, setup: Setup = Setup {}) -> Text {
+  (half, scale) = (setup.paper.width / 2.0, F64(setup.prints_at) / 1000.0)
+  can = Point(min((half - 10.0) / scale, half - 5.5), (setup.can_width / 2.0 + 21.0) / scale)
+  pixel = (can + point) * (96.0 / 25.4)
+  hex(tab.color_at(css("#printout"), pixel.x, pixel.y))
+}
+
 // Where the plain ray tracer says that a point of the picture comes from.
 pub fn landing(picture: Point, setup: Setup = Setup {}) -> Point {
   model.seen_at(setup, picture) else panic("that point isn't on the can")
@@ -36,6 +50,13 @@ pub fn landing(picture: Point, setup: Setup = Setup {}) -> Point {
 pub fn open_blank_page() -> BrowserTab {
   tab = open_tab("/")
   tab.click("Clear")
+  tab
+}
+
+// The strokes are put in their places exactly, as if by another tab.
+pub fn open_with_strokes(strokes: [Stroke]) -> BrowserTab {
+  tab = open_tab("/")
+  tab.store(:unsent, "picture", json.encode(Saved { strokes }))
   tab
 }
 
@@ -58,13 +79,18 @@ pub fn drag(tab: BrowserTab, side: Side, points: [Point], setup: Setup = Setup {
 
 pub fn write_message(tab: BrowserTab, message: Str) {
   tab.click("A secret message…")
-  tab.type("Your message", message)
-  tab.press("enter")
+  enter(tab, "Your message", message)
 }
 
-pub fn saved_strokes(tab: BrowserTab) -> List<Stroke> {
-  json.decode<Saved>(tab.stored(:unsent, "picture") else "").strokes
+// Types over what's in a field, and ends with this key.
+pub fn enter(tab: BrowserTab, field: Str, text: Str, key: Str = "enter") {
+  tab.type(field, text)
+  tab.press(key)
 }
+
+pub fn saved_text(tab: BrowserTab) -> Text { tab.stored(:unsent, "picture") else "" }
+
+pub fn saved(tab: BrowserTab) -> Saved { json.decode<Saved>(saved_text(tab)) }
 
 // Whether both views say that they have this many strokes.
 pub fn has_strokes(tab: BrowserTab, count: Int) -> Bool {

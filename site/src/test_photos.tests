@@ -2,11 +2,10 @@
 import crc
 import json
 import test_tabs { BrowserTab, becomes_true, css, open_tab }
-import ./driving { color_in, hex, landing }
+import ./driving { color_in, landing, saved }
 import ./rules/geometry { Point, Rect }
 import ./rules/photo { Photo }
 import ./rules/setup { Setup }
-import ./state/saved { Saved }
 
 // `color_at` gets shares of the width and height, and gives red, green, blue and opacity.
 pub fn png(width: Size, height: Size, color_at: fn(F64, F64) -> u32) -> List<u8> {
@@ -54,7 +53,6 @@ pub const red = "#ff0000"
 pub const green = "#00ff00"
 pub const blue = "#0000ff"
 pub const yellow = "#ffff00"
-pub const white = "#ffffff"
 
 // A card's quarters, as they're read: top left, top right, bottom left and bottom right.
 pub const card_colors: List<Text> = [red, green, blue, yellow]
@@ -89,10 +87,6 @@ pub fn add_photo(tab: BrowserTab, contents: [u8]) {
   wait_for_photo(tab)
 }
 
-pub fn saved(tab: BrowserTab) -> Saved {
-  json.decode<Saved>(tab.stored(:unsent, "picture") else "")
-}
-
 pub fn saved_photo(tab: BrowserTab) -> Photo { saved(tab).photo else panic("no photo is saved") }
 
 pub const usual_place = Rect { left: -30.0, top: -80.0, right: 30.0, bottom: -20.0 }
@@ -102,7 +96,9 @@ pub fn open_with_card(place: Rect = usual_place) -> BrowserTab {
   tab = open_tab("/")
   add_photo(tab, card())
   photo = Photo(saved_photo(tab).image, saved_photo(tab).trim, place.center(), place.width())
-  tab.store(:unsent, "picture", json.encode(Saved { ..saved(tab), photo }))
+  var save = saved(tab)
+  save.photo = photo
+  tab.store(:unsent, "picture", json.encode(save))
   tab
 }
 
@@ -120,11 +116,3 @@ pub fn colors_over(tab: BrowserTab, box: Rect, setup: Setup = Setup {}) -> List<
     if in_can == on_paper { in_can } else { "{in_can} in the can, but {on_paper} on the paper" }
   })
 }
-
-// The color that's printed on A4, at a point that's measured from a drink can's middle.
-pub fn printed(tab: BrowserTab, paper: Point) -> Text {
-  pixel = (paper + Point(138.5, 54.0)) * (96.0 / 25.4)
-  hex(tab.color_at(css("#printout"), pixel.x, pixel.y))
-}
-
-pub const all_clear = "The whole picture lands on the paper and shows in the can."

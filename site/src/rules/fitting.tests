@@ -229,7 +229,7 @@ test "so it is on the most extreme cans, for pictures that are tall, flat, thick
   expect not is_fitted_too_small(setup, scribble_and_dot())
 }
 
-test "on the usual can, a new photo starts centered and as wide as the ticket asks" {
+test "on the usual can, a new photo starts centered and nearly as wide as would land" {
   for (width, height, least) in [(200, 200, 73.0), (4000, 3000, 78.0), (3000, 4000, 60.0)] {
     photo = placed(Setup {}, Image { id: "", width, height }, Trim {})
     expect photo.x.abs() < 1e-9 and least <= photo.box().width() <= least / 0.79

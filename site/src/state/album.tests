@@ -1,9 +1,9 @@
 import test_tabs { BrowserTab, becomes_true, css, open_tab, wait }
-import ../driving { drag, has_strokes, views_showing }
+import ../driving { all_clear, drag, has_strokes, saved, saved_text, views_showing }
 import ../rules/geometry { Point }
 import ../test_photos {
-  add_photo, all_clear, card, card_colors, colors_over, open_with_card, plain_purple, purple, saved,
-  saved_photo, shows_photo, usual_place, wait_for_photo,
+  add_photo, card, card_colors, colors_over, open_with_card, plain_purple, purple, saved_photo,
+  shows_photo, usual_place, wait_for_photo,
 }
 
 with test_tabs
@@ -70,8 +70,7 @@ test "a saved photo that's missing or damaged is owned up to, and its strokes ar
 
   // A tab that has the photo open would store it again, so the save is made to name another.
   tab.store_file(folder + "other", each(none, some(concat(["not a photo"]))))
-  save = tab.stored(:unsent, "picture") else ""
-  tab.store(:unsent, "picture", save.replace(saved_photo(tab).image.id, "other"))
+  tab.store(:unsent, "picture", saved_text(tab).replace(saved_photo(tab).image.id, "other"))
   tab.reload()
   expect becomes_true(10s, () => has_toast(tab, lost))
   expect has_strokes(tab, 1) and views_showing(tab, :black, dot) == 2 and not shows_photo(tab)
@@ -135,7 +134,7 @@ test "a saved photo that another tab deletes at just the wrong moment is stored 
 
 test "a photo isn't deleted while the save that names it is on its way back from a crash" {
   tab = open_with_card()
-  (id, latest) = (saved_photo(tab).image.id, tab.stored(:unsent, "picture"))
+  (id, latest) = (saved_photo(tab).image.id, saved_text(tab))
   tab.store(:unsent, "picture", `{"strokes":[]}`)
   tab.reload()
   wait(1s)

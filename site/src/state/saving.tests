@@ -1,9 +1,11 @@
 import json
 import test_tabs { BrowserTab, TabStorageArea, css, open_blank_tab, open_tab }
-import ../driving { begin_drag, drag, has_strokes, landing, open_blank_page, views_showing }
-import ../test_photos { add_photo, card, saved, shows_photo }
+import ../driving {
+  begin_drag, drag, enter, has_strokes, landing, open_blank_page, saved, saved_text, views_showing,
+}
 import ../rules/geometry { Point }
 import ../rules/stroke { Stroke }
+import ../test_photos { add_photo, card, shows_photo }
 
 with test_tabs
 
@@ -74,7 +76,7 @@ test "a save that's cut off is owned up to, until there's a new one" {
   tab = open_tab("/")
   expect not tab.is_visible(fresh_start)
   drag(tab, :mirror, [left])
-  whole = tab.stored(:unsent, "picture") else ""
+  whole = saved_text(tab)
   half = whole[..whole.size / 2]
   tab.store(:unsent, "picture", half)
   tab.reload()
@@ -134,13 +136,6 @@ fn with_field(tab: BrowserTab, field: Str, use: fn()) {
   if is_in_dialog { tab.click("Back to drawing") }
 }
 
-fn set_field(tab: BrowserTab, field: Str, text: Str) {
-  with_field(tab, field, () => {
-    tab.type(field, text)
-    tab.press("tab")
-  })
-}
-
 fn is_warned(tab: BrowserTab) -> Bool { tab.count(css(".not-saved")) == 1 }
 
 // One stroke is saved, and a second isn't. The browser is left with room for another tab to save.
@@ -163,7 +158,7 @@ test "a tab with unsaved work takes each of another's measurements, and keeps al
   has_photo = each(true, false)
   (first, second) = (open_with_unsaved_work(has_photo), open_tab("/"))
   for (field, typed, shown) in settings {
-    set_field(second, field, typed)
+    with_field(second, field, () => enter(second, field, typed, key: "tab"))
     with_field(first, field, () => expect first.value(field) == shown)
     expect has_strokes(first, 2) and shows_photo(first) == has_photo and is_warned(first)
     expect has_strokes(second, 1) and not is_warned(second)
@@ -178,12 +173,12 @@ test "a tab with unsaved work takes each of another's measurements, and keeps al
 test "it keeps its own unsaved measurement too, and stops warning if the other tab saves that" {
   first = open_blank_page()
   first.set_storage_full(true)
-  set_field(first, "Can width", "7")
+  enter(first, "Can width", "7", key: "tab")
   first.set_storage_full(false)
   second = open_tab("/")
-  set_field(second, "Eye height", "36")
+  enter(second, "Eye height", "36", key: "tab")
   expect first.value("Can width") == "7" and first.value("Eye height") == "36" and is_warned(first)
-  set_field(second, "Can width", "7")
+  enter(second, "Can width", "7", key: "tab")
   expect not is_warned(first)
 }
 
@@ -222,7 +217,7 @@ test "two pictures that share strokes both outlast a reload, each in its own ord
     for button in ["Clear", "Bring back my picture"] { tab.click(button) }
     draw_dot(tab, "Eraser", low)
     draw_dot(tab, "Purple", high)
-    expect tab.stored(:unsent, "picture") == save_with_runs
+    expect saved_text(tab) == save_with_runs
   } else {
     tab.store(:unsent, "picture", save_with_runs)
   }

@@ -1,6 +1,6 @@
 import test_tabs { BrowserTab, css, open_tab }
 import ../driving {
-  begin_drag, drag, has_strokes, hex, landing, open_blank_page, pixel_of, saved_strokes,
+  begin_drag, drag, has_strokes, hex, landing, open_blank_page, pixel_of, point_at, saved,
   views_showing,
 }
 import ../paint/flags { alarm }
@@ -92,7 +92,7 @@ test "an interrupted touch draws nothing, and a second finger is ignored" {
 
 test "pointing at the can shows the ray's path across the paper, until the pointer leaves" {
   tab = open_blank_page()
-  driving.point_at(tab, :mirror, Point(0.0, -60.0))
+  point_at(tab, :mirror, Point(0.0, -60.0))
   pixel = pixel_of(tab, :paper, Point(0.0, 50.0))
   expect tab.color_at(css("#overlay-paper"), pixel.x, pixel.y).a > 0
   expect tab.color_at(css("#overlay-paper"), pixel.x + 10.0, pixel.y).a == 0
@@ -132,13 +132,13 @@ test "the keys do what the mouse does, with every drawing tool and in both views
   }
 
   tab.pointer_up()
-  by_mouse = saved_strokes(tab).flat_map(stroke => stroke.line())
+  by_mouse = saved(tab).strokes.flat_map(stroke => stroke.line())
   tab.click("Undo")
   for key in ["down", "enter", "right", "down", "left", "shift+up", "enter"] {
     tab.press_in(board, key)
   }
 
-  by_keys = saved_strokes(tab).flat_map(stroke => stroke.line())
+  by_keys = saved(tab).strokes.flat_map(stroke => stroke.line())
   expect by_keys.size == by_mouse.size
   for i, point in by_keys { expect point.distance(by_mouse[i]) < 0.5 }
 }

@@ -1,16 +1,9 @@
-import json
-import test_tabs { BrowserTab, css }
-import ../driving { color_in, drag, has_strokes, open_blank_page, views_showing }
+import test_tabs { BrowserTab, css, open_tab }
+import ../driving { color_in, drag, enter, has_strokes, open_blank_page, saved, views_showing }
 import ../rules/geometry { Point }
 import ../rules/stroke { Ink }
-import ../state/saved { Saved }
 
 with test_tabs
-
-fn enter(tab: BrowserTab, field: Str, text: Str) {
-  tab.type(field, text)
-  tab.press("enter")
-}
 
 test "new measurements move each stroke's partner, and undo doesn't take them back" {
   tab = open_blank_page()
@@ -115,8 +108,7 @@ test "whatever is done next, it's for the lengths that the fields show" {
     :browsers_print => tab.set_printing(true)
   }
 
-  saved = json.decode<Saved>(tab.stored(:unsent, "picture") else "")
-  expect measure.length_in(saved.setup) == measure.high
+  expect measure.length_in(saved(tab).setup) == measure.high
 }
 
 test "each field takes a length as the page writes it, and only in the unit that it shows" {
@@ -141,7 +133,7 @@ test "each field takes a length as the page writes it, and only in the unit that
 }
 
 test "a width that's out of range is answered in inches, once they're chosen" {
-  tab = test_tabs.open_tab("/")
+  tab = open_tab("/")
   tab.type("Units", "Inches")
   enter(tab, "Can width", "5 in")
   expect tab.is_visible("Not changed. Use 1.2 to 4.7 in.") and tab.value("Can width") == "2.6"

@@ -1,9 +1,9 @@
 import random
 import test_tabs { BrowserTab, css, open_tab }
-import ../driving { drag, has_strokes, open_blank_page }
+import ../driving { drag, has_strokes, open_blank_page, saved }
 import ../rules/geometry { Point }
 import ../state/album
-import ../test_photos { add_photo, card, saved }
+import ../test_photos { add_photo, card }
 
 with test_tabs
 

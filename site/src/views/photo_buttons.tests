@@ -1,13 +1,14 @@
 import test_tabs { BrowserTab, css, open_tab }
 import ../art/samples { Sample }
-import ../driving { color_in, drag, has_strokes, landing, open_blank_page, views_showing }
+import ../driving {
+  all_clear, color_in, drag, has_strokes, landing, open_blank_page, printed, views_showing, white,
+}
 import ../rules/geometry { Point }
 import ../rules/setup { Setup }
 import ../rules/stroke { Ink, Side }
 import ../test_photos {
-  add_photo, all_clear, blue, card, card_colors, choose_file, colors_over, green, open_with_card,
-  plain_purple, png, printed, purple, red, saved_photo, shows_photo, usual_place, wait_for_photo,
-  white, yellow,
+  add_photo, blue, card, card_colors, choose_file, colors_over, green, open_with_card, plain_purple,
+  png, purple, red, saved_photo, shows_photo, usual_place, wait_for_photo, yellow,
 }
 
 with test_tabs

@@ -1,25 +1,19 @@
 import test_tabs { BrowserTab, css, open_tab }
-import ../driving { drag, has_strokes, hex, landing, open_blank_page }
+import ../driving {
+  all_clear, drag, enter, has_strokes, hex, landing, open_blank_page, printed, saved, white,
+}
 import ../rules/geometry { Point, Rect }
 import ../rules/measures
 import ../rules/model
 import ../rules/setup { Paper, Setup }
 import ../rules/stroke { Ink }
-import ../test_photos { all_clear, card_colors, quarters, saved }
+import ../test_photos { card_colors, quarters }
 
 with test_tabs
 
-const pixels_per_millimeter = 96.0 / 25.4
-
-// A drink can's middle, in millimeters from the top left corner of an A4 printout.
-const can = Point(138.5, 54.0)
-
-fn printed_at(tab: BrowserTab, point: Point) -> Text {
-  pixel = point * pixels_per_millimeter
-  hex(tab.color_at(css("#printout"), pixel.x, pixel.y))
+fn is_marked(tab: BrowserTab, point: Point, setup: Setup = Setup {}) -> Bool {
+  printed(tab, point, setup) != white
 }
-
-fn is_marked(tab: BrowserTab, point: Point) -> Bool { printed_at(tab, point) != "#ffffff" }
 
 test "only the sheet is printed, at its true size, even while a dialog is open" {
   tab = open_tab("/")
@@ -37,10 +31,11 @@ test "only the sheet is printed, at its true size, even while a dialog is open" 
 test "the ruler's long ticks are a true centimeter and a true inch apart" {
   tab = open_blank_page()
   tab.set_printing(true)
+  top_left = Point(-138.5, -54.0)
   for (count, length, y) in [(10, 10.0, 5.0), (4, 25.4, 11.0)] {
     for tick in 0..=count {
-      x = 2.0 + F64(tick) * length
-      expect is_marked(tab, Point(x, y)) and not is_marked(tab, Point(x + 0.5, y))
+      at = top_left + Point(2.0 + F64(tick) * length, y)
+      expect is_marked(tab, at) and not is_marked(tab, at + Point(0.5, 0.0))
     }
   }
 }
@@ -50,7 +45,8 @@ test "the circle is as wide as the can" {
   tab.type("Can width slider", "80")
   tab.set_printing(true)
   for way in [Point(1.0, 0.0), Point(0.0, 1.0), Point(-1.0, 0.0), Point(-0.6, -0.8)] {
-    marked = [39.5, 40.0, 40.5].map(radius => is_marked(tab, Point(138.5, 61.0) + way * radius))
+    marked =
+      [39.5, 40.0, 40.5].map(radius => is_marked(tab, way * radius, Setup { can_width: 80.0 }))
     expect marked == [false, true, false]
   }
 }
@@ -64,17 +60,12 @@ test "the printed sheet, seen in a can, is the line that was drawn and nothing e
   for x in [-30.0, -10.0, 15.0, 40.0] {
     for offset in [-3.4, -2.6, 2.6, 3.4] {
       ink = if x > -15.0 and offset.abs() < 3.0 { Ink.blue } else { Ink.white }
-      expect printed_at(tab, can + landing(Point(x, offset - 70.0))) == ink.color
+      expect printed(tab, landing(Point(x, offset - 70.0))) == ink.color
     }
   }
 
   // The shading is only for the screen.
-  expect not is_marked(tab, can + Point(125.0, 125.0))
-}
-
-// The can's middle is halfway across any printout, and its circle begins 21 mm from the top.
-fn printed_near_can(tab: BrowserTab, setup: Setup, point: Point) -> Text {
-  printed_at(tab, point + Point(setup.paper.width / 2.0 - 10.0, setup.can_width / 2.0 + 21.0))
+  expect not is_marked(tab, Point(125.0, 125.0))
 }
 
 const dot_on_can = Point(25.0, -75.0)
@@ -96,8 +87,8 @@ fn expect_dots_printed_for(tab: BrowserTab, setup: Setup) {
   tab.set_printing(true)
   for (middle, ink) in [(dot_on_can, Ink.blue), (reflection, Ink.green)] {
     for way in [Point(1.0, 0.0), Point(0.0, 1.0), Point(-1.0, 0.0), Point(0.0, -1.0)] {
-      expect printed_near_can(tab, setup, landing(middle + way * 2.4, setup)) == ink.color
-      expect printed_near_can(tab, setup, landing(middle + way * 3.6, setup)) == Ink.white.color
+      expect printed(tab, landing(middle + way * 2.4, setup), setup) == ink.color
+      expect printed(tab, landing(middle + way * 3.6, setup), setup) == Ink.white.color
     }
   }
 
@@ -137,7 +128,7 @@ test "the smear is printed rightly on every paper, right out to the margins" {
     drag(tab, :paper, [corner], setup)
     expect_dots_printed_for(tab, setup)
     tab.set_printing(true)
-    expect printed_near_can(tab, setup, corner) == Ink.pink.color
+    expect printed(tab, corner, setup) == Ink.pink.color
     tab.set_printing(false)
     tab.click("Undo")
   }
@@ -149,7 +140,7 @@ test "ink that a shorter can can't show is flagged and left out, until the can i
   tab.click("Print…")
   expect tab.has_text(css("dialog"), "2 strokes go out of the can's sight.")
   tab.set_printing(true)
-  expect not is_marked(tab, can + landing(dot_on_can)) and not is_marked(tab, can + dot_on_paper)
+  expect not is_marked(tab, landing(dot_on_can)) and not is_marked(tab, dot_on_paper)
   tab.set_printing(false)
   tab.click("Back to drawing")
   tab.type("Can height slider", "115")
@@ -163,7 +154,7 @@ test "ink that strays toward the ruler is flagged before printing, and isn't pri
   expect tab.has_text(css("dialog"), "1 stroke runs off the printable paper.")
   expect tab.texts(css("dialog .primary")) == ["Print without the flagged parts"]
   tab.set_printing(true)
-  expect is_marked(tab, can + Point(-90.0, -35.0)) and not is_marked(tab, can + Point(-90.0, -37.0))
+  expect is_marked(tab, Point(-90.0, -35.0)) and not is_marked(tab, Point(-90.0, -37.0))
   tab.set_printing(false)
   tab.click(css("dialog button", text: "Fit to the paper"))
   expect tab.texts(css("dialog .primary")) == ["Print"]
@@ -181,7 +172,7 @@ test "ink is printed right into the corners of its area" {
   tab.click("Bold")
   drag(tab, :paper, [Point(138.0, -36.0)])
   tab.set_printing(true)
-  expect printed_at(tab, can + Point(138.2, -35.7)) == Ink.black.color
+  expect printed(tab, Point(138.2, -35.7)) == Ink.black.color
 }
 
 // The preview shows the whole sheet, where the can's middle is 64 mm from the top.
@@ -195,7 +186,7 @@ test "the preview follows a picture that's fitted from the dialog" {
   tab.click("Bold")
   drag(tab, :mirror, [Point(8.0, -20.0), Point(8.0, -130.0)])
   tab.click("Print…")
-  expect previewed_before_can(tab, 80.0) == "#ffffff"
+  expect previewed_before_can(tab, 80.0) == white
   tab.click(css("dialog button", text: "Fit to the paper"))
   expect previewed_before_can(tab, 80.0) == Ink.black.color
 }
@@ -224,14 +215,14 @@ test "a photo is printed as the can's view has it, on the most unlike cans and p
 
   test_photos.add_photo(tab, test_photos.card(120, 90))
   box = test_photos.saved_photo(tab).box()
-  expect tab.is_visible(test_photos.all_clear)
+  expect tab.is_visible(all_clear)
   expect test_photos.colors_over(tab, box, setup) == card_colors
   tab.set_printing(true)
 
   // These are just inside its corners, and then just beside its middle.
   for size in [1.97, 0.06] {
     points = quarters(box).map(point => box.center().mix(point, size))
-    expect points.map(point => printed_near_can(tab, setup, landing(point, setup))) == card_colors
+    expect points.map(point => printed(tab, landing(point, setup), setup)) == card_colors
   }
 }
 
@@ -239,32 +230,20 @@ const field = "My printer prints at"
 const hint = "If an uncorrected 10 cm ruler came out as 9.7 cm, enter 97."
 const refusal = "Not changed. Use 90 to 110%."
 
-fn enter_figure(tab: BrowserTab, text: Str) {
-  tab.type(field, text)
-  tab.press("enter")
-}
-
-// The color that's sent to the printer, at a point that's measured from the middle of the can's
-// circle. That's 54 mm below the printout's top, once it has been resized.
-fn sent_near_can(tab: BrowserTab, percent: F64, point: Point) -> Text {
-  middle = tab.bounding_box(css("#printout")).width / pixels_per_millimeter / 2.0
-  printed_at(tab, Point(middle, 5400.0 / percent) + point)
-}
-
 test "a figure is taken from 90 to 110, to the nearest tenth, and anything else changes nothing" {
   tab = open_blank_page()
   tab.click("Print…")
   expect tab.value(field) == "100" and tab.is_visible(hint) and tab.is_focused(css("dialog h2"))
   for (text, shown) in [("90", "90"), ("110", "110"), ("104%", "104"), ("97.04", "97")] {
-    enter_figure(tab, text)
+    enter(tab, field, text)
     expect tab.value(field) == shown and tab.is_visible(hint)
   }
 
   for text in ["89.9", "110.1", "0", "abc", ""] {
-    enter_figure(tab, text)
+    enter(tab, field, text)
     expect tab.is_visible(refusal) and tab.value(field) == "97"
     expect saved(tab).setup.prints_at == 970
-    enter_figure(tab, "97.04")
+    enter(tab, field, "97.04")
     expect tab.is_visible(hint) and tab.value(field) == "97"
   }
 }
@@ -274,12 +253,12 @@ test "the figure is kept as the measurements are, moves no stroke, and isn't a s
   drag(tab, :paper, [Point(40.0, 60.0)])
   drawn = saved(tab).strokes
   tab.click("Print…")
-  enter_figure(tab, "96.5")
+  enter(tab, field, "96.5")
   tab.click("Back to drawing")
   expect saved(tab).strokes == drawn
   tab.set_printing(true)
-  expect sent_near_can(tab, 96.5, Point(41.5, 62.2)) == Ink.black.color
-  expect sent_near_can(tab, 96.5, Point(40.0, 60.0)) == "#ffffff"
+  expect printed(tab, Point(41.5, 62.2), Setup { prints_at: 965 }) == Ink.black.color
+  expect printed(tab, Point(40.0, 60.0), Setup { prints_at: 965 }) == white
   tab.set_printing(false)
   tab.click("Undo")
   expect has_strokes(tab, 0) and saved(tab).setup.prints_at == 965
@@ -291,7 +270,7 @@ test "the figure is kept as the measurements are, moves no stroke, and isn't a s
     expect each_tab.value(field) == "96.5"
   }
 
-  enter_figure(second, "103")
+  enter(second, field, "103")
   expect tab.value(field) == "103"
 }
 
@@ -321,13 +300,13 @@ test "ink that a printer at 90% can't reach is flagged as that's typed, and can 
   tab = open_blank_page()
   drag(tab, :paper, [Point(0.0, 80.0), Point(0.0, 133.0)])
   tab.click("Print…")
-  enter_figure(tab, "97")
+  enter(tab, field, "97")
   expect tab.has_text(css("dialog"), all_clear)
   tab.type(field, "90")
   expect tab.has_text(css("dialog"), "1 stroke runs off the printable paper.")
   expect tab.texts(css("dialog .primary")) == ["Print without the flagged parts"]
   tab.set_printing(true)
-  expect sent_near_can(tab, 90.0, Point(0.0, 124.8) / 0.9) == Ink.black.color
+  expect printed(tab, Point(0.0, 124.8) / 0.9, Setup { prints_at: 900 }) == Ink.black.color
   tab.set_printing(false)
   tab.click(css("dialog button", text: "Fit to the paper"))
   expect tab.texts(css("dialog .primary")) == ["Print"] and tab.value(field) == "90"
@@ -339,9 +318,9 @@ test "a photo that a printer at 90% can't reach is flagged, and stays put" {
   before = saved(tab).photo
   tab.click("Print…")
   expect tab.has_text(css("dialog"), all_clear)
-  enter_figure(tab, "90")
+  enter(tab, field, "90")
   expect tab.has_text(css("dialog"), "The photo runs off the printable paper.")
-  enter_figure(tab, "100")
+  enter(tab, field, "100")
   expect tab.has_text(css("dialog"), all_clear) and saved(tab).photo == before
 }
 

@@ -1,12 +1,13 @@
 import test_tabs { BrowserTab, TabStorageArea, css, open_tab, wait }
 import ../driving {
-  drag, has_strokes, landing, open_blank_page, saved_strokes, views_showing, write_message,
+  all_clear, drag, enter, has_strokes, hex, landing, open_blank_page, saved, views_showing,
+  write_message,
 }
 import ../rules/model
 import ../rules/setup { Setup }
 import ../rules/stroke { Ink }
 import ../test_photos {
-  add_photo, card, card_colors, colors_over, plain_purple, purple, saved, saved_photo, shows_photo,
+  add_photo, card, card_colors, colors_over, plain_purple, purple, saved_photo, shows_photo,
   wait_for_photo,
 }
 
@@ -28,11 +29,9 @@ test "a message is written only once all of it can be" {
   tab = open_blank_page()
   tab.click("A secret message…")
   expect tab.is_disabled("Put it in the can")
-  tab.type("Your message", "hi @")
-  tab.press("enter")
+  enter(tab, "Your message", "hi @")
   expect tab.has_text(css("dialog"), "There's no “@” here.")
-  tab.type("Your message", "hi")
-  tab.press("enter")
+  enter(tab, "Your message", "hi")
   expect has_strokes(tab, 6) and tab.has_text(css(".verdict"), "The whole picture lands")
 }
 
@@ -55,7 +54,7 @@ fn draw_three(tab: BrowserTab) -> List<Stroke> {
   drag(tab, :mirror, [left])
   drag(tab, :mirror, [middle, Point(0.0, -70.0)])
   drag(tab, :paper, [landing(right)])
-  saved_strokes(tab)
+  saved(tab).strokes
 }
 
 test "a drawing can be brought back after samples, a message and reloads, as one step of Undo" {
@@ -68,12 +67,12 @@ test "a drawing can be brought back after samples, a message and reloads, as one
   tab.reload()
   tab.click("Clear")
   tab.click(bring_back)
-  expect saved_strokes(tab) == drawn and drawn.map(it => it.side) == [:mirror, :mirror, :paper]
+  expect saved(tab).strokes == drawn and drawn.map(it => it.side) == [:mirror, :mirror, :paper]
   expect [left, middle, right].all(point => views_showing(tab, :black, point) == 2)
   tab.click("Undo")
   expect has_strokes(tab, 0)
   tab.click("Redo")
-  expect has_strokes(tab, 3) and saved_strokes(tab) == drawn
+  expect has_strokes(tab, 3) and saved(tab).strokes == drawn
 }
 
 type Mishap = clear | sample | message | reload
@@ -95,7 +94,7 @@ test "no run of Clear, samples, messages and reloads loses the last picture that
   for second in Mishap.all {
     for mishap in [first, :reload, second, :sample] { suffer(tab, mishap) }
     tab.click(bring_back)
-    expect has_strokes(tab, 3) and saved_strokes(tab) == drawn
+    expect has_strokes(tab, 3) and saved(tab).strokes == drawn
   }
 }
 
@@ -104,8 +103,7 @@ test "samples and messages aren't set aside, even once they're remeasured and fi
   expect not tab.is_visible(bring_back)
   tab.click("Whale")
   write_message(tab, "HI")
-  tab.type("Can width", "8")
-  tab.press("enter")
+  enter(tab, "Can width", "8")
   tab.type("Eye height slider", "150")
   tab.click("Fit to the paper")
   tab.reload()
@@ -164,14 +162,14 @@ test "another tab brings a drawing back where it was drawn, for the measurements
   first = open_blank_page()
   first.click("Bold")
   drag(first, :paper, [Point(20.0, 70.0), Point(60.0, 70.0)])
-  drawn = saved_strokes(first)
+  drawn = saved(first).strokes
   first.click("Cake")
   first.type("Eye height slider", "500")
   second = open_tab("/")
   second.click(bring_back)
   setup = Setup { eye_height: 500.0 }
   reflection = model.shown_at(setup, Point(40.0, 70.0)) else panic("that's out of sight")
-  expect saved_strokes(second) == drawn and second.value("Eye height") == "50"
+  expect saved(second).strokes == drawn and second.value("Eye height") == "50"
   expect [first, second].all(tab => views_showing(tab, :black, reflection, setup) == 2)
 }
 
@@ -308,7 +306,7 @@ test "the button shows a photo in small, as it's trimmed" {
   small = css("#small-photo")
   size = tab.bounding_box(small).width
   expect test_tabs.becomes_true(10s, () => tab.color_at(small, size / 2.0, size / 2.0).a > 0)
-  colors = [0.35, 0.65].map(x => driving.hex(tab.color_at(small, x * size, 0.35 * size)))
+  colors = [0.35, 0.65].map(x => hex(tab.color_at(small, x * size, 0.35 * size)))
   expect colors == [test_photos.blue, test_photos.red]
   expect tab.color_at(small, 0.14 * size, 0.14 * size).a == 0
   expect tab.bounding_box(small) == tab.bounding_box(css(".bring-back svg"))
@@ -320,9 +318,9 @@ test "a message of four words is written in three rows, each in its own ink" {
   tab.type("Your message", "Look in the oven")
   tab.click("Put it in the can")
   rows = [(Ink.pink, 5), (Ink.blue, 11), (Ink.green, 5)]
-  strokes = saved_strokes(tab)
+  strokes = saved(tab).strokes
   expect strokes.map(it => it.ink) == rows.flat_map(((ink, count)) => List.filled(count, ink))
-  expect has_strokes(tab, 21) and tab.is_visible(test_photos.all_clear)
+  expect has_strokes(tab, 21) and tab.is_visible(all_clear)
   expect not tab.is_visible(bring_back)
 
   // Each row is wholly above the next, and shows in both views.
@@ -340,10 +338,10 @@ test "a sample stays one's own once a stroke that was drawn on it is erased" {
   (cat, below_cat) = (Sample.cat.strokes().size, Point(0.0, -2.0))
   drag(tab, :mirror, [below_cat])
   expect cat == 27 and has_strokes(tab, 28)
-  drawn = saved_strokes(tab)
+  drawn = saved(tab).strokes
   tab.click("Eraser")
   drag(tab, :mirror, [below_cat])
   tab.click("Whale")
   tab.click(bring_back)
-  expect has_strokes(tab, 27) and saved_strokes(tab) == drawn[..cat]
+  expect has_strokes(tab, 27) and saved(tab).strokes == drawn[..cat]
 }

@@ -1,9 +1,9 @@
 import test_tabs { BrowserTab, css, open_tab }
-import ../driving { color_in, hex, landing }
+import ../driving { all_clear, color_in, hex, landing, printed, white }
 import ../rules/geometry { Rect }
 import ../test_photos {
-  add_photo, all_clear, blue, card, card_colors, colors_over, green, open_with_card, printed, red,
-  saved_photo, usual_place, white, yellow,
+  add_photo, blue, card, card_colors, colors_over, green, open_with_card, red, saved_photo,
+  usual_place, yellow,
 }
 
 with test_tabs

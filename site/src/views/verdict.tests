@@ -1,17 +1,14 @@
-import json
 import test_tabs { BrowserTab, css, open_tab }
-import ../driving { color_in, drag, open_blank_page }
+import ../driving {
+  all_clear, color_in, drag, enter, has_strokes, landing, open_blank_page, open_with_strokes,
+  pixel_of, printed, saved, views_showing, white,
+}
 import ../paint/flags { alarm }
 import ../rules/geometry { Point, Rect }
 import ../rules/model
 import ../rules/setup { Setup }
 import ../rules/stroke { Ink, Side, Stroke }
-import ../state/saved { Saved }
-import ../test_photos {
-  blue, card_colors, colors_over, open_with_card, printed, red, white, yellow,
-}
-
-const all_clear = "The whole picture lands on the paper and shows in the can."
+import ../test_photos { blue, card_colors, colors_over, open_with_card, red, yellow }
 
 expect wording(Flags { missing: 2, unseen: 3 }, false)
   == "2 strokes run off the printable paper. 3 strokes go out of the can's sight. The flagged parts won't print."
@@ -57,9 +54,9 @@ test "Fit says so when it drops a stroke that a wider can has covered" with test
   drag(tab, :paper, [Point(0.0, 45.0)])
   tab.type("Can width slider", "100")
   tab.click("Fit to the paper")
-  expect driving.has_strokes(tab, 1) and tab.is_visible(left_out)
+  expect has_strokes(tab, 1) and tab.is_visible(left_out)
   tab.click("Undo")
-  expect driving.has_strokes(tab, 2)
+  expect has_strokes(tab, 2)
 }
 
 test "Fit says that it left something out just when something had no reflection" with test_tabs {
@@ -70,8 +67,7 @@ test "Fit says that it left something out just when something had no reflection"
   end = each(Point(0.0, -50.0), Point(70.0, -10.0), Point(0.0, 90.0))
   stroke = Stroke(:paper, [start, end], is_filled: each(false, true))
   stray = Stroke(:mirror, [Point(0.0, 10.0)])
-  tab = open_tab("/")
-  tab.store(:unsent, "picture", json.encode(Saved { strokes: [stray, stroke] }))
+  tab = open_with_strokes([stray, stroke])
   tab.click("Fit to the paper")
   points = geometry.subdivided(stroke.line(), 0.5)
   expect tab.is_visible(all_clear)
@@ -82,10 +78,9 @@ test "Fit says that it left something out just when something had no reflection"
 test "Fit keeps a square that's too large at 80% or more of the 90 that would land" with test_tabs {
   corners = geometry.Rect { left: -50.0, top: -120.0, right: 50.0, bottom: -20.0 }.corners()
   square = Stroke(:mirror, corners + [corners[0]], width: 1.2)
-  tab = open_tab("/")
-  tab.store(:unsent, "picture", json.encode(Saved { strokes: [square] }))
+  tab = open_with_strokes([square])
   tab.click("Fit to the paper")
-  fit = driving.saved_strokes(tab)[0].line()
+  fit = saved(tab).strokes[0].line()
   expect tab.is_visible(all_clear) and 72.0 <= fit[0].distance(fit[1]) <= 91.0
 }
 
@@ -104,7 +99,7 @@ fn expect_flagged(tab: BrowserTab, words: Str) {
 test "the part of a photo that misses the paper is flagged, and the rest prints" with test_tabs {
   tab = open_with_card(raised)
   expect_flagged(tab, photo_misses)
-  expect driving.landing(Point(0.0, -120.0)).y.is_near(142.7, 0.1)
+  expect landing(Point(0.0, -120.0)).y.is_near(142.7, 0.1)
   expect [-105.0, -116.0].map(y => color_in(tab, :mirror, Point(-1.5, y))) == [red, alarm]
   expect [133.0, 138.0].map(y => color_in(tab, :paper, Point(-12.0, y))) == [red, alarm]
   tab.set_printing(true)
@@ -120,7 +115,7 @@ test "a photo's clear parts are flagged too" with test_tabs {
 }
 
 fn is_reddened(tab: BrowserTab, side: Side, point: Point, setup: Setup) -> Bool {
-  pixel = driving.pixel_of(tab, side, point, setup)
+  pixel = pixel_of(tab, side, point, setup)
   color = tab.color_at(css("#{side.name}"), pixel.x, pixel.y)
   color.r > color.g + 30 and color.b > 30
 }
@@ -149,8 +144,8 @@ test "Fit keeps a dot where it was drawn on the photo" with test_tabs {
   box = test_photos.saved_photo(tab).box()
   expect tab.is_visible(all_clear) and 48.0 <= box.width() < 60.0
   expect box.height().is_near(box.width(), 1e-9) and colors_over(tab, box) == card_colors
-  expect driving.saved_strokes(tab)[0].line()[0].distance(box.center()) < 0.3
-  expect driving.views_showing(tab, :black, box.center() + Point(0.0, 1.0)) == 2
+  expect saved(tab).strokes[0].line()[0].distance(box.center()) < 0.3
+  expect views_showing(tab, :black, box.center() + Point(0.0, 1.0)) == 2
   tab.click("Undo")
   expect test_photos.saved_photo(tab).box() == test_photos.usual_place
 }
@@ -165,15 +160,13 @@ test "Fit changes nothing when a wider can has covered the whole picture" with t
   tab = open_blank_page()
   drag(tab, :paper, [Point(0.0, 45.0)])
   tab.reload()
-  drawn = driving.saved_strokes(tab)
-  tab.type("Can width", "10")
-  tab.press("enter")
+  drawn = saved(tab).strokes
+  enter(tab, "Can width", "10")
   expect tab.has_text(css(".verdict"), "1 stroke goes out of the can's sight.")
   tab.click("Fit to the paper")
   expect tab.is_visible("None of this picture can be moved into the can's sight.")
-  expect driving.has_strokes(tab, 1) and driving.saved_strokes(tab) == drawn
+  expect has_strokes(tab, 1) and saved(tab).strokes == drawn
   expect tab.is_disabled("Undo")
-  tab.type("Can width", "6.6")
-  tab.press("enter")
+  enter(tab, "Can width", "6.6")
   expect tab.is_visible(all_clear)
 }

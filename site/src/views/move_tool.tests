@@ -1,15 +1,17 @@
-// Moving the photo, as both views show it.
+// Moving the photo with the Move tool, as both views show it.
 import test_tabs { BrowserTab, css, open_tab }
-import ../driving { begin_drag, drag, has_strokes, hex, pixel_of, saved_strokes }
+import ../driving {
+  all_clear, begin_drag, color_in, drag, has_strokes, hex, landing, open_blank_page, pixel_of,
+  saved, views_showing, white,
+}
 import ../paint/flags { alarm }
+import ../paint/scene { Scene }
 import ../rules/camera { Camera }
 import ../rules/geometry { Point, Rect }
 import ../rules/setup { Setup }
 import ../rules/stroke { Ink, Side }
 import ../rules/tracing { trace_photo }
-import ../test_photos {
-  all_clear, card_colors, colors_over, open_with_card, saved_photo, usual_place, white,
-}
+import ../test_photos { card_colors, colors_over, open_with_card, saved_photo, usual_place }
 
 with test_tabs
 
@@ -36,7 +38,7 @@ test "a drag is one step of Undo, and flags the photo if it goes too far" {
 }
 
 fn pixel_showing(tab: BrowserTab, side: Side, picture: Point) -> Point {
-  pixel_of(tab, side, if side == :paper { driving.landing(picture) } else { picture })
+  pixel_of(tab, side, if side == :paper { landing(picture) } else { picture })
 }
 
 fn color_in_drag(tab: BrowserTab, side: Side, picture: Point) -> Text {
@@ -56,7 +58,7 @@ test "the paper follows in the middle of a drag, while the strokes stay put over
   tab.click("Bold")
   dot = Point(0.0, -60.0)
   drag(tab, :mirror, [dot])
-  drawn = saved_strokes(tab)
+  drawn = saved(tab).strokes
   tab.click("Move")
   begin_drag(tab, :mirror, [Point(0.0, -40.0), Point(0.0, -60.0)])
   moved = Rect { ..usual_place, top: -100.0, bottom: -40.0 }
@@ -68,7 +70,7 @@ test "the paper follows in the middle of a drag, while the strokes stay put over
   expect color_in_drag(tab, :paper, Point(10.0, -30.0)) == white
   tab.pointer_up()
   expect colors_over(tab, moved) == card_colors
-  expect saved_strokes(tab) == drawn and driving.views_showing(tab, :black, dot) == 2
+  expect saved(tab).strokes == drawn and views_showing(tab, :black, dot) == 2
 }
 
 // A badge is a red disk with a white rim and a white "!", just above what it flags.
@@ -80,7 +82,7 @@ fn has_badge(tab: BrowserTab, side: Side, flagged: Point) -> Bool {
 
 test "a photo that's dragged too far is flagged before it's let go, and Escape puts it back" {
   set_time_limit(120s)
-  tab = driving.open_blank_page()
+  tab = open_blank_page()
   frame = Scene.close_up(Camera(Setup {})).frame
   (dot, lift) = (frame.center(), Point(0.0, -0.3 * frame.height()))
   drag(tab, :mirror, [dot])
@@ -97,7 +99,7 @@ test "a photo that's dragged too far is flagged before it's let go, and Escape p
   tab.press("escape")
   tab.pointer_up()
   expect saved_photo(tab) == before and colors_over(tab, before.box()) == card_colors
-  expect tab.is_visible(all_clear) and driving.color_in(tab, :mirror, Point(-1.5, -116.0)) != alarm
+  expect tab.is_visible(all_clear) and color_in(tab, :mirror, Point(-1.5, -116.0)) != alarm
 }
 
 test "a corner resizes the photo, by mouse or by finger" {
@@ -150,8 +152,7 @@ test "a drag that's under way when another tab replaces the picture moves nothin
   begin_drag(first, :mirror, [Point(0.0, -40.0), Point(0.0, -60.0)])
   open_tab("/").click("Whale")
   first.pointer_up()
-  saved = test_photos.saved(first)
-  expect saved.photo is none and saved.aside_photo?.box() == usual_place
+  expect saved(first).photo is none and saved(first).aside_photo?.box() == usual_place
 }
 
 test "Move gives way to the pen when a color is picked or the photo goes" {
