@@ -7,7 +7,8 @@ and toward the viewer.
 import math
 import re
 
-from photos import BLUE, GREEN, RED, expect
+from helpers.page import expect
+from helpers.photos import BLUE, GREEN, RED
 from printed_photo import pdf_of, read_sheet, tab_with_card
 from true_size import MILLIMETERS_PER_POINT, size_of
 

@@ -4,16 +4,14 @@
 A page test can't see this, since its browser never loses what it was given to store.
 """
 import json
-import tempfile
 import time
 
-from chromium import PICTURE, doomed_tab, serve_site
+from helpers.chromium import PICTURE, new_profile
 
 
 def main():
-    address = serve_site()
-    with tempfile.TemporaryDirectory(ignore_cleanup_errors=True) as profile:
-        with doomed_tab(profile, address) as tab:
+    with new_profile() as visit:
+        with visit() as tab:
             cat = tab.wait_for(PICTURE, "The page didn't open.")
             tab.value_of("document.querySelector('.board.mirror').focus()")
             for kind in ["keyDown", "keyUp"] * 2:
@@ -27,7 +25,7 @@ def main():
             # Chromium waits at least five seconds before it writes plain local storage to disk.
             time.sleep(3)
 
-        with doomed_tab(profile, address) as tab:
+        with visit() as tab:
             tab.wait_for(f"{PICTURE} == {json.dumps(whale)}", "The crash lost the picture.")
             tab.click("Bring back my picture")
             tab.wait_for(f"{PICTURE} == {json.dumps(drawing)}", "The crash lost the drawing.")

@@ -4,10 +4,10 @@
 A page test's browser can't be full for one and not for the other.
 """
 import json
-import tempfile
 
-from chromium import PICTURE, Tab, doomed_tab, serve_site
-from photos import choose_card, drag, expect, on_can
+from helpers.chromium import PICTURE, fresh_tab
+from helpers.page import drag, expect, on_can
+from helpers.photos import choose_card
 
 WORDS = "Not saved. A reload will go back to your last saved picture."
 IS_WARNED = f"document.body.innerText.includes({json.dumps(WORDS)})"
@@ -24,7 +24,7 @@ def wait_for(tab, ending, is_warned):
     expect(tab.value_of(IS_WARNED) == is_warned, f"The warning should be {is_warned} at '{ending}'.")
 
 
-def with_no_room_for_text(tab, _):
+def with_no_room_for_text(tab):
     tab.value_of("""for (let size = 1 << 23, filler = ''; size; size >>= 1) {
         try {
             localStorage.setItem('filler', filler + 'x'.repeat(size))
@@ -40,15 +40,15 @@ def with_no_room_for_text(tab, _):
     wait_for(tab, "can, with 3 strokes", is_warned=False)
 
 
-def add_photo_with_no_room(tab, address):
-    tab.call("Storage.overrideQuotaForOrigin", origin=address.rstrip("/"), quotaSize=1)
+def add_photo_with_no_room(tab):
+    tab.leave_no_room_for_files()
     draw(tab, 0.5)
     choose_card(tab, "png", 2000, 2000)
     tab.click("OK")
 
 
-def with_the_photo_set_aside(tab, address):
-    add_photo_with_no_room(tab, address)
+def with_the_photo_set_aside(tab):
+    add_photo_with_no_room(tab)
     tab.click("Clear")
     draw(tab, 0.4, 0.45, 0.6)
     wait_for(tab, "can, with 3 strokes", is_warned=True)
@@ -56,11 +56,11 @@ def with_the_photo_set_aside(tab, address):
     wait_for(tab, "can, with 1 stroke", is_warned=False)
 
 
-def with_a_measurement_in_another_tab(first, address):
-    add_photo_with_no_room(first, address)
+def with_a_measurement_in_another_tab(first):
+    add_photo_with_no_room(first)
     draw(first, 0.4, 0.45, 0.6)
     wait_for(first, "photo, with 4 strokes", is_warned=True)
-    second = Tab(first.browser, address)
+    second = first.another()
     wait_for(second, "can, with 1 stroke", is_warned=False)
     second.value_of(f"{EYE_HEIGHT}.select()")
     second.call("Input.insertText", text="36")
@@ -79,12 +79,10 @@ def with_a_measurement_in_another_tab(first, address):
 
 def main():
     for case in [with_no_room_for_text, with_the_photo_set_aside, with_a_measurement_in_another_tab]:
-        address = serve_site()
-        with tempfile.TemporaryDirectory(ignore_cleanup_errors=True) as profile:
-            with doomed_tab(profile, address) as tab:
-                tab.resize()
-                tab.click("Clear")
-                case(tab, address)
+        with fresh_tab() as tab:
+            tab.resize()
+            tab.click("Clear")
+            case(tab)
 
 
 main()

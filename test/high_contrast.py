@@ -3,10 +3,9 @@
 
 A page test's browser can't force its colors, and reads only a canvas's pixels.
 """
-import tempfile
-
-from chromium import PICTURE, doomed_tab, serve_site
-from photos import choose_card, drag, expect, on_can
+from helpers.chromium import PICTURE, fresh_tab
+from helpers.page import drag, expect, on_can
+from helpers.photos import choose_card
 
 INKS = {
     "Black": "1f2430", "Pink": "d6336c", "Orange": "f7941e", "Yellow": "ffd43b", "Green": "2f9e44",
@@ -119,14 +118,13 @@ def check_whole_page(tab):
 
 
 def main():
-    with tempfile.TemporaryDirectory(ignore_cleanup_errors=True) as profile:
-        with doomed_tab(profile, serve_site()) as tab:
-            tab.resize()
-            tab.wait_for(PICTURE, "The page didn't open.")
-            check_whole_page(tab)
-            for theme in ["dark", "light"]:
-                set_colors(tab, theme)
-                check_toolbar(tab, theme)
+    with fresh_tab() as tab:
+        tab.resize()
+        tab.wait_for(PICTURE, "The page didn't open.")
+        check_whole_page(tab)
+        for theme in ["dark", "light"]:
+            set_colors(tab, theme)
+            check_toolbar(tab, theme)
 
 
 main()

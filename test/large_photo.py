@@ -5,14 +5,11 @@ It then adds a JPEG and a WebP with each of the marks that a camera can give.
 A page test can't make such files, and its clock stands still while the page works.
 """
 import statistics
-import tempfile
 import time
 
-from chromium import PICTURE, doomed_tab, serve_site
-from photos import (
-    BLUE, CARD, GREEN, RED, SAVE, YELLOW, choose_card, drag, expect, on_can,
-    wait_for_quarters,
-)
+from helpers.chromium import PICTURE, fresh_tab
+from helpers.page import SAVE, drag, expect, hurry_through, on_can, points_in
+from helpers.photos import BLUE, CARD, GREEN, RED, YELLOW, choose_card, wait_for_quarters
 
 # A move of the photo may take this many times as long as one of the pen, which takes a frame.
 LEEWAY = 3.5
@@ -20,15 +17,10 @@ LEEWAY = 3.5
 
 def scribble(tab):
     """Makes 1,500 moves at once, across the middle of the can."""
-    points = [on_can(tab, 0.3, 0.55), on_can(tab, 0.7, 0.57)]
-    tab.mouse("mousePressed", points[0])
-    tab.value_of(f"""for (let i = 0; i < 1500; i++) {{
-        const [[left, top], [right, bottom]] = {[list(point) for point in points]}
-        const clientX = left + (right - left) * Math.abs(i / 20 % 2 - 1)
-        const move = {{ clientX, clientY: top + (bottom - top) * i / 1500, pointerId: 1, bubbles: true }}
-        document.querySelector('#mirror').dispatchEvent(new PointerEvent('pointermove', move))
-    }}""")
-    tab.mouse("mouseReleased", points[1])
+    shares = [(0.3 + 0.4 * abs(i / 20 % 2 - 1), 0.55 + 0.02 * i / 1500) for i in range(1500)]
+    tab.mouse("mousePressed", on_can(tab, 0.3, 0.55))
+    hurry_through(tab, "mirror", points_in(tab, "mirror", shares))
+    tab.mouse("mouseReleased", on_can(tab, 0.7, 0.57))
 
 
 def milliseconds_a_move(tab, tool):
@@ -72,28 +64,27 @@ def check_orientations(tab):
 
 
 def main():
-    with tempfile.TemporaryDirectory(ignore_cleanup_errors=True) as profile:
-        with doomed_tab(profile, serve_site()) as tab:
-            tab.resize()
-            tab.click("Clear")
-            scribble(tab)
-            drag(tab, on_can(tab, 0.5, 0.6))
-            choose_card(tab, "jpeg", 8000, 6000, orientation=6)
-            upright = [BLUE, RED, YELLOW, GREEN]
-            wait_for_quarters(tab, upright, "The JPEG doesn't stand as its camera recorded it.")
-            jpeg = tab.value_of(f"{SAVE}.photo")
-            size = jpeg["image"]["width"], jpeg["image"]["height"]
-            expect(size == (6000, 8000) and jpeg["length"] >= 80, f"The JPEG is placed as {jpeg}.")
-            expect(tab.value_of(PICTURE).endswith("2 strokes"), "The strokes didn't stay.")
-            for density in [1, 2]:
-                check_dragging(tab, density)
+    with fresh_tab() as tab:
+        tab.resize()
+        tab.click("Clear")
+        scribble(tab)
+        drag(tab, on_can(tab, 0.5, 0.6))
+        choose_card(tab, "jpeg", 8000, 6000, orientation=6)
+        upright = [BLUE, RED, YELLOW, GREEN]
+        wait_for_quarters(tab, upright, "The JPEG doesn't stand as its camera recorded it.")
+        jpeg = tab.value_of(f"{SAVE}.photo")
+        size = jpeg["image"]["width"], jpeg["image"]["height"]
+        expect(size == (6000, 8000) and jpeg["length"] >= 80, f"The JPEG is placed as {jpeg}.")
+        expect(tab.value_of(PICTURE).endswith("2 strokes"), "The strokes didn't stay.")
+        for density in [1, 2]:
+            check_dragging(tab, density)
 
-            choose_card(tab, "webp", 600, 600)
-            wait_for_quarters(tab, CARD, "The WebP didn't take the JPEG's place.")
-            tab.value_of("document.querySelector('[aria-label=Undo]').click()")
-            wait_for_quarters(tab, upright, "Undo didn't give the JPEG.")
-            expect(tab.value_of(f"{SAVE}.photo") == jpeg, "The JPEG isn't where it was.")
-            check_orientations(tab)
+        choose_card(tab, "webp", 600, 600)
+        wait_for_quarters(tab, CARD, "The WebP didn't take the JPEG's place.")
+        tab.click("Undo")
+        wait_for_quarters(tab, upright, "Undo didn't give the JPEG.")
+        expect(tab.value_of(f"{SAVE}.photo") == jpeg, "The JPEG isn't where it was.")
+        check_orientations(tab)
 
 
 main()

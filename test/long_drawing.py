@@ -3,13 +3,10 @@
 
 A page test's browser is either full or has room for anything.
 """
-import tempfile
-
-from chromium import doomed_tab, serve_site
-from photos import SAVE, drag, expect, on_can
+from helpers.chromium import fresh_tab
+from helpers.page import SAVE, SAVE_KEY, drag, expect, on_can, points_in
 
 SCRIBBLES, MOVES = 240, 300
-KEY = "Object.keys(localStorage).find(key => localStorage[key].includes('strokes'))"
 
 
 def wait_for_strokes(tab, count):
@@ -26,9 +23,8 @@ def make_long_drawing(tab):
     The scribble is thinned, so that the save takes about 3 million characters.
     """
     tab.click("Clear")
-    box = tab.value_of("document.querySelector('#paper').getBoundingClientRect().toJSON()")
     shares = [(0.25 + 0.5 * abs(i / 20 % 2 - 1), 0.5 + 0.2 * i / MOVES) for i in range(MOVES + 1)]
-    drag(tab, *[(box["x"] + box["width"] * x, box["y"] + box["height"] * y) for x, y in shares])
+    drag(tab, *points_in(tab, "paper", shares))
     wait_for_strokes(tab, 1)
     return tab.value_of(f"""{{
         const save = {SAVE}, [first] = save.strokes
@@ -42,24 +38,23 @@ def make_long_drawing(tab):
 
 
 def main():
-    with tempfile.TemporaryDirectory(ignore_cleanup_errors=True) as profile:
-        with doomed_tab(profile, serve_site()) as tab:
-            tab.resize()
-            expect(make_long_drawing(tab) > 2_700_000, "The drawing would fit twice.")
-            for button in ["Bring back my picture", "Undo"]:
-                tab.value_of(f"localStorage.setItem({KEY}, sessionStorage.long)")
-                tab.reload()
-                drag(tab, on_can(tab, 0.5, 0.5))
-                wait_for_strokes(tab, SCRIBBLES + 1)
-                tab.click("Clear")
-                wait_for_strokes(tab, 0)
-                tab.click(button)
-                wait_for_strokes(tab, SCRIBBLES + 1)
-                for across in [0.4, 0.45, 0.6]:
-                    drag(tab, on_can(tab, across, 0.5))
-                wait_for_strokes(tab, SCRIBBLES + 4)
-                tab.reload()
-                wait_for_strokes(tab, SCRIBBLES + 4)
+    with fresh_tab() as tab:
+        tab.resize()
+        expect(make_long_drawing(tab) > 2_700_000, "The drawing would fit twice.")
+        for button in ["Bring back my picture", "Undo"]:
+            tab.value_of(f"localStorage.setItem({SAVE_KEY}, sessionStorage.long)")
+            tab.reload()
+            drag(tab, on_can(tab, 0.5, 0.5))
+            wait_for_strokes(tab, SCRIBBLES + 1)
+            tab.click("Clear")
+            wait_for_strokes(tab, 0)
+            tab.click(button)
+            wait_for_strokes(tab, SCRIBBLES + 1)
+            for across in [0.4, 0.45, 0.6]:
+                drag(tab, on_can(tab, across, 0.5))
+            wait_for_strokes(tab, SCRIBBLES + 4)
+            tab.reload()
+            wait_for_strokes(tab, SCRIBBLES + 4)
 
 
 main()

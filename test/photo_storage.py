@@ -3,11 +3,11 @@
 
 A page test's browser never loses what it was given, and can't be full for files but not for text.
 """
-import tempfile
 import time
 
-from chromium import PICTURE, Tab, doomed_tab, serve_site
-from photos import BLUE, CARD, SAVE, choose_card, drag, expect, on_can, wait_for_quarters
+from helpers.chromium import PICTURE, new_profile
+from helpers.page import SAVE, drag, expect, on_can
+from helpers.photos import BLUE, CARD, choose_card, wait_for_quarters
 
 PLAIN = [BLUE] * 4
 
@@ -24,9 +24,8 @@ def make_oval_card(tab):
 
 
 def main():
-    address = serve_site()
-    with tempfile.TemporaryDirectory(ignore_cleanup_errors=True) as profile:
-        with doomed_tab(profile, address) as tab:
+    with new_profile() as visit:
+        with visit() as tab:
             tab.resize()
             oval = make_oval_card(tab)
             tab.click("Whale")
@@ -37,12 +36,12 @@ def main():
             # Chromium waits at least five seconds before it writes plain local storage to disk.
             time.sleep(2)
 
-        with doomed_tab(profile, address) as first:
+        with visit() as first:
             wait_for_quarters(first, PLAIN, "The crash lost the second photo.")
 
             # By now the page has tidied up, and mustn't have taken either photo.
             time.sleep(4)
-            tab = Tab(first.browser, address)
+            tab = first.another()
             tab.click("Bring back my picture")
             wait_for_quarters(tab, CARD, "The crash lost the card that was set aside.")
             expect(tab.value_of(f"{SAVE}.photo") == oval, "The card's trim or place was lost.")
@@ -51,9 +50,9 @@ def main():
             wait_for_quarters(tab, PLAIN, "The second photo didn't come back.")
             time.sleep(2)
 
-        with doomed_tab(profile, address) as tab:
+        with visit() as tab:
             wait_for_quarters(tab, PLAIN, "The second crash lost the photo.")
-            tab.call("Storage.overrideQuotaForOrigin", origin=address.rstrip("/"), quotaSize=1)
+            tab.leave_no_room_for_files()
             choose_card(tab, "png", 2000, 2000)
             is_told = """document.body.innerText.includes("this photo can't be kept")"""
             tab.wait_for(is_told, "The page didn't say that it had no room.")

@@ -7,20 +7,19 @@ Places are millimeters from the middle of the can's circle, to the right and tow
 import base64
 import contextlib
 import re
-import tempfile
 import zlib
 
-from chromium import doomed_tab, serve_site
-from photos import BLUE, CARD, GREEN, RED, YELLOW, choose_card, expect, wait_for_quarters
+from helpers.chromium import fresh_tab
+from helpers.page import SAVE, SAVE_KEY, expect
+from helpers.photos import BLUE, CARD, GREEN, RED, YELLOW, choose_card, wait_for_quarters
 from true_size import marks_in, size_of
 
 # The card is 60 wide and centered, with its bottom 20 above the can's foot.
-TO_USUAL_PLACE = """for (const [key, text] of Object.entries(localStorage)) {
-    if (!text.includes('"photo"')) continue
-    const save = JSON.parse(text)
-    Object.assign(save.photo, { x: 0, y: -50, length: 60 })
-    localStorage[key] = JSON.stringify(save)
-}"""
+TO_USUAL_PLACE = f"""{{
+    const save = {SAVE}
+    Object.assign(save.photo, {{ x: 0, y: -50, length: 60 }})
+    localStorage[{SAVE_KEY}] = JSON.stringify(save)
+}}"""
 
 EXPECTED = [
     ((-36.8, 78.2), RED),
@@ -37,14 +36,13 @@ EXPECTED = [
 
 @contextlib.contextmanager
 def tab_with_card():
-    with tempfile.TemporaryDirectory(ignore_cleanup_errors=True) as profile:
-        with doomed_tab(profile, serve_site()) as tab:
-            choose_card(tab, "png", 1000, 1000)
-            wait_for_quarters(tab, CARD, "The card didn't show.")
-            tab.value_of(TO_USUAL_PLACE)
-            tab.reload()
-            tab.wait_for("document.body.innerText.includes('whole picture lands')", "It's flagged.")
-            yield tab
+    with fresh_tab() as tab:
+        choose_card(tab, "png", 1000, 1000)
+        wait_for_quarters(tab, CARD, "The card didn't show.")
+        tab.value_of(TO_USUAL_PLACE)
+        tab.reload()
+        tab.wait_for("document.body.innerText.includes('whole picture lands')", "It's flagged.")
+        yield tab
 
 
 def pdf_of(tab):

@@ -5,11 +5,10 @@ A page test can't see this, since its clock stands still while the page works.
 """
 import collections
 import statistics
-import sys
-import tempfile
 import time
 
-from chromium import PICTURE, doomed_tab, serve_site
+from helpers.chromium import PICTURE, fresh_tab
+from helpers.page import SAVE, expect, hurry_through, points_in
 
 TIMED_MOVES = 30
 
@@ -26,26 +25,15 @@ QUICK = Hand("quick", 6, 0.5, 0.45, 0.7)
 WILD = Hand("wild", 20, 0.98, 0.1, 0.9)
 
 
-def scribble(tab, side, hand, moves):
-    box = tab.value_of(f"document.querySelector('#{side}').getBoundingClientRect().toJSON()")
+def scribble(hand, moves):
     for i in range(moves + 1):
         swing = abs(i / hand.moves_per_sweep % 2 - 1)
-        across = 0.5 + hand.width * (swing - 0.5)
-        down = hand.top + (hand.bottom - hand.top) * i / moves
-        yield box["x"] + box["width"] * across, box["y"] + box["height"] * down
-
-
-def hurry_through(tab, side, points):
-    """A real move waits for a frame, so those that aren't timed are all made at once."""
-    tab.value_of(f"""for (const [clientX, clientY] of {[list(point) for point in points]}) {{
-        const move = {{ clientX, clientY, pointerId: 1, pointerType: 'mouse', bubbles: true }}
-        document.querySelector('#{side}').dispatchEvent(new PointerEvent('pointermove', move))
-    }}""")
+        yield 0.5 + hand.width * (swing - 0.5), hand.top + (hand.bottom - hand.top) * i / moves
 
 
 def last_moves(tab, side, hand, moves):
     """Returns how many milliseconds a move usually takes, at the end of a scribble."""
-    points = list(scribble(tab, side, hand, moves))
+    points = points_in(tab, side, scribble(hand, moves))
     tab.mouse("mousePressed", points[0])
     hurry_through(tab, side, points[1:-TIMED_MOVES])
     times = []
@@ -56,11 +44,10 @@ def last_moves(tab, side, hand, moves):
 
     tab.mouse("mouseReleased", points[-1])
     tab.wait_for(f"{PICTURE}.endsWith('with 1 stroke')", "The scribble isn't one stroke.")
-    saved = "Object.values(localStorage).find(text => text.includes('strokes'))"
-    if tab.value_of(f"JSON.parse({saved}).strokes[0].path.length") < moves:
-        sys.exit("Some of the scribble's moves were dropped.")
+    kept = tab.value_of(f"{SAVE}.strokes[0].path.length")
+    expect(kept >= moves, "Some of the scribble's moves were dropped.")
 
-    tab.value_of("document.querySelector('[aria-label=Undo]').click()")
+    tab.click("Undo")
     tab.wait_for(f"{PICTURE}.endsWith('with 0 strokes')", "One Undo didn't remove the scribble.")
     return statistics.median(times)
 
@@ -92,12 +79,10 @@ def main():
         for hand in [QUICK, WILD]
     ]
 
-    with tempfile.TemporaryDirectory(ignore_cleanup_errors=True) as profile:
-        with doomed_tab(profile, serve_site()) as tab:
-            tab.resize()
-            tab.click("Clear")
-            if not all([keeps_up(tab, *case) for case in cases]):
-                sys.exit("A long scribble fell behind the hand.")
+    with fresh_tab() as tab:
+        tab.resize()
+        tab.click("Clear")
+        expect(all([keeps_up(tab, *case) for case in cases]), "A long scribble fell behind the hand.")
 
 
 main()

@@ -1,13 +1,11 @@
-"""Makes photos in the browser and adds them to the page, for the scripts beside this file."""
+"""Makes photos in the browser and adds them to the page."""
 import json
 import struct
-import sys
 
-from chromium import PICTURE
+from .chromium import PICTURE
 
 RED, GREEN, BLUE, YELLOW = (255, 0, 0), (0, 255, 0), (0, 0, 255), (255, 255, 0)
 CARD = [RED, GREEN, BLUE, YELLOW]
-SAVE = "JSON.parse(Object.values(localStorage).find(text => text.includes('strokes')) ?? '{}')"
 
 
 def exif_for(kind, orientation):
@@ -43,19 +41,6 @@ def choose_card(tab, kind, width, height, quarters=CARD, orientation=None):
     }})()""")
 
 
-def on_can(tab, across, down):
-    """Where a point of the can's view is in the window, given shares of its width and height."""
-    box = tab.value_of("document.querySelector('#mirror').getBoundingClientRect().toJSON()")
-    return box["x"] + box["width"] * across, box["y"] + box["height"] * down
-
-
-def drag(tab, *points):
-    tab.mouse("mousePressed", points[0])
-    for point in points[1:]:
-        tab.mouse("mouseMoved", point)
-    tab.mouse("mouseReleased", points[-1])
-
-
 def wait_for_quarters(tab, quarters, complaint):
     """These four points of the can's view are in the quarters of any photo that starts upright."""
     points = [(0.35, 0.42), (0.65, 0.42), (0.35, 0.7), (0.65, 0.7)]
@@ -64,8 +49,3 @@ def wait_for_quarters(tab, quarters, complaint):
         const dot = can?.getContext('2d').getImageData(x * can.width, y * can.height, 1, 1).data
         return dot && {json.dumps(quarters)}[i].every((level, j) => Math.abs(level - dot[j]) < 12)
     }})""", complaint)
-
-
-def expect(is_true, complaint):
-    if not is_true:
-        sys.exit(complaint)

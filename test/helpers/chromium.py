@@ -1,4 +1,4 @@
-"""Drives the built page in a real Chromium, for the scripts beside this file."""
+"""Drives the built page in a real Chromium, for the scripts in test/."""
 import contextlib
 import functools
 import http.server
@@ -10,6 +10,7 @@ import shutil
 import signal
 import subprocess
 import sys
+import tempfile
 import threading
 import time
 
@@ -20,9 +21,14 @@ class Tab:
     """A tab that's driven by the DevTools protocol, over the browser's standard input and output."""
 
     def __init__(self, browser, address):
-        self.browser, self.ids, self.session = browser, itertools.count(1), {}
+        self.browser, self.address = browser, address
+        self.ids, self.session = itertools.count(1), {}
         target = self.call("Target.createTarget", url=address)
         self.session = self.call("Target.attachToTarget", flatten=True, **target)
+
+    def another(self):
+        """Opens the page in a second tab of the same browser."""
+        return Tab(self.browser, self.address)
 
     def call(self, method, **params):
         request = {"id": next(self.ids), "method": method, "params": params, **self.session}
@@ -59,6 +65,9 @@ class Tab:
         screen = {"width": 1280, "height": 800, "deviceScaleFactor": density, "mobile": False}
         self.call("Emulation.setDeviceMetricsOverride", **screen)
 
+    def leave_no_room_for_files(self):
+        self.call("Storage.overrideQuotaForOrigin", origin=self.address.rstrip("/"), quotaSize=1)
+
     def reload(self):
         self.value_of("window.isStale = true")
         self.call("Page.reload")
@@ -69,6 +78,20 @@ class Tab:
         button = f"{buttons}.find(it => (it.ariaLabel ?? it.textContent) == {json.dumps(label)})"
         self.wait_for(f"!!{button}", f"There's no button that says {label}.")
         self.value_of(f"{button}.click()")
+
+
+@contextlib.contextmanager
+def fresh_tab():
+    """Opens the page as on a first visit."""
+    with new_profile() as visit, visit() as tab:
+        yield tab
+
+
+@contextlib.contextmanager
+def new_profile():
+    """Gives a function that opens a doomed tab. Each finds whatever the one before left on disk."""
+    with tempfile.TemporaryDirectory(ignore_cleanup_errors=True) as profile:
+        yield functools.partial(doomed_tab, profile, serve_site())
 
 
 @contextlib.contextmanager
