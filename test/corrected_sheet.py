@@ -5,12 +5,10 @@ Lengths are millimeters of that PDF. Places are from the middle of the can's cir
 and toward the viewer.
 """
 import math
-import re
 
 from helpers.page import expect
-from helpers.photos import BLUE, GREEN, RED
-from printed_photo import pdf_of, read_sheet, tab_with_card
-from true_size import MILLIMETERS_PER_POINT, size_of
+from helpers.pdf import pages_in, pdf_of, read_sheet, size_of
+from helpers.photos import BLUE, GREEN, RED, tab_with_card
 
 A4, LETTER = (297, 210), (279.4, 215.9)
 ADVICE = "print again at 100%"
@@ -45,11 +43,11 @@ class Sent:
         tab.value_of("window.words = []")
         pdf = pdf_of(tab)
         self.words = " ".join(tab.value_of("words"))
-        self.pages = re.findall(rb"/MediaBox \[0 0 (\S+) (\S+)\]", pdf)
+        self.pages = pages_in(pdf)
         self.marks, self.circle, self.ink_at = read_sheet(pdf)
 
     def expect_sizes(self, paper, ruler, circle):
-        [page] = [[float(side) * MILLIMETERS_PER_POINT for side in page] for page in self.pages]
+        [page] = self.pages
         first_line = next(mark for mark in self.marks if not mark.is_filled)
         expect(math.dist(page, paper) < 0.5, f"The page is {page}, and not {paper}.")
         found, wanted = [size_of(first_line.box)[0], *size_of(self.circle)], [ruler, circle, circle]

@@ -1,11 +1,20 @@
 """Makes photos in the browser and adds them to the page."""
+import contextlib
 import json
 import struct
 
-from .chromium import PICTURE
+from .chromium import PICTURE, fresh_tab
+from .page import SAVE, SAVE_KEY
 
 RED, GREEN, BLUE, YELLOW = (255, 0, 0), (0, 255, 0), (0, 0, 255), (255, 255, 0)
 CARD = [RED, GREEN, BLUE, YELLOW]
+
+# The card is 60 wide and centered, with its bottom 20 above the can's foot.
+TO_USUAL_PLACE = f"""{{
+    const save = {SAVE}
+    Object.assign(save.photo, {{ x: 0, y: -50, length: 60 }})
+    localStorage[{SAVE_KEY}] = JSON.stringify(save)
+}}"""
 
 
 def exif_for(kind, orientation):
@@ -49,3 +58,14 @@ def wait_for_quarters(tab, quarters, complaint):
         const dot = can?.getContext('2d').getImageData(x * can.width, y * can.height, 1, 1).data
         return dot && {json.dumps(quarters)}[i].every((level, j) => Math.abs(level - dot[j]) < 12)
     }})""", complaint)
+
+
+@contextlib.contextmanager
+def tab_with_card():
+    with fresh_tab() as tab:
+        choose_card(tab, "png", 1000, 1000)
+        wait_for_quarters(tab, CARD, "The card didn't show.")
+        tab.value_of(TO_USUAL_PLACE)
+        tab.reload()
+        tab.wait_for("document.body.innerText.includes('whole picture lands')", "It's flagged.")
+        yield tab
