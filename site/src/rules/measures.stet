@@ -1,5 +1,6 @@
 // The lengths that a person enters, in the unit that their tape measure has.
 import ./setup { CanHeight, CanWidth, EyeDistance, EyeHeight, Setup }
+import ./typed
 
 pub table Unit | label: Str    | symbol: Str | millimeters: F64 {
   centimeters  | "Centimeters" | "cm"        | 10.0
@@ -15,11 +16,10 @@ pub fn Unit.show(self, millimeters: F64) -> Text { "{@number(millimeters)} {@sym
 // An empty field counts as out of range, since the range is what its owner needs to know.
 pub type Refusal = not_a_number | out_of_range
 
-// Takes a decimal point or a decimal comma, with or without this unit, and returns millimeters.
+// Takes a number with or without this unit, and returns millimeters.
 pub fn Unit.parse(self, text: Str) -> F64 {
   if text.is_blank() { fail Refusal.out_of_range }
-  typed = text.trim().lower_ascii().replace(",", ".")
-  number = (typed.strip_suffix(@symbol) else typed).trim().parse_float() catch e {
+  number = typed.number(text, @symbol) catch e {
     fail if e == :too_large { Refusal.out_of_range } else { Refusal.not_a_number }
   }
 

@@ -1,14 +1,14 @@
 // The printer's figure, as a person reads and enters it.
 import ./setup { PrinterFigure }
+import ./typed
 
 pub fn percent(figure: PrinterFigure) -> Text {
   (F64(figure) / 10.0).to_fixed(1).without_trailing_zeros()
 }
 
-// Takes a decimal point or a decimal comma, with or without "%".
 pub fn parse(text: Str) -> PrinterFigure? {
-  number = text.trim().strip_suffix("%") else text
-  nearest(try number.trim().replace(",", ".").to_float())
+  number = typed.number(text, "%") catch _ { return none }
+  nearest(number)
 }
 
 fn nearest(entered: F64) -> PrinterFigure? {
