@@ -5,6 +5,7 @@ import ../rules/geometry { Point }
 import ../rules/optics { Place }
 import ../rules/stroke { Side, Stroke, Width }
 import ../rules/tracing { trace }
+import ./cursor
 import ./pen { Pen }
 import ./scene { Scene }
 
@@ -21,18 +22,14 @@ pub fn paint_ray(pen: Pen, scene: Scene, ray: Ray, width: Width) {
   pen.line(path, "rgb(255 214 90 / 0.4)", 6.0)
   pen.line(path, beam, 1.5)
   for shape in trace(scene.camera, Stroke(:mirror, [ray.mirror], width: width)).shapes {
-    pen.line(shape.polygon(scene.side), "white", 3.5)
-    pen.line(shape.polygon(scene.side), "#1d3f45", 1.5)
+    cursor.paint_lines(pen, [shape.polygon(scene.side)])
   }
 }
 
 // This stands in for the mouse's cursor while the keys are pointing.
 pub fn paint_crosshair(pen: Pen, at: Point) {
-  for (color, width) in [("white", 3.5), ("#1d3f45", 1.5)] {
-    for arm in [Point(9.0, 0.0), Point(0.0, 9.0)] {
-      pen.line([at - arm * pen.pixel, at + arm * pen.pixel], color, width)
-    }
-  }
+  arms = [Point(9.0, 0.0), Point(0.0, 9.0)].map(arm => arm * pen.pixel)
+  cursor.paint_lines(pen, arms.map(arm => [at - arm, at + arm]))
 }
 
 fn path_of(scene: Scene, ray: Ray) -> List<Point> {

@@ -6,6 +6,7 @@ import ../rules/photo { Photo }
 import ../rules/smearing { Grid }
 import ../rules/tracing { PhotoPair }
 import ../rules/zones
+import ./cursor
 import ./ink
 import ./pen { Pen, scratch_canvas }
 import ./scene { Scene }
@@ -46,12 +47,8 @@ pub fn paint_flat(pen: Pen, photo: Photo, bitmap: ImageBitmap) {
 // The frame and corners that Move takes hold of.
 pub fn paint_handles(pen: Pen, photo: Photo) {
   corners = photo.box().corners()
-  pen.line(corners + [corners[0]], "white", 3.5)
-  pen.line(corners + [corners[0]], "#1d3f45", 1.5)
-  for corner in corners {
-    pen.fill(pen.circle(corner, 8.0), "#1d3f45")
-    pen.fill(pen.circle(corner, 6.0), "white")
-  }
+  cursor.paint_lines(pen, [corners + [corners[0]]])
+  for corner in corners { cursor.paint_dot(pen, corner) }
 }
 
 // What's smeared is painted just as the can's view is, so the two can't disagree.
