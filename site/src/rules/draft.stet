@@ -17,7 +17,7 @@ pub fn Draft.new() -> Draft { Draft {} }
 
 // A draft follows one stroke as it grows, with one brush and for one camera.
 pub fn Draft.follow(edit self, camera: Camera, stroke: Stroke) {
-  lines = cut_up(stroke)
+  lines = short_lines(stroke)
   for i, line in lines {
     if @pieces.get(i) is some(piece) and piece.pair.stroke == line { continue }
     @pieces.truncate(i)
@@ -29,7 +29,7 @@ pub fn Draft.follow(edit self, camera: Camera, stroke: Stroke) {
 }
 
 // Each piece begins where the one before it ends.
-fn cut_up(stroke: Stroke) -> List<Stroke> {
+fn short_lines(stroke: Stroke) -> List<Stroke> {
   path = stroke.path + if stroke.is_filled { stroke.path[..min(stroke.path.size, 1)] } else { [] }
   List.filled_by(path.size.ceil_div(steps_per_piece), i => {
     Stroke {

@@ -39,7 +39,8 @@ pub fn Saved.of(book: Sketchbook, unit: Unit) -> Saved {
 
   picture = book.drawing.picture()
   is_aside_same = book.aside == picture
-  (aside, aside_runs) = cut_up(if is_aside_same { [] } else { book.aside.strokes }, picture.strokes)
+  (aside, aside_runs) =
+    as_runs(if is_aside_same { [] } else { book.aside.strokes }, picture.strokes)
   Saved {
     setup: book.setup(),
     unit,
@@ -54,7 +55,7 @@ pub fn Saved.of(book: Sketchbook, unit: Unit) -> Saved {
 }
 
 // Returns the strokes that come before any that's shown, and then the runs.
-fn cut_up(aside: [Stroke], shown: [Stroke]) -> (List<Stroke>, List<Run>) {
+fn as_runs(aside: [Stroke], shown: [Stroke]) -> (List<Stroke>, List<Run>) {
   claim result.1.all(run => run.from <= run.to <= shown.size)
   claim result.0 + strokes_of(result.1, shown) == aside
 
