@@ -1,7 +1,7 @@
 // The work that outlasts a visit, and how it's saved. saved.stet says what a save holds.
 //
 // The page opens on the save. Only this file can change the work, and it saves all of it after each
-// change. A save that another tab writes is taken in by `hear`. Whenever the work is ahead of
+// change. A save that another tab writes comes in by `receive`. Whenever the work is ahead of
 // `last_save`, a reload would lose something, and `is_unsaved` says so.
 import json
 import storage
@@ -24,7 +24,7 @@ live slot = storage.slot(
   @old_slot.value,
   area: :unsent,
   shows_notice: false,
-  on.outside_change: hear(in_slot()),
+  on.outside_change: receive(in_slot()),
 )
 
 // This is what a reload would open. The slot's value runs ahead of it once a write has failed.
@@ -34,7 +34,7 @@ pub var book = @last_save.opened()
 pub var unit = @last_save.unit
 
 // This counts the saves that have been taken in from other tabs.
-pub var saves_heard = 0
+pub var saves_received = 0
 
 // The photos that a save of the work would name.
 pub live images = @book.images()
@@ -83,11 +83,11 @@ action save() {
 }
 
 // Every save from another tab comes in here, as does one that comes back after a crash.
-fn hear(newest: Saved) {
+fn receive(newest: Saved) {
   if newest == @last_save { return }
   saved.merge(edit @book, edit @unit, @last_save, newest)
   @last_save = newest
-  @saves_heard += 1
+  @saves_received += 1
 }
 
 // The slot passes on what it reads, but reads nothing once a write has failed. Then the page has
@@ -95,7 +95,7 @@ fn hear(newest: Saved) {
 live other_tabs = storage.watch(key, on.outside_change: check_for_save())
 
 fn check_for_save() {
-  if @slot.has_failed { hear(in_browser()) } else { @slot.read_again() }
+  if @slot.has_failed { receive(in_browser()) } else { @slot.read_again() }
 }
 
 fn in_browser() -> Saved {

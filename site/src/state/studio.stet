@@ -67,7 +67,7 @@ fn change(make_change: fn(edit Sketchbook)) {
 
 // So does a change that another tab has made.
 task end_stale_gesture {
-  restart on saving.saves_heard
+  restart on saving.saves_received
 
   @gesture = none
 }
